@@ -1,0 +1,26 @@
+// Points and rods, in centimeters. As in SVG, y points down.
+import vectors { Vec2 }
+
+pub type Point = Vec2<F64>
+
+pub fn point(x: F64, y: F64) -> Point { vectors.vec2(x, y) }
+
+// The unit vector that's `degrees` clockwise from straight up.
+pub fn direction(degrees: F64) -> Point {
+  point(degrees.to_radians().sin(), -degrees.to_radians().cos())
+}
+
+// All that's within `radius` of a line segment. Every solid thing in the shop is made of these.
+pub data Rod { from: Point, to: Point, radius: F64 }
+
+pub fn Rod.middle(self) -> Point { (@from + @to) / 2.0 }
+
+// The point of the rod's center line that's nearest to `target`.
+pub fn Rod.nearest(self, target: Point) -> Point {
+  span = @to - @from
+  if span.length_squared() == 0.0 { return @from }
+  @from + span * ((target - @from).dot(span) / span.length_squared()).clamp(0.0, 1.0)
+}
+
+// How far `target` is from the rod's surface. It's negative inside the rod.
+pub fn Rod.distance(self, target: Point) -> F64 { (target - @nearest(target)).length() - @radius }
