@@ -24,3 +24,12 @@ pub fn Rod.nearest(self, target: Point) -> Point {
 
 // How far `target` is from the rod's surface. It's negative inside the rod.
 pub fn Rod.distance(self, target: Point) -> F64 { (target - @nearest(target)).length() - @radius }
+
+// A quick test by bounding boxes. If it's false, the rods are more than `within` apart.
+pub fn Rod.might_reach(self, other: Rod, within: F64) -> Bool {
+  reach = @radius + other.radius + within
+  min(@from.x, @to.x) - reach <= max(other.from.x, other.to.x)
+    and min(other.from.x, other.to.x) - reach <= max(@from.x, @to.x)
+    and min(@from.y, @to.y) - reach <= max(other.from.y, other.to.y)
+    and min(other.from.y, other.to.y) - reach <= max(@from.y, @to.y)
+}

@@ -1,0 +1,122 @@
+// The shop window, its furniture and what a mannequin can bump into there.
+import ./body { Part }
+import ./figure { Figure, Limb }
+import ./geometry { Point, Rod, point }
+
+// The stockroom runs from 0 to `glass_left`, and the window from there to `glass_right`.
+pub const glass_left = 220.0
+pub const glass_right = 880.0
+pub const floor_y = 500.0
+
+pub table Furniture | noun: Str {
+  chair             | "chair"
+  tea_table         | "table"
+  chaise            | "chaise"
+  ladder            | "ladder"
+  plinth            | "plinth"
+  bath              | "bath"
+  swing             | "swing"
+  moon              | "moon"
+}
+
+pub data Prop { kind: Furniture, x: F64 }
+
+fn bar(x1: F64, y1: F64, x2: F64, y2: F64, radius: F64) -> Rod {
+  Rod { from: point(x1, y1), to: point(x2, y2), radius }
+}
+
+// The solid parts, measured from the floor under the piece's middle. Legs and ropes are left out,
+// since a limb can pass beside them.
+pub fn Furniture.rods(self) -> List<Rod> {
+  match self {
+    :chair => [bar(-22, -43, 26, -43, 5), bar(28, -43, 36, -104, 4)]
+    :tea_table => [bar(-42, -72, 42, -72, 4)]
+    :chaise => [bar(-75, -30, 55, -30, 12), bar(58, -32, 98, -72, 12)]
+    :ladder => [
+      bar(-62, -38, -32, -38, 4),
+      bar(-48, -76, -18, -76, 4),
+      bar(-34, -114, -4, -114, 4),
+      bar(-20, -152, 32, -152, 4),
+    ]
+    :plinth => [bar(-28, -82, 28, -82, 8), bar(-28, -82, -28, 0, 8), bar(28, -82, 28, 0, 8)]
+    :bath => [bar(-72, -56, -52, -16, 5), bar(-52, -16, 50, -16, 5), bar(50, -16, 78, -70, 5)]
+    :swing => [bar(-26, -140, 26, -140, 5)]
+    :moon => [
+      bar(-58, -192, -24, -172, 5),
+      bar(-24, -168, 14, -167, 9),
+      bar(14, -165, 47, -188, 11),
+      bar(47, -188, 59, -228, 10),
+      bar(55, -228, 42, -272, 5),
+    ]
+  }
+}
+
+// What a solid belongs to. A figure is known by its place in the order of throwing.
+pub type Owner = floor | wall | prop(Furniture) | figure(number: Int, part: Part)
+
+pub data Solid { rod: Rod, owner: Owner }
+
+// The floor and the walls are rods too, so thick that nothing can get through them.
+const thick = 500.0
+
+pub const floor = Solid {
+  rod: bar(-thick, floor_y + thick, glass_right + thick, floor_y + thick, thick),
+  owner: :floor,
+}
+
+fn wall(x: F64) -> Solid {
+  Solid { rod: bar(x, -10.0 * thick, x, floor_y, thick), owner: :wall }
+}
+
+pub fn solids(props: [Prop], figures: [Figure]) -> List<Solid> {
+  var all: List<Solid> = [floor, wall(-thick), wall(glass_right + thick)]
+  for prop in props {
+    base = point(prop.x, floor_y)
+    for rod in prop.kind.rods() {
+      moved = Rod { ..rod, from: rod.from + base, to: rod.to + base }
+      all.push(Solid { rod: moved, owner: :prop(prop.kind) })
+    }
+  }
+
+  for number, earlier in figures {
+    for limb in earlier.limbs() {
+      all.push(Solid { rod: limb.rod, owner: :figure(number, limb.part) })
+    }
+  }
+
+  all
+}
+
+// A place where a part is close to a solid. `normal` points out of the solid, and `gap` is negative
+// if they overlap.
+pub data Contact { part: Part, owner: Owner, at: Point, normal: Point, gap: F64 }
+
+pub fn contacts(limbs: [Limb], obstacles: [Solid], within: F64) -> List<Contact> {
+  var found = List<Contact>()
+  for limb in limbs {
+    for solid in obstacles {
+      if limb.rod.might_reach(solid.rod, within) { add_contacts(edit found, limb, solid, within) }
+    }
+  }
+
+  found
+}
+
+// Two rods are closest at an end of one of them. Trying all four ends gives a limb that lies along
+// a surface two contacts, so that it doesn't rock.
+fn add_contacts(edit found: List<Contact>, limb: Limb, solid: Solid, within: F64) {
+  (own, other) = (limb.rod, solid.rod)
+  pairs = [
+    (own.from, other.nearest(own.from)),
+    (own.to, other.nearest(own.to)),
+    (own.nearest(other.from), other.from),
+    (own.nearest(other.to), other.to),
+  ]
+  for (on_limb, on_solid) in pairs {
+    gap = (on_limb - on_solid).length() - own.radius - other.radius
+    if gap <= within and (on_limb - on_solid).normalize() is some(normal) {
+      at = on_limb - normal * own.radius
+      found.push(Contact { part: limb.part, owner: solid.owner, at, normal, gap })
+    }
+  }
+}

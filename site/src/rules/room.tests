@@ -1,0 +1,29 @@
+import ./body { Posture }
+
+fn touches(subject: Figure, obstacles: [Solid]) -> Set<(Part, Owner)> {
+  Set.of(contacts(subject.limbs(), obstacles, 1.0).map(it => (it.part, it.owner)))
+}
+
+test "a standing figure touches the floor with its feet, which pushes straight up" {
+  standing = Figure { position: point(400.0, floor_y - 89.5) }
+  found = contacts(standing.limbs(), solids([], []), 1.0)
+  expect found.count(it => it.part == :near_foot) == 2
+  expect found.all(it => it.owner == :floor and it.normal.y.is_near(-1.0, 0.001))
+}
+
+test "a figure in the air touches nothing" {
+  expect touches(Figure { position: point(400.0, 200.0) }, solids([], [])).size == 0
+}
+
+test "a figure on a chair touches it where the chair stands" {
+  posture = Posture.of([(:near_thigh, 90.0), (:far_thigh, 90.0)])
+  seated = Figure { position: point(500.0, floor_y - 58.0), posture }
+  expect touches(seated, solids([Prop { kind: :chair, x: 500.0 }], [])).has((:hips, :prop(:chair)))
+  expect touches(seated, solids([Prop { kind: :chair, x: 700.0 }], [])).size == 0
+}
+
+test "a contact says which earlier figure it's with" {
+  earlier = [Figure { position: point(700.0, 200.0) }, Figure { position: point(424.0, 200.0) }]
+  found = touches(Figure { position: point(400.0, 200.0) }, solids([], earlier))
+  expect found.has((:chest, :figure(1, :chest)))
+}
