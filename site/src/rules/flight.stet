@@ -1,0 +1,91 @@
+// A thrown mannequin, from the dresser's hand until it comes to rest. Its joints lock two seconds
+// after it first touches anything. If it's off balance then, it topples as a statue would.
+import ../physics/linear { Column, across, down, turn }
+import ../physics/motion { Joints, Motion, tick_seconds, ticks_per_second }
+import ./body { Part }
+import ./figure { Figure }
+import ./geometry { point }
+import ./room { Solid }
+
+const ticks_to_lock = 2 * ticks_per_second
+
+// A locked figure is at rest once it has kept still for this long.
+const ticks_to_settle = ticks_per_second / 8
+
+// One that's wedged may tremble forever, so the wait for that has an end.
+const longest_landing = 6 * ticks_per_second
+
+// `landed_for` counts the ticks since the first contact, and is none until then.
+pub type Flight {
+  pub readonly figure: Figure,
+  pub readonly landed_for: Int? = none,
+  speeds: Column,
+  still_for: Int = 0,
+}
+
+pub fn Flight.new(figure: Figure, speeds: Column) -> Flight {
+  claim result.landed_for is none
+
+  Flight { figure, speeds }
+}
+
+pub fn Flight.is_locked(self) -> Bool {
+  claim result == (@landed_for is some(ticks) and ticks >= 2 * ticks_per_second)
+
+  (@landed_for else 0) >= ticks_to_lock
+}
+
+pub fn Flight.is_at_rest(self) -> Bool {
+  claim if result { @is_locked() }
+
+  @is_locked() and (@still_for >= ticks_to_settle or (@landed_for else 0) >= longest_landing)
+}
+
+// How far the joints are on their way to locking, from 0 to 1.
+pub fn Flight.stiffness(self) -> F64 { min(F64(@landed_for else 0) / F64(ticks_to_lock), 1.0) }
+
+// Moves on by one tick, and returns how hard the mannequin was knocked.
+pub fn Flight.tick(edit self, solids: [Solid]) -> ignorable F64 {
+  // A locked figure stays locked, and none of its joints moves.
+  claim if old @is_locked() {
+    @is_locked() and identical(@figure.posture, old @figure.posture)
+  }
+
+  // The count starts at the first knock, and no later one starts it again.
+  claim match old @landed_for {
+    some(ticks) => @landed_for is some(now) and now == ticks + 1
+    none => if result > 0.0 { @landed_for == some(0) } else { @landed_for is none }
+  }
+
+  Motion { speeds, knock } = motion.next(@figure, @speeds, @joints(), solids)
+  @speeds = speeds
+  carry(edit @figure, speeds)
+  if not @is_locked() { flex(edit @figure, speeds) }
+
+  @still_for = if @is_locked() and is_still(speeds) { @still_for + 1 } else { 0 }
+  if @landed_for is some(ticks) { @landed_for = ticks + 1 } else if knock > 0.0 { @landed_for = 0 }
+  knock
+}
+
+// The joints thicken as the lock comes on, so it catches a figure halfway through its slump.
+fn Flight.joints(self) -> Joints {
+  if @is_locked() { :locked } else { :loose(0.03 + 5.0 * @stiffness().powi(2)) }
+}
+
+fn is_still(speeds: Column) -> Bool {
+  speeds[across].hypot(speeds[down]) < 4.0 and speeds[turn(:hips)].abs() < 0.05
+}
+
+// Moves and turns the whole figure, by one tick's worth.
+pub fn carry(edit figure: Figure, speeds: Column) {
+  figure.position += point(speeds[across], speeds[down]) * tick_seconds
+  figure.tilt += (speeds[turn(:hips)] * tick_seconds).to_degrees()
+}
+
+// Bends each joint, by one tick's worth.
+pub fn flex(edit figure: Figure, speeds: Column) {
+  for part in Part.all {
+    change = figure.sense(part) * (speeds[turn(part)] * tick_seconds).to_degrees()
+    figure.posture.bend_to(part, figure.posture.bend(part) + change)
+  }
+}

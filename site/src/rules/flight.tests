@@ -1,0 +1,42 @@
+import ../physics/linear { zeros }
+import ./body { Posture }
+import ./room { Prop, floor_y }
+
+fn dropped(height: F64, tilt: F64) -> Flight {
+  posture = Posture.of([(:near_thigh, 40.0), (:near_shin, 30.0)])
+  Flight(Figure { position: point(500.0, floor_y - height), tilt, posture }, zeros)
+}
+
+test "the joints are loose for two seconds after the first contact, and no longer" {
+  solids = room.solids([], [])
+  var flight = dropped(189.5, 0.0), fall = 0
+  while flight.tick(solids) == 0.0 { fall += 1 }
+
+  // At 800 cm/s², a meter's fall takes half a second.
+  expect 88 <= fall <= 90
+
+  on_landing = flight.figure.posture
+  for _ in 0..360 {
+    expect not flight.is_locked()
+    flight.tick(solids)
+  }
+
+  expect flight.is_locked() and flight.figure.posture != on_landing
+}
+
+test "a figure that locks in the air falls to the floor in the same posture" {
+  solids = room.solids([], [])
+  start = Flight { ..dropped(300.0, 50.0), landed_for: ticks_to_lock }
+  var flight = copy start
+  while not flight.is_at_rest() { flight.tick(solids) }
+  expect flight.figure.posture == start.figure.posture
+  expect floor_y - 40.0 < flight.figure.position.y < floor_y
+}
+
+test "furniture holds a figure up" {
+  solids = room.solids([Prop { kind: :chaise, x: 500.0 }], [])
+  var flight = dropped(250.0, 90.0)
+  while not flight.is_at_rest() { flight.tick(solids) }
+  expect flight.figure.position.y < floor_y - 50.0
+  expect room.contacts(flight.figure.limbs(), solids, -1.0).is_empty()
+}
