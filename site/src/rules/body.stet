@@ -22,7 +22,7 @@ pub table Joint | low: F64 | high: F64 | rest: F64 | sense: F64 {
   fixed         | 0.0      | 0.0       | 0.0       | 1.0
   waist         | -25.0    | 50.0      | 0.0       | 1.0
   neck          | -40.0    | 45.0      | 0.0       | 1.0
-  shoulder      | -60.0    | 175.0     | 180.0     | -1.0
+  shoulder      | -60.0    | 185.0     | 180.0     | -1.0
   elbow         | 0.0      | 145.0     | 0.0       | -1.0
   wrist         | -60.0    | 60.0      | 0.0       | -1.0
   hip           | -25.0    | 125.0     | 180.0     | -1.0

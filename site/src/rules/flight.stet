@@ -69,7 +69,7 @@ pub fn Flight.tick(edit self, solids: [Solid]) -> ignorable F64 {
 
 // The joints thicken as the lock comes on, so it catches a figure halfway through its slump.
 fn Flight.joints(self) -> Joints {
-  if @is_locked() { :locked } else { :loose(0.03 + 5.0 * @stiffness().powi(2)) }
+  if @is_locked() { :locked } else { :loose(0.03 + 8.0 * @stiffness()) }
 }
 
 fn is_still(speeds: Column) -> Bool {

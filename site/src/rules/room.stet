@@ -69,7 +69,8 @@ fn wall(x: F64) -> Solid {
 }
 
 pub fn solids(props: [Prop], figures: [Figure]) -> List<Solid> {
-  var all: List<Solid> = [floor, wall(-thick), wall(glass_right + thick)]
+  // The stockroom's wall is out of sight, so a mannequin that's swinging doesn't start inside it.
+  var all: List<Solid> = [floor, wall(-150.0 - thick), wall(glass_right + thick)]
   for prop in props {
     base = point(prop.x, floor_y)
     for rod in prop.kind.rods() {
