@@ -1,0 +1,65 @@
+// The tests that poses are made of. Each looks at one angle, one height or one kind of contact.
+import ./body { Bone }
+import ./measures { Measure, Placed }
+import ./room { Furniture, Owner }
+
+pub type Region = seat | trunk | upper_body | knees | feet | anywhere
+
+table covers(region: Region, bone: Bone) -> Bool {
+  :seat       | :hips or :thigh => true
+  :trunk      | :hips or :chest => true
+  :upper_body | :head or :chest or :upper_arm or :forearm or :hand => true
+  :knees      | :shin           => true
+  :feet       | :foot           => true
+  :anywhere   | _               => true
+  _           | _               => false
+}
+
+pub type Surface = floor | friend | furniture | prop(Furniture)
+
+fn Surface.includes(self, owner: Owner) -> Bool {
+  match self {
+    :floor => owner is :floor
+    :friend => owner is :figure(_, _)
+    :furniture => owner is :prop(_)
+    :prop(kind) => owner == :prop(kind)
+  }
+}
+
+pub type Test =
+  | at_least(Measure, Int)
+  | at_most(Measure, Int)
+  | between(Measure, Int, Int)
+  | touches(Region, Surface)
+  | avoids(Region, Surface)
+
+// `wish` says in the manager's words what `test` looks for.
+pub data Condition { wish: Text, test: Test }
+
+pub fn Condition.new(wish: Str, test: Test) -> Condition { Condition { wish, test } }
+
+pub fn Condition.is_met(self, placed: Placed) -> Bool {
+  match @test {
+    :at_least(measure, low) => placed.measure(measure) >= low
+    :at_most(measure, high) => placed.measure(measure) <= high
+    :between(measure, low, high) => low <= placed.measure(measure) <= high
+    :touches(region, surface) => is_touching(placed, region, surface)
+    :avoids(region, surface) => not is_touching(placed, region, surface)
+  }
+}
+
+fn is_touching(placed: Placed, region: Region, surface: Surface) -> Bool {
+  placed.touches.any(touch => covers(region, touch.part.bone) and surface.includes(touch.owner))
+}
+
+// The wish, with what was measured and what would have done.
+pub fn Condition.shortfall(self, placed: Placed) -> Text {
+  (measure, needed) = match @test {
+    :at_least(it, low) => (it, "{low}{it.unit} or more")
+    :at_most(it, high) => (it, "{high}{it.unit} or less")
+    :between(it, low, high) => (it, "{low} to {high}{it.unit}")
+    :touches(_, _) | :avoids(_, _) => return @wish
+  }
+
+  "{@wish} ({placed.measure(measure)}{measure.unit}{measure.tail}, needs {needed})"
+}

@@ -1,0 +1,64 @@
+// What can be seen of a mannequin that has come to rest: its angles, and what it's touching.
+import ./body { Part }
+import ./figure { Figure }
+import ./room { Owner, Solid }
+
+// Parts this close to something look as if they're on it.
+const touching_cm = 2.5
+
+pub data Touch { part: Part, owner: Owner }
+
+pub data Placed { figure: Figure, touches: List<Touch> }
+
+pub fn Placed.new(figure: Figure, solids: [Solid]) -> Placed {
+  claim identical(result.figure, figure)
+
+  contacts = room.contacts(figure.limbs(), solids, touching_cm)
+  Placed { figure, touches: contacts.map(it => Touch { part: it.part, owner: it.owner }) }
+}
+
+// A number is reported with its measure's `unit`, and `tail` after that.
+pub table Measure  | unit: Str | tail: Str {
+  lean             | "°"       | " from upright"
+  chest_to_ceiling | "°"       | " from facing the ceiling"
+  hip_bend         | "°"       | " at the hip"
+  knee_bend        | "°"       | " at the knee"
+  arm_lift         | "°"       | " at the shoulder"
+  hand_height      | " cm"     | " above the shoulder"
+  foot_height      | " cm"     | " above the hips"
+  hip_height       | " cm"     | " off the floor"
+}
+
+// It's rounded before it's judged, so the number that a player is shown is the one that counted.
+pub fn Placed.measure(self, measure: Measure) -> Int {
+  (figure, posture) = (@figure, @figure.posture)
+  (upper_arm, hand) = higher_arm(figure)
+  exact = match measure {
+    :lean => from_upright(spine_heading(figure))
+    :chest_to_ceiling => from_upright(spine_heading(figure) + 90.0 * figure.facing.sign)
+    :hip_bend => max(posture.bend(:near_thigh), posture.bend(:far_thigh))
+    :knee_bend => max(posture.bend(:near_shin), posture.bend(:far_shin))
+    :arm_lift => posture.bend(upper_arm)
+    :hand_height => figure.limb(upper_arm).pivot.y - level(figure, hand)
+    :foot_height => figure.position.y - min(level(figure, :near_foot), level(figure, :far_foot))
+    :hip_height => room.floor_y - figure.position.y
+  }
+
+  exact.round().to_int_clamped()
+}
+
+fn level(figure: Figure, part: Part) -> F64 { figure.limb(part).rod.middle().y }
+
+// The upper arm and the hand on the side whose hand is higher.
+fn higher_arm(figure: Figure) -> (Part, Part) {
+  is_near = level(figure, :near_hand) <= level(figure, :far_hand)
+  if is_near { (:near_upper_arm, :near_hand) } else { (:far_upper_arm, :far_hand) }
+}
+
+// The heading of the line from the hips to the neck.
+fn spine_heading(figure: Figure) -> F64 {
+  spine = figure.limb(:head).pivot - figure.position
+  spine.x.atan2(-spine.y).to_degrees()
+}
+
+fn from_upright(heading: F64) -> F64 { ((heading + 180.0).floor_mod(360.0) - 180.0).abs() }
