@@ -14,17 +14,8 @@ pub fn leverage(limbs: [Limb], part: Part, at: Point, direction: Point) -> Colum
   var column = zeros
   column[across] = direction.x
   column[down] = direction.y
-  for_each_link(part, link => column[turn(link)] = (at - limbs[Int(link)].pivot).cross(direction))
+  part.for_each_link(link => column[turn(link)] = (at - limbs[Int(link)].pivot).cross(direction))
   column
-}
-
-// Visits `part`, and each part from there to the hips.
-fn for_each_link(part: Part, visit: fn(Part)) {
-  var next: Part? = part
-  while next is some(link) {
-    visit(link)
-    next = link.parent
-  }
 }
 
 // The matrix that turns speeds into momenta.
@@ -36,7 +27,7 @@ pub fn masses(limbs: [Limb]) -> Matrix {
     matrix.add_outer_product(leverage(limbs, part, middle, point(0.0, 1.0)), bone.mass)
 
     var spin = zeros
-    for_each_link(part, link => spin[turn(link)] = 1.0)
+    part.for_each_link(link => spin[turn(link)] = 1.0)
     length = bone.end - bone.start + 2.0 * bone.radius
     matrix.add_outer_product(spin, bone.mass * (length.powi(2) / 12.0 + bone.radius.powi(2) / 4.0))
   }
@@ -52,7 +43,7 @@ pub fn forces(limbs: [Limb], speeds: Column) -> Column {
     spins.push(parent_spin + speeds[turn(limb.part)])
 
     var pull = point(0.0, gravity), outer = limb.rod.middle()
-    for_each_link(limb.part, link => {
+    limb.part.for_each_link(link => {
       pivot = limbs[Int(link)].pivot
       pull += (outer - pivot) * spins[Int(link)].powi(2)
       outer = pivot

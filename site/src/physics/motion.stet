@@ -1,5 +1,5 @@
 // One tick of a mannequin's motion. This only proposes speeds, and never changes a figure.
-import ../rules/body { Joint, Part }
+import ../rules/body { Joint, Part, Posture }
 import ../rules/figure { Figure, Limb }
 import ../rules/room { Contact, Solid }
 import ./dynamics { leverage }
@@ -17,7 +17,8 @@ const nearby_degrees = 12.0
 const fastest_turn = 25.0
 
 // `drag` is how thickly loose joints turn. At 1, an outstretched arm sinks by a radian a second.
-pub type Joints = loose(drag: F64) | locked
+// A mannequin is strung with weak elastic, which draws it toward `slack`.
+pub type Joints = loose(drag: F64, slack: Posture) | locked
 
 // Heavier limbs have tighter joints.
 table tightness(joint: Joint) -> F64 {
@@ -51,12 +52,16 @@ pub fn next(
   var constraints = contacts.flat_map(contact => against(limbs, contact))
   from_solids = constraints.size
   constraints.extend(grip)
-  if joints is :loose(drag) {
+  if joints is :loose(drag, slack) {
     constraints.append(joint_stops(figure))
 
-    // Counting drag as extra mass keeps it stable, however thick it gets.
     for part in Part.all {
-      masses.rows[turn(part)][turn(part)] += drag * tightness(part.joint()) * tick_seconds
+      strength = tightness(part.joint()) * tick_seconds
+      stretch = (slack.bend(part) - figure.posture.bend(part)).to_radians()
+      momenta[turn(part)] += strength * stretch * figure.sense(part)
+
+      // Counting drag as extra mass keeps it stable, however thick it gets.
+      masses.rows[turn(part)][turn(part)] += strength * drag
     }
   }
 
@@ -87,13 +92,13 @@ fn joint_stops(figure: Figure) -> List<Constraint> {
   for part in Part.all {
     if part == :hips { continue }
     (joint, bend) = (part.joint(), figure.posture.bend(part))
-    for (slack, away) in [(bend - joint.low, 1.0), (joint.high - bend, -1.0)] {
-      if slack > nearby_degrees { continue }
+    for (leeway, away) in [(bend - joint.low, 1.0), (joint.high - bend, -1.0)] {
+      if leeway > nearby_degrees { continue }
       var direction = zeros
       direction[turn(part)] = away * figure.sense(part)
       stops.push(Constraint {
         direction,
-        target: -slack.to_radians() / tick_seconds,
+        target: -leeway.to_radians() / tick_seconds,
         effect: :pushes,
       })
     }

@@ -15,7 +15,7 @@ pub fn within_window(target: Point) -> Point {
 
 // A lob that comes down through `target`. A longer throw goes higher.
 pub fn Arc.new(start: Point, target: Point) -> Arc {
-  peak = min(start.y, target.y) - 10.0 - 0.14 * (target.x - start.x).abs()
+  peak = min(start.y, target.y) - 10.0 - 0.2 * (target.x - start.x).abs()
   rising = seconds_to_fall(start.y - peak)
   seconds = rising + seconds_to_fall(target.y - peak)
   velocity = point((target.x - start.x) / seconds, -gravity * rising)

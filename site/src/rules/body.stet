@@ -55,6 +55,15 @@ pub const part_count = 15
 // The joint that holds this part to its parent.
 pub fn Part.joint(self) -> Joint { @bone.joint }
 
+// Visits this part, and each part from here to the hips.
+pub fn Part.for_each_link(self, visit: fn(Part)) {
+  var next: Part? = self
+  while next is some(link) {
+    visit(link)
+    next = link.parent
+  }
+}
+
 // The bend of each part's joint. This is all that the page knows of a mannequin's shape, so the
 // claim holds for whatever is simulated, drawn or judged.
 pub type Posture { bends: [F64; part_count] }

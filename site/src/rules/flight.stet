@@ -2,7 +2,7 @@
 // after it first touches anything. If it's off balance then, it topples as a statue would.
 import ../physics/linear { Column, across, down, turn }
 import ../physics/motion { Joints, Motion, tick_seconds, ticks_per_second }
-import ./body { Part }
+import ./body { Part, Posture }
 import ./figure { Figure }
 import ./geometry { point }
 import ./room { Solid }
@@ -20,13 +20,14 @@ pub type Flight {
   pub readonly figure: Figure,
   pub readonly landed_for: Int? = none,
   speeds: Column,
+  slack: Posture,
   still_for: Int = 0,
 }
 
-pub fn Flight.new(figure: Figure, speeds: Column) -> Flight {
+pub fn Flight.new(figure: Figure, speeds: Column, slack: Posture) -> Flight {
   claim result.landed_for is none
 
-  Flight { figure, speeds }
+  Flight { figure, speeds, slack }
 }
 
 pub fn Flight.is_locked(self) -> Bool {
@@ -69,7 +70,7 @@ pub fn Flight.tick(edit self, solids: [Solid]) -> ignorable F64 {
 
 // The joints thicken as the lock comes on, so it catches a figure halfway through its slump.
 fn Flight.joints(self) -> Joints {
-  if @is_locked() { :locked } else { :loose(0.03 + 8.0 * @stiffness()) }
+  if @is_locked() { :locked } else { :loose(0.12 + 8.0 * @stiffness(), @slack) }
 }
 
 fn is_still(speeds: Column) -> Bool {

@@ -4,7 +4,7 @@ import ./room { Prop, floor_y }
 
 fn dropped(height: F64, tilt: F64) -> Flight {
   posture = Posture.of([(:near_thigh, 40.0), (:near_shin, 30.0)])
-  Flight(Figure { position: point(500.0, floor_y - height), tilt, posture }, zeros)
+  Flight(Figure { position: point(500.0, floor_y - height), tilt, posture }, zeros, posture)
 }
 
 test "the joints are loose for two seconds after the first contact, and no longer" {

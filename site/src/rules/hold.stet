@@ -1,7 +1,7 @@
 // A mannequin that dangles from the dresser's hand. The limb that it hangs by decides which way up
 // it flies, and so most of how it lands.
 import ../physics/dynamics { leverage }
-import ../physics/linear { Column, across, add_scaled, down, freedoms, zeros }
+import ../physics/linear { Column, across, add_scaled, down, freedoms, rigid_freedoms, zeros }
 import ../physics/motion { tick_seconds }
 import ../physics/solver { Constraint }
 import ./arc { Arc }
@@ -15,7 +15,12 @@ import ./room { floor_y }
 pub const hand = point(125.0, 225.0)
 
 // The share of a throw's push that goes through the held limb alone, so that the rest trails it.
-const yank = 0.015
+const yank = 0.04
+
+const relaxed = Posture.of([
+  (:near_upper_arm, 15.0), (:near_forearm, 55.0), (:far_upper_arm, -20.0), (:far_forearm, 40.0),
+  (:near_thigh, 68.0), (:near_shin, 50.0), (:far_thigh, 48.0), (:far_shin, 22.0), (:chest, -20.0),
+])
 
 // The next mannequin, as it waits in the stockroom. Its limbs are spread so each is easy to grab.
 pub fn waiting(facing: Facing) -> Figure {
@@ -34,7 +39,8 @@ pub fn Hold.new(figure: Figure, grip: Part) -> Hold { Hold { figure, grip } }
 pub fn Hold.grip_point(self) -> Point { @figure.limb(@grip).rod.middle() }
 
 pub fn Hold.tick(edit self) {
-  @speeds = motion.next(@figure, @speeds, :loose(0.03), [room.floor], grip: @pull()).speeds
+  @speeds =
+    motion.next(@figure, @speeds, :loose(0.06, @figure.posture), [room.floor], grip: @pull()).speeds
 
   // The dresser steadies the swing, so that a patient throw can be repeated.
   for edit speed in @speeds { speed *= 1.0 - 7.0 * tick_seconds }
@@ -60,13 +66,36 @@ pub fn Hold.arc_to(self, target: Point) -> Arc {
 }
 
 pub fn Hold.throw_at(self, target: Point) -> Flight {
-  (limbs, velocity) = (@figure.limbs(), @arc_to(target).velocity)
-  push = leverage(limbs, @grip, @grip_point(), velocity * total_mass)
+  velocity = @arc_to(target).velocity
   var speeds = @speeds
-  add_scaled(edit speeds, dynamics.masses(limbs).inverse(freedoms).times(push), yank)
+  add_scaled(edit speeds, @flailing(velocity), yank)
+
+  // A hand or a foot would crack like a whip, too fast to simulate without straying from the arc.
+  for edit speed in speeds[rigid_freedoms..] { speed = speed.clamp(-9.0, 9.0) }
 
   shortfall = velocity - dynamics.velocity(@figure, speeds)
   speeds[across] += shortfall.x
   speeds[down] += shortfall.y
-  Flight(@figure, speeds)
+  Flight(@figure, speeds, @flying_posture())
+}
+
+// How the limbs would flail if the whole throw went through the held one. The tumble that it would
+// also cause is left out, so that a mannequin lands the way up that it hung.
+fn Hold.flailing(self, velocity: Point) -> Column {
+  limbs = @figure.limbs()
+  masses = dynamics.masses(limbs)
+  push = leverage(limbs, @grip, @grip_point(), velocity * total_mass)
+  var speeds = masses.inverse(freedoms).times(push)
+  add_scaled(edit speeds, masses.inverse(rigid_freedoms).times(push), -1.0)
+  speeds
+}
+
+// The limb that was held stays stretched out, and the others relax.
+fn Hold.flying_posture(self) -> Posture {
+  var posture = relaxed
+  @grip.for_each_link(link => if link.bone is not :chest | :head {
+    posture.bend_to(link, @figure.posture.bend(link))
+  })
+
+  posture
 }

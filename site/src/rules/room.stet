@@ -15,7 +15,6 @@ pub table Furniture | noun: Str {
   ladder            | "ladder"
   plinth            | "plinth"
   bath              | "bath"
-  swing             | "swing"
   moon              | "moon"
 }
 
@@ -36,11 +35,11 @@ pub fn Furniture.rods(self) -> List<Rod> {
       bar(-62, -38, -32, -38, 4),
       bar(-48, -76, -18, -76, 4),
       bar(-34, -114, -4, -114, 4),
-      bar(-20, -152, 32, -152, 4),
+      bar(-20, -152, 36, -152, 4),
+      bar(38, -152, 46, -215, 3),
     ]
     :plinth => [bar(-28, -82, 28, -82, 8), bar(-28, -82, -28, 0, 8), bar(28, -82, 28, 0, 8)]
     :bath => [bar(-72, -56, -52, -16, 5), bar(-52, -16, 50, -16, 5), bar(50, -16, 78, -70, 5)]
-    :swing => [bar(-26, -140, 26, -140, 5)]
     :moon => [
       bar(-58, -192, -24, -172, 5),
       bar(-24, -168, 14, -167, 9),
