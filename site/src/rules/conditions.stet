@@ -1,17 +1,15 @@
 // The tests that poses are made of. Each looks at one angle, one height or one kind of contact.
 import ./body { Bone }
-import ./measures { Measure, Placed }
+import ./measures { Measure, Placed, Touch }
 import ./room { Furniture, Owner }
 
-pub type Region = seat | trunk | upper_body | knees | feet | anywhere
+pub type Region = seat | trunk | upper_body | feet
 
 table covers(region: Region, bone: Bone) -> Bool {
   :seat       | :hips or :thigh => true
   :trunk      | :hips or :chest => true
   :upper_body | :head or :chest or :upper_arm or :forearm or :hand => true
-  :knees      | :shin           => true
   :feet       | :foot           => true
-  :anywhere   | _               => true
   _           | _               => false
 }
 
@@ -31,7 +29,7 @@ pub type Test =
   | at_most(Measure, Int)
   | between(Measure, Int, Int)
   | touches(Region, Surface)
-  | avoids(Region, Surface)
+  | rests_on(Region, Surface)
 
 // `wish` says in the manager's words what `test` looks for.
 pub data Condition { wish: Text, test: Test }
@@ -43,13 +41,14 @@ pub fn Condition.is_met(self, placed: Placed) -> Bool {
     :at_least(measure, low) => placed.measure(measure) >= low
     :at_most(measure, high) => placed.measure(measure) <= high
     :between(measure, low, high) => low <= placed.measure(measure) <= high
-    :touches(region, surface) => is_touching(placed, region, surface)
-    :avoids(region, surface) => not is_touching(placed, region, surface)
+    :touches(region, surface) => placed.touches.any(it => joins(it, region, surface))
+    :rests_on(region, surface) =>
+      placed.touches.any(it => it.is_beneath and joins(it, region, surface))
   }
 }
 
-fn is_touching(placed: Placed, region: Region, surface: Surface) -> Bool {
-  placed.touches.any(touch => covers(region, touch.part.bone) and surface.includes(touch.owner))
+fn joins(touch: Touch, region: Region, surface: Surface) -> Bool {
+  covers(region, touch.part.bone) and surface.includes(touch.owner)
 }
 
 // The wish, with what was measured and what would have done.
@@ -58,7 +57,7 @@ pub fn Condition.shortfall(self, placed: Placed) -> Text {
     :at_least(it, low) => (it, "{low}{it.unit} or more")
     :at_most(it, high) => (it, "{high}{it.unit} or less")
     :between(it, low, high) => (it, "{low} to {high}{it.unit}")
-    :touches(_, _) | :avoids(_, _) => return @wish
+    :touches(_, _) | :rests_on(_, _) => return @wish
   }
 
   "{@wish} ({placed.measure(measure)}{measure.unit}{measure.tail}, needs {needed})"

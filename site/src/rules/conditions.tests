@@ -21,13 +21,17 @@ test "a limit itself is allowed, and the next degree isn't" {
   expect slanted.shortfall(tilted(9.0)) == "slanted (9° from upright, needs 10 to 60°)"
 }
 
-test "one touch has to be both the right part and the right surface" {
+test "one touch has to be the right part, the right surface and the right way up" {
   placed = tilted(0.0, touches: [
-    Touch { part: :hips, owner: :floor },
-    Touch { part: :head, owner: :prop(:chair) },
+    Touch { part: :hips, owner: :floor, is_beneath: true },
+    Touch { part: :head, owner: :prop(:chair), is_beneath: false },
   ])
-  expect is_touching(placed, :seat, :floor) and is_touching(placed, :upper_body, :furniture)
-  expect not is_touching(placed, :seat, :prop(:chair))
-  expect not is_touching(placed, :anywhere, :prop(:ladder))
-  expect not is_touching(placed, :anywhere, :friend)
+  expect passes(placed, :rests_on(:seat, :floor))
+  expect passes(placed, :touches(:upper_body, :furniture))
+  expect not passes(placed, :rests_on(:upper_body, :furniture))
+  expect not passes(placed, :touches(:seat, :prop(:chair)))
+  expect not passes(placed, :touches(:upper_body, :prop(:ladder)))
+  expect not passes(placed, :touches(:upper_body, :friend))
 }
+
+fn passes(placed: Placed, test: Test) -> Bool { Condition("", test).is_met(placed) }

@@ -6,7 +6,8 @@ import ./room { Owner, Solid }
 // Parts this close to something look as if they're on it.
 const touching_cm = 2.5
 
-pub data Touch { part: Part, owner: Owner }
+// `is_beneath` is true if the thing touched is under the part, and not beside it or above it.
+pub data Touch { part: Part, owner: Owner, is_beneath: Bool }
 
 pub data Placed { figure: Figure, touches: List<Touch> }
 
@@ -14,7 +15,9 @@ pub fn Placed.new(figure: Figure, solids: [Solid]) -> Placed {
   claim identical(result.figure, figure)
 
   contacts = room.contacts(figure.limbs(), solids, touching_cm)
-  Placed { figure, touches: contacts.map(it => Touch { part: it.part, owner: it.owner }) }
+  touches =
+    contacts.map(it => Touch { part: it.part, owner: it.owner, is_beneath: it.normal.y < -0.4 })
+  Placed { figure, touches }
 }
 
 // A number is reported with its measure's `unit`, and `tail` after that.
@@ -26,6 +29,7 @@ pub table Measure  | unit: Str | tail: Str {
   arm_lift         | "°"       | " at the shoulder"
   hand_height      | " cm"     | " above the shoulder"
   foot_height      | " cm"     | " above the hips"
+  knee_height      | " cm"     | " off the floor"
   hip_height       | " cm"     | " off the floor"
 }
 
@@ -33,14 +37,17 @@ pub table Measure  | unit: Str | tail: Str {
 pub fn Placed.measure(self, measure: Measure) -> Int {
   (figure, posture) = (@figure, @figure.posture)
   (upper_arm, hand) = higher_arm(figure)
+  (shin, foot) = higher_leg(figure)
   exact = match measure {
     :lean => from_upright(spine_heading(figure))
     :chest_to_ceiling => from_upright(spine_heading(figure) + 90.0 * figure.facing.sign)
     :hip_bend => max(posture.bend(:near_thigh), posture.bend(:far_thigh))
-    :knee_bend => max(posture.bend(:near_shin), posture.bend(:far_shin))
+    :knee_bend => posture.bend(shin)
     :arm_lift => posture.bend(upper_arm)
     :hand_height => figure.limb(upper_arm).pivot.y - level(figure, hand)
-    :foot_height => figure.position.y - min(level(figure, :near_foot), level(figure, :far_foot))
+    :foot_height => figure.position.y - level(figure, foot)
+    :knee_height =>
+      room.floor_y - max(figure.limb(:near_shin).pivot.y, figure.limb(:far_shin).pivot.y)
     :hip_height => room.floor_y - figure.position.y
   }
 
@@ -53,6 +60,12 @@ fn level(figure: Figure, part: Part) -> F64 { figure.limb(part).rod.middle().y }
 fn higher_arm(figure: Figure) -> (Part, Part) {
   is_near = level(figure, :near_hand) <= level(figure, :far_hand)
   if is_near { (:near_upper_arm, :near_hand) } else { (:far_upper_arm, :far_hand) }
+}
+
+// The shin and the foot on the side whose foot is higher.
+fn higher_leg(figure: Figure) -> (Part, Part) {
+  is_near = level(figure, :near_foot) <= level(figure, :far_foot)
+  if is_near { (:near_shin, :near_foot) } else { (:far_shin, :far_foot) }
 }
 
 // The heading of the line from the hips to the neck.

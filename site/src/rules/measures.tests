@@ -26,11 +26,11 @@ test "the arm that's measured is the one whose hand is higher" {
   expect placed.measure(:hand_height) is 31 | 32
 }
 
-test "the leg that's measured is the one that does most" {
+test "the leg that's measured is the one whose foot is higher" {
   placed = posed(0.0, :right, [(:far_thigh, 120.0), (:far_foot, 60.0), (:near_shin, 50.0)])
-  expect placed.measure(:hip_bend) == 120 and placed.measure(:knee_bend) == 50
+  expect placed.measure(:hip_bend) == 120 and placed.measure(:knee_bend) == 0
 
   // The leg rises 85 sin 30°, and half the foot 7.5 sin 60° more.
   expect placed.measure(:foot_height) == 49
-  expect placed.measure(:hip_height) == 120
+  expect placed.measure(:hip_height) == 120 and placed.measure(:knee_height) == 77
 }

@@ -1,0 +1,97 @@
+// The poses that the page knows. A figure is in a pose when it meets all of that pose's conditions.
+import ./conditions { Condition, Surface }
+import ./measures { Placed }
+import ./room { Furniture }
+
+// A figure can be in several poses at once. The more striking ones come first.
+pub table Pose | label: Str {
+  headstand    | "upside down"
+  lap          | "sitting on a friend"
+  waving       | "waving"
+  leaning      | "leaning on a friend"
+  kicking      | "high-kicking"
+  kneeling     | "kneeling"
+  bowing       | "bowing"
+  sitting      | "sitting"
+  lounging     | "lounging"
+  draped       | "draped"
+  fainted      | "fainting"
+  picnicking   | "sitting on the floor"
+  crawling     | "crawling"
+  face_down    | "face down"
+}
+
+const upright = Condition("back upright", :at_most(:lean, 50))
+const hips_bent = Condition("hips bent", :at_least(:hip_bend, 40))
+const hips_lifted = Condition("hips lifted", :at_least(:hip_height, 20))
+const knee_down = Condition("a knee down", :at_most(:knee_height, 12))
+const chest_down = Condition("chest to the floor", :at_least(:chest_to_ceiling, 140))
+const foot_down = Condition("a foot on the floor", :rests_on(:feet, :floor))
+const on_floor = Condition("body on the floor", :rests_on(:trunk, :floor))
+
+// A pose that needs furniture takes any piece, unless `on` names one.
+pub fn Pose.conditions(self, on: Furniture? = none) -> List<Condition> {
+  (support, place) = match on {
+    some(kind) => (Surface.prop(kind), "the {kind.noun}")
+    none => (Surface.furniture, "furniture")
+  }
+
+  match self {
+    :headstand => [
+      Condition("head downward", :at_least(:lean, 125)),
+      Condition("a foot in the air", :at_least(:foot_height, 20)),
+    ]
+    :lap => [Condition("seat on a friend", :rests_on(:seat, :friend)), upright, hips_bent]
+    :waving => [
+      Condition("an arm lifted", :at_least(:arm_lift, 60)),
+      Condition("its hand held high", :at_least(:hand_height, 15)),
+      Condition("not lying down", :at_most(:lean, 70)),
+    ]
+    :leaning => [
+      Condition("head, chest or arm on a friend", :touches(:upper_body, :friend)),
+      Condition("back at a slant", :between(:lean, 10, 70)),
+      foot_down,
+    ]
+    :kicking => [
+      Condition("a foot kicked high", :at_least(:foot_height, 45)),
+      Condition("its leg nearly straight", :at_most(:knee_bend, 50)),
+      Condition("not upside down", :at_most(:lean, 124)),
+    ]
+    :kneeling => [knee_down, hips_lifted, upright]
+    :bowing => [foot_down, Condition("hips held high", :at_least(:hip_height, 55)), chest_down]
+    :sitting => [Condition("seat on {place}", :rests_on(:seat, support)), upright, hips_bent]
+    :lounging => [
+      Condition("body on {place}", :rests_on(:trunk, support)),
+      Condition("lying back", :at_most(:chest_to_ceiling, 45)),
+    ]
+    :draped => [Condition("body on {place}", :rests_on(:trunk, support)), chest_down]
+    :fainted => [on_floor, Condition("flat on the back", :at_most(:chest_to_ceiling, 30))]
+    :picnicking => [Condition("hips on the floor", :at_most(:hip_height, 19)), upright, hips_bent]
+    :crawling => [knee_down, hips_lifted, chest_down]
+    :face_down => [on_floor, chest_down]
+  }
+}
+
+pub type Verdict = met | near_miss(Condition) | far_off
+
+pub fn judge(wanted: [Condition], placed: Placed) -> Verdict {
+  claim (result is :met) == every condition in wanted { condition.is_met(placed) }
+  claim (result is :near_miss(_)) == (wanted.count(it => not it.is_met(placed)) == 1)
+
+  // A player is never told to mend something that's right, or that wasn't asked for.
+  claim if result is :near_miss(missing) { wanted.has(missing) and not missing.is_met(placed) }
+
+  match wanted.filter(it => not it.is_met(placed)) {
+    [] => :met
+    [only] => :near_miss(only)
+    else => :far_off
+  }
+}
+
+pub fn recognize(placed: Placed) -> List<Pose> {
+  claim every pose: Pose {
+    result.has(pose) == every condition in pose.conditions() { condition.is_met(placed) }
+  }
+
+  Pose.all.filter(pose => judge(pose.conditions(), placed) is :met)
+}

@@ -1,0 +1,40 @@
+import ./figure { Figure }
+import ./geometry { point }
+import ./sketches
+
+pub fn sketched(pose: Pose) -> Placed {
+  sketch = sketches.of(pose)
+  Placed(sketch.figure, room.solids(sketch.props, sketch.friends))
+}
+
+test "each sketch is in its own pose, and no other" {
+  pose = each(Pose.all)
+  expect recognize(sketched(pose)) == [pose]
+}
+
+test "a sitter who leans too far back is a near miss, and is told by how much" {
+  var placed = sketched(:sitting)
+  placed.figure.tilt = 51.0
+  expect judge(Pose.sitting.conditions(), placed) is :near_miss(missing)
+    and missing.shortfall(placed) == "back upright (51° from upright, needs 50° or less)"
+}
+
+test "the right angles aren't enough without the contact" {
+  hovering = Placed(sketches.of(:sitting).figure, room.solids([], []))
+  expect judge(Pose.sitting.conditions(), hovering) is :near_miss(missing)
+    and missing.wish == "seat on furniture"
+}
+
+test "sitting on the chair isn't sitting on the moon" {
+  expect judge(Pose.sitting.conditions(on: :chair), sketched(:sitting)) is :met
+  expect judge(Pose.sitting.conditions(on: :moon), sketched(:sitting)) is :near_miss(_)
+}
+
+test "sitting against the plinth isn't sitting on it" {
+  beside = Figure { ..sketches.of(:picnicking).figure, position: point(453.0, 489.0), tilt: 0.0 }
+  placed = Placed(beside, room.solids([room.Prop { kind: :plinth, x: 500.0 }], []))
+  expect placed.touches.any(it => it.part == :hips and it.owner == :prop(:plinth))
+  expect not recognize(placed).has(:sitting)
+}
+
+expect judge(Pose.sitting.conditions(), sketched(:face_down)) is :far_off
