@@ -16,19 +16,19 @@ const nearby_degrees = 12.0
 // A flicked wrist can spin faster than the ticks can follow, so turns have a top speed.
 const fastest_turn = 25.0
 
-// `drag` is how thickly loose joints turn. At 1, an outstretched arm sinks by a radian a second.
+// `drag` is how thickly loose joints turn. At 1, an outstretched arm sinks 30° a second.
 // A mannequin is strung with weak elastic, which draws it toward `slack`.
 pub type Joints = loose(drag: F64, slack: Posture) | locked
 
 // Heavier limbs have tighter joints.
 table tightness(joint: Joint) -> F64 {
   :fixed    => 0.0
-  :waist    => 700_000.0
-  :neck     => 60_000.0
-  :shoulder => 80_000.0
-  :elbow    => 25_000.0
+  :waist    => 1_600_000.0
+  :neck     => 120_000.0
+  :shoulder => 140_000.0
+  :elbow    => 45_000.0
   :wrist    => 4_000.0
-  :hip      => 250_000.0
+  :hip      => 400_000.0
   :knee     => 90_000.0
   :ankle    => 15_000.0
 }

@@ -19,7 +19,7 @@ const yank = 0.04
 
 const relaxed = Posture.of([
   (:near_upper_arm, 15.0), (:near_forearm, 55.0), (:far_upper_arm, -20.0), (:far_forearm, 40.0),
-  (:near_thigh, 68.0), (:near_shin, 50.0), (:far_thigh, 48.0), (:far_shin, 22.0), (:chest, -20.0),
+  (:near_thigh, 65.0), (:near_shin, 48.0), (:far_thigh, 42.0), (:far_shin, 20.0), (:chest, -20.0),
 ])
 
 // The next mannequin, as it waits in the stockroom. Its limbs are spread so each is easy to grab.
@@ -79,22 +79,22 @@ pub fn Hold.throw_at(self, target: Point) -> Flight {
   Flight(@figure, speeds, @flying_posture())
 }
 
-// How the limbs would flail if the whole throw went through the held one. The tumble that it would
-// also cause is left out, so that a mannequin lands the way up that it hung.
+// How the limbs would flail if the whole throw went through the held one. Much of the tumble that
+// it would also cause is taken out, so that a mannequin lands roughly the way up that it hung.
 fn Hold.flailing(self, velocity: Point) -> Column {
   limbs = @figure.limbs()
   masses = dynamics.masses(limbs)
   push = leverage(limbs, @grip, @grip_point(), velocity * total_mass)
   var speeds = masses.inverse(freedoms).times(push)
-  add_scaled(edit speeds, masses.inverse(rigid_freedoms).times(push), -1.0)
+  add_scaled(edit speeds, masses.inverse(rigid_freedoms).times(push), -0.55)
   speeds
 }
 
-// The limb that was held stays stretched out, and the others relax.
+// The limb that was held stays mostly stretched out, and the others relax.
 fn Hold.flying_posture(self) -> Posture {
   var posture = relaxed
   @grip.for_each_link(link => if link.bone is not :chest | :head {
-    posture.bend_to(link, @figure.posture.bend(link))
+    posture.bend_to(link, 0.7 * @figure.posture.bend(link) + 0.3 * relaxed.bend(link))
   })
 
   posture

@@ -22,6 +22,7 @@ pub table Pose | label: Str {
 }
 
 const upright = Condition("back upright", :at_most(:lean, 50))
+const right_way_up = Condition("not upside down", :at_most(:lean, 124))
 const hips_bent = Condition("hips bent", :at_least(:hip_bend, 40))
 const hips_lifted = Condition("hips lifted", :at_least(:hip_height, 20))
 const knee_down = Condition("a knee down", :at_most(:knee_height, 12))
@@ -44,8 +45,8 @@ pub fn Pose.conditions(self, on: Furniture? = none) -> List<Condition> {
     :lap => [Condition("seat on a friend", :rests_on(:seat, :friend)), upright, hips_bent]
     :waving => [
       Condition("an arm lifted", :at_least(:arm_lift, 60)),
-      Condition("its hand held high", :at_least(:hand_height, 15)),
-      Condition("not lying down", :at_most(:lean, 70)),
+      Condition("its hand held high", :at_least(:hand_height, 12)),
+      right_way_up,
     ]
     :leaning => [
       Condition("head, chest or arm on a friend", :touches(:upper_body, :friend)),
@@ -55,7 +56,7 @@ pub fn Pose.conditions(self, on: Furniture? = none) -> List<Condition> {
     :kicking => [
       Condition("a foot kicked high", :at_least(:foot_height, 45)),
       Condition("its leg nearly straight", :at_most(:knee_bend, 50)),
-      Condition("not upside down", :at_most(:lean, 124)),
+      right_way_up,
     ]
     :kneeling => [knee_down, hips_lifted, upright]
     :bowing => [foot_down, Condition("hips held high", :at_least(:hip_height, 55)), chest_down]

@@ -28,7 +28,7 @@ fn bar(x1: F64, y1: F64, x2: F64, y2: F64, radius: F64) -> Rod {
 // since a limb can pass beside them.
 pub fn Furniture.rods(self) -> List<Rod> {
   match self {
-    :chair => [bar(-22, -43, 26, -43, 5), bar(28, -43, 36, -104, 4)]
+    :chair => [bar(-24, -41, 26, -41, 5), bar(28, -41, 46, -116, 4)]
     :tea_table => [bar(-42, -72, 42, -72, 4)]
     :chaise => [bar(-75, -30, 55, -30, 12), bar(58, -32, 98, -72, 12)]
     :ladder => [
