@@ -1,0 +1,81 @@
+// The week's windows: what's in each, and what the manager asks for.
+import ./conditions { Condition }
+import ./poses { Pose }
+import ./room { Furniture, Prop }
+
+pub table Display | day: Str    | title: Str {
+  tea             | "Monday"    | "Afternoon Tea"
+  friends         | "Tuesday"   | "Old Friends"
+  decorating      | "Wednesday" | "Do It Yourself"
+  proposal        | "Thursday"  | "The Proposal"
+  spa             | "Friday"    | "A Day at the Spa"
+  circus          | "Saturday"  | "The Grand Circus"
+  after_hours     | "Sunday"    | "Dresser's Choice"
+}
+
+pub table memo(display: Display) -> Str {
+  :tea         => "Something calm and tasteful, please. And do carry them in this time."
+  :friends     => "Warmth. Affection. People who'd buy each other cardigans."
+  :decorating  => "Show how safe and easy it is to paint your own ceiling."
+  :proposal    => "We have four hundred rings to shift. I want passers-by in tears."
+  :spa         => "Total serenity. I keep hearing thuds from down there."
+  :circus      => "I know about the throwing. Sales are up. Give me everything."
+  :after_hours => "I'm not coming in. Do as you like, and open when you're ready."
+}
+
+pub data Role { key title: Text, pose: Pose, on: Furniture? = none }
+
+pub fn Role.conditions(self) -> List<Condition> { @pose.conditions(on: @on) }
+
+fn role(title: Str, pose: Pose, on: Furniture? = none) -> Role { Role { title, pose, on } }
+
+pub fn Display.roles(self) -> List<Role> {
+  match self {
+    :tea => [role("the hostess", :sitting), role("the late guest", :waving)]
+    :friends => [
+      role("the good listener", :sitting, on: :chair),
+      role("the old flame", :leaning),
+      role("the gooseberry", :waving),
+    ]
+    :decorating => [
+      role("the painter", :sitting, on: :ladder),
+      role("the foreman", :lounging),
+      role("the previous painter", :fainted),
+    ]
+    :proposal => [
+      role("the beloved", :sitting, on: :moon),
+      role("the suitor", :kneeling),
+      role("the mother", :fainted),
+    ]
+    :spa => [
+      role("the bather", :lounging, on: :bath),
+      role("the massage client", :draped, on: :chaise),
+      role("the aerobics teacher", :kicking),
+      role("the lifeguard", :waving),
+    ]
+    :circus => [
+      role("the aerialist", :lounging, on: :moon),
+      role("the acrobat", :headstand),
+      role("the clown", :lap),
+      role("the ringmaster", :bowing),
+    ]
+    :after_hours => []
+  }
+}
+
+fn prop(kind: Furniture, x: F64) -> Prop { Prop { kind, x } }
+
+pub fn Display.props(self) -> List<Prop> {
+  match self {
+    :tea => [prop(:chair, 620), prop(:tea_table, 770)]
+    :friends => [prop(:chair, 660), prop(:plinth, 810)]
+    :decorating => [prop(:chaise, 540), prop(:ladder, 790)]
+    :proposal => [prop(:plinth, 590), prop(:moon, 740)]
+    :spa => [prop(:bath, 520), prop(:chaise, 755)]
+    :circus => [prop(:chair, 440), prop(:moon, 600), prop(:ladder, 800)]
+    :after_hours => [prop(:chair, 370), prop(:bath, 590), prop(:moon, 620), prop(:ladder, 810)]
+  }
+}
+
+// With nothing asked for, there's no hurry either.
+pub fn Display.is_free_play(self) -> Bool { self == :after_hours }

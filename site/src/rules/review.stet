@@ -1,0 +1,85 @@
+// Checks a window against the manager's request.
+import ./casting
+import ./conditions { Condition }
+import ./displays { Role }
+import ./measures { Placed }
+import ./poses { judge }
+
+// For each role, the number of the figure that plays it.
+pub fn cast(roles: [Role], window: [Placed]) -> List<Int?> {
+  claim result.size == roles.size
+
+  // Whoever plays a role is in the window, and meets every one of its conditions.
+  claim every i, player in result {
+    if player is some(number) {
+      0 <= number < window.size
+        and every condition in roles[i].conditions() { condition.is_met(window[number]) }
+    }
+  }
+
+  // No mannequin has two roles.
+  claim every i, a in result {
+    every j, b in result { i == j or a is none or a != b }
+  }
+
+  casting.cast(roles.map(role => fitting(role, window)))
+}
+
+fn fitting(role: Role, window: [Placed]) -> List<Int> {
+  claim every number: Int {
+    result.has(number)
+      == (0 <= number < window.size and judge(role.conditions(), window[number]) is :met)
+  }
+
+  var numbers = List<Int>()
+  for number, placed in window {
+    if judge(role.conditions(), placed) is :met { numbers.push(number) }
+  }
+
+  numbers
+}
+
+// How a role is getting on. With `busy`, a figure would do if it weren't playing `other`.
+pub type Standing =
+  | filled(number: Int)
+  | near_miss(number: Int, missing: Condition)
+  | busy(number: Int, other: Role)
+  | vacant
+
+pub fn standings(roles: [Role], window: [Placed]) -> List<Standing> {
+  claim result.size == roles.size
+  claim every i, standing in result { standing.player() == cast(roles, window)[i] }
+
+  players = cast(roles, window)
+  List.filled_by(roles.size, i => match players[i] {
+    some(number) => Standing.filled(number)
+    none => why_vacant(roles[i], roles, players, window)
+  })
+}
+
+// The latest throw is looked at first, since that's the one that the player is wondering about.
+fn why_vacant(role: Role, roles: [Role], players: [Int?], window: [Placed]) -> Standing {
+  for number, placed in reverse window {
+    match (judge(role.conditions(), placed), players.find(some(number))) {
+      (:near_miss(missing), none) => return :near_miss(number, missing)
+      (:met, some(other)) => return :busy(number, roles[other])
+      else => continue
+    }
+  }
+
+  :vacant
+}
+
+pub fn Standing.player(self) -> Int? {
+  if self is :filled(number) { number } else { none }
+}
+
+pub type Stars = Int where 0 <= it <= 3
+
+pub fn stars(filled: Size, roles: Size, figures: Size) -> Stars {
+  if filled == roles {
+    return if figures == roles { 3 } else { 2 }
+  }
+
+  if filled * 2 >= roles { 1 } else { 0 }
+}

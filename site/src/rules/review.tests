@@ -1,0 +1,37 @@
+import ./displays { Display }
+import ./poses { sketched }
+
+const tea = Display.tea.roles()
+
+pub fn waving_sitter() -> Placed {
+  var placed = sketched(:sitting)
+  placed.figure.posture.bend_to(:near_upper_arm, 130.0)
+  placed
+}
+
+pub fn sloucher() -> Placed {
+  var placed = sketched(:sitting)
+  placed.figure.posture.bend_to(:near_thigh, 31.0)
+  placed.figure.posture.bend_to(:far_thigh, 10.0)
+  placed
+}
+
+expect standings(tea, []) == [:vacant, :vacant]
+
+test "a sitter who waves can't be both the hostess and her guest" {
+  expect standings(tea, [waving_sitter()]) == [:filled(0), :busy(0, tea[0])]
+}
+
+test "she becomes the guest once somebody else sits down" {
+  expect standings(tea, [waving_sitter(), sketched(:sitting)]) == [:filled(1), :filled(0)]
+}
+
+test "a vacant role points to its latest near miss" {
+  found = standings(tea, [sloucher(), sloucher(), sketched(:crawling)])
+  expect found[0] is :near_miss(1, missing) and missing.wish == "hips bent"
+}
+
+test "stars are for half the roles, for all of them, and for leaving no spare figures" {
+  expect [stars(0, 2, 0), stars(1, 3, 3), stars(1, 2, 2), stars(2, 2, 3), stars(2, 2, 2)]
+    == [0, 0, 1, 2, 3]
+}
