@@ -1,0 +1,136 @@
+// One window, from the first grab until the shop opens.
+import ../physics/motion { ticks_per_second }
+import ./body { Part }
+import ./casting
+import ./displays { Display }
+import ./figure { Facing, Figure }
+import ./flight { Flight }
+import ./geometry { Point }
+import ./hold { Hold }
+import ./measures { Placed }
+import ./review
+import ./room { Solid }
+
+pub const stock = 8
+
+const minute = 60 * ticks_per_second
+
+pub type Phase = ready | holding(Hold) | thrown(Flight) | open
+
+pub type Round {
+  pub readonly display: Display,
+  pub readonly phase: Phase = :ready,
+  // The figures that have come to rest, in the order that they were thrown.
+  pub readonly window: List<Placed> = [],
+  pub readonly facing: Facing = :left,
+  // The clock waits for the first grab, so that there's time to read the request.
+  pub readonly has_begun: Bool = false,
+  // Whether the latest throw fell back into the stockroom.
+  pub readonly has_missed: Bool = false,
+  ticks_left: Int = minute,
+  // What the thrown mannequin can hit. It's worked out once for each throw.
+  solids: List<Solid> = [],
+}
+  // There's never a mannequin more than the shop owns.
+  claim @window.size + (if @phase is :holding(_) | :thrown(_) { 1 } else { 0 }) <= stock
+
+pub fn Round.new(display: Display) -> Round { Round { display } }
+
+pub fn Round.seconds_left(self) -> Int { @ticks_left.ceil_div(ticks_per_second) }
+
+pub fn Round.can_grab(self) -> Bool { @phase is :ready | :holding(_) and @window.size < stock }
+
+pub fn Round.can_take_back(self) -> Bool {
+  @phase is :ready | :holding(_) and not @window.is_empty()
+}
+
+// The mannequin that's waiting, held or on its way.
+pub fn Round.current(self) -> Figure? {
+  match @phase {
+    :ready if @can_grab() => hold.waiting(@facing)
+    :holding(held) => held.figure
+    :thrown(thrown) => thrown.figure
+    else => none
+  }
+}
+
+// Picks up the next mannequin, or changes the grip on it.
+pub fn Round.grab(edit self, part: Part) {
+  claim identical(@window, old @window)
+
+  if not @can_grab() { return }
+  @phase = :holding(Hold(@current() else return, part))
+  @has_begun = true
+}
+
+pub fn Round.put_down(edit self) {
+  claim identical(@window, old @window)
+
+  if @phase is :holding(_) { @phase = :ready }
+}
+
+pub fn Round.turn_around(edit self) {
+  claim identical(@window, old @window)
+
+  if not @can_grab() { return }
+  @facing = if @facing == :left { :right } else { :left }
+  if @phase is :holding(held) { @phase = :holding(Hold(hold.waiting(@facing), held.grip)) }
+}
+
+pub fn Round.throw_at(edit self, target: Point) {
+  claim identical(@window, old @window)
+
+  :holding(held) = @phase else return
+  @solids = room.solids(@display.props(), @window.map(placed => placed.figure))
+  @phase = :thrown(held.throw_at(target))
+}
+
+// Only the latest figure can come out, since it's the only one that nobody can be resting on.
+pub fn Round.take_back(edit self) {
+  claim @window.size == old @window.size - (if old @can_take_back() { 1 } else { 0 })
+  claim every i, placed in @window { identical(placed, (old @window)[i]) }
+
+  if not @can_take_back() { return }
+  _ = @window.pop()
+  @has_missed = false
+}
+
+// It takes something to show, and nothing still in the air.
+pub fn Round.can_open(self) -> Bool { @can_take_back() }
+
+pub fn Round.open_early(edit self) {
+  claim identical(@window, old @window)
+
+  if @can_open() { @phase = :open }
+}
+
+// Moves on by one tick, and returns how hard the thrown mannequin was knocked.
+pub fn Round.tick(edit self) -> ignorable F64 {
+  // Nothing that's thrown later moves a figure in the window, or changes what it's touching.
+  claim @window.size >= old @window.size
+  claim every i, placed in old @window { identical(@window[i], placed) }
+  claim if old @phase is :open { identical(self, old self) }
+
+  if @phase is :open or not @has_begun { return 0.0 }
+  if @ticks_left > 0 and not @display.is_free_play() { @ticks_left -= 1 }
+
+  var knock = 0.0
+  if edit @phase is :holding(held) { held.tick() }
+  if edit @phase is :thrown(thrown) { knock = thrown.tick(@solids) }
+  if @phase is :thrown(thrown) and thrown.is_at_rest() { @settle(copy thrown.figure) }
+
+  // A throw that beat the clock is allowed to land.
+  if @ticks_left == 0 and @phase is not :thrown(_) { @phase = :open }
+  knock
+}
+
+fn Round.settle(edit self, landed: Figure) {
+  require @phase is :thrown(_)
+
+  @has_missed = landed.position.x < room.glass_left
+  if not @has_missed { @window.push(Placed(landed, @solids)) }
+  roles = @display.roles()
+  is_complete =
+    not @display.is_free_play() and casting.filled(review.cast(roles, @window)) == roles.size
+  @phase = if is_complete { :open } else { :ready }
+}

@@ -1,0 +1,93 @@
+import ./geometry { point }
+
+fn pass(edit round: Round, seconds: Int) {
+  for _ in 0..seconds * ticks_per_second { round.tick() }
+}
+
+// Holds a mannequin for two seconds, throws it, and waits until it's at rest.
+pub fn toss(edit round: Round, grip: Part, facing: Facing, x: F64, y: F64) {
+  if round.facing != facing { round.turn_around() }
+  round.grab(grip)
+  pass(edit round, 2)
+  round.throw_at(point(x, y))
+  while round.phase is :thrown(_) { round.tick() }
+}
+
+test "the shop opens a minute after the first grab, even if a mannequin is still held" {
+  var round = Round(:tea)
+  pass(edit round, 5)
+  expect round.seconds_left() == 60
+  round.grab(:head)
+  pass(edit round, 59)
+  expect round.seconds_left() == 1 and round.phase is :holding(_)
+  pass(edit round, 1)
+  expect round.phase is :open and round.window.is_empty()
+}
+
+test "a throw in the last second still lands and counts" {
+  var round = Round { ..Round(:tea), ticks_left: 2 * ticks_per_second + 1 }
+  toss(edit round, :head, :left, 600, 440)
+  expect round.phase is :open and round.window.size == 1
+}
+
+test "nothing interrupts a throw" {
+  var round = Round(:tea)
+  toss(edit round, :head, :left, 600, 440)
+  round.grab(:head)
+  round.throw_at(point(400.0, 400.0))
+  before = copy round
+  round.grab(:near_foot)
+  round.throw_at(point(800.0, 200.0))
+  round.turn_around()
+  round.put_down()
+  round.take_back()
+  round.open_early()
+  expect round == before
+}
+
+test "the stock runs out, until one is taken back" {
+  var round = Round(:after_hours)
+  for i in 0..stock { toss(edit round, :head, :left, 850.0 - 60.0 * F64(i), 300) }
+  expect round.window.size == stock and not round.can_grab() and round.seconds_left() == 60
+  round.take_back()
+  expect round.can_grab()
+}
+
+test "a mannequin that ends up in the stockroom goes back into stock" {
+  var round = Round(:tea)
+  round.grab(:head)
+  round.throw_at(point(400.0, 400.0))
+  round.settle(hold.waiting(:left))
+  expect round.has_missed and round.window.is_empty() and round.can_grab()
+}
+
+// A throw for each of a window's roles, in their order.
+pub fn solution(display: Display) -> List<(Part, Facing, F64, F64)> {
+  match display {
+    :tea => [(:head, :left, 610, 440), (:near_hand, :left, 330, 440)]
+    :friends => [(:head, :left, 520, 310), (:head, :left, 400, 310), (:near_hand, :left, 340, 310)]
+    :decorating => [(:head, :left, 790, 310), (:head, :left, 360, 310), (:hips, :left, 310, 440)]
+    :proposal => [(:head, :left, 760, 310), (:head, :right, 420, 310), (:head, :left, 580, 310)]
+    :spa => [
+      (:near_hand, :right, 440, 310), (:head, :right, 550, 310),
+      (:head, :left, 560, 440), (:near_hand, :left, 480, 310),
+    ]
+    :circus => [
+      (:head, :left, 670, 440), (:head, :left, 770, 310),
+      (:head, :left, 630, 310), (:head, :right, 340, 310),
+    ]
+    :after_hours => []
+  }
+}
+
+test "every request can be met with no figure to spare, which opens the shop" {
+  display = each(Display.all.filter(it => not it.is_free_play()))
+  var round = Round(display)
+  for (grip, facing, x, y) in solution(display) {
+    expect round.phase is :ready
+    toss(edit round, grip, facing, x, y)
+  }
+
+  expect round.phase is :open and round.seconds_left() > 30
+  expect round.window.size == display.roles().size
+}
