@@ -56,3 +56,12 @@ pub fn Figure.center_of_mass(self) -> Point {
   for limb in @limbs() { moment += limb.rod.middle() * limb.part.bone.mass }
   moment / total_mass
 }
+
+// The part that's nearest to `target`, unless none is within `reach`.
+pub fn Figure.part_at(self, target: Point, reach: F64) -> Part? {
+  limbs = @limbs()
+
+  // Going by center lines lets a thin arm be picked from in front of the chest.
+  nearest = try limbs.min_by(limb => (limb.rod.nearest(target) - target).length())
+  if nearest.rod.distance(target) <= reach { nearest.part } else { none }
+}

@@ -47,3 +47,9 @@ test "any throw, however hasty, comes to rest in the shop and not inside anythin
   expect not room.contacts(landed.limbs(), solids, 1.0).is_empty()
   expect room.contacts(landed.limbs(), solids, -2.0).is_empty()
 }
+
+test "every part of a waiting mannequin can be grabbed somewhere along it" {
+  (part, standing) = (each(Part.all), waiting(:left))
+  rod = standing.limb(part).rod
+  expect [0.5, 0.9].any(along => standing.part_at(rod.from.mix(rod.to, along), 0.0) == part)
+}

@@ -1,0 +1,42 @@
+// Steps that the page tests share.
+import test_tabs { BrowserTab, becomes_true, css, open_tab, role, wait }
+
+pub const picture = role(:img, "The shop window")
+
+// Where the waiting mannequin's parts are, while it faces left.
+pub const head = (135.0, 340.0)
+pub const hand = (101.0, 409.0)
+pub const foot = (106.0, 495.0)
+
+pub fn open_game() -> BrowserTab {
+  tab = open_tab("/")
+  tab.set_frame_rate(10)
+  tab
+}
+
+pub fn pick_up(tab: BrowserTab, part: (F64, F64)) {
+  tab.point_at(picture, part.0, part.1)
+  tab.pointer_down()
+}
+
+pub fn let_go(tab: BrowserTab, x: F64, y: F64) {
+  tab.point_at(picture, x, y)
+  tab.pointer_up()
+}
+
+pub fn placed_count(tab: BrowserTab) -> Int { tab.count(css("#placed .mannequin")) }
+
+// Throws a mannequin with a steady hand, and waits until it's part of the window.
+pub fn toss(tab: BrowserTab, part: (F64, F64), x: F64, y: F64) {
+  before = placed_count(tab)
+  pick_up(tab, part)
+  wait(2s)
+  let_go(tab, x, y)
+  expect becomes_true(10s, () => placed_count(tab) == before + 1)
+}
+
+// Where a part is drawn, as x, y and its heading.
+pub fn drawn_at(tab: BrowserTab, selector: Str) -> List<F64> {
+  transform = tab.attribute(css(selector), "transform") else panic("a part has no transform")
+  transform.replace("(", " ").replace(")", " ").split(' ').list().filter_map(it => it.to_float())
+}

@@ -1,0 +1,34 @@
+// The round that's being played, and the loop that moves it on.
+import ../physics/motion { tick_seconds }
+import ../rules/body { Part }
+import ../rules/geometry { Point }
+import ../rules/round { Round }
+
+pub var now = Round(:tea)
+
+// `now` changes in every frame and these seldom do, so most views read these.
+pub live display = @now.display
+pub live window = @now.window
+pub live is_open = @now.phase is :open
+pub live grip: Part? = if @now.phase is :holding(held) { held.grip } else { none }
+
+pub fn grab(part: Part) { @now.grab(part) }
+pub fn throw_at(target: Point) { @now.throw_at(target) }
+
+// Ticks have a fixed length, so a throw lands the same way at any frame rate.
+task play {
+  run while @now.has_begun and not @is_open
+
+  var last_frame = await Window.next_frame(), owed = 0.0
+  loop {
+    frame = await Window.next_frame()
+
+    // A hidden tab gets no frames, and shouldn't use up the minute.
+    owed += min(frame - last_frame, 100.0) / 1000.0
+    last_frame = frame
+    while owed >= tick_seconds {
+      owed -= tick_seconds
+      @now.tick()
+    }
+  }
+}

@@ -1,0 +1,108 @@
+// The picture in which the game is played.
+import ../art/backdrop { Backdrop }
+import ../art/furniture { Piece }
+import ../art/mannequin { Mannequin }
+import ../art/shop
+import ../rules/flight { Flight }
+import ../rules/geometry { Point, point }
+import ../rules/hold { Hold }
+import ../state/aiming
+import ../state/game
+
+const arc_dots = 22
+
+fn position(event: PointerEvent) -> Point { point(event.x, event.y) * (shop.width / event.width) }
+
+pub view Stage() {
+  live hand = match game.now.phase {
+    :holding(held) => held.grip_point()
+    :thrown(_) => point(128.0, 200.0)
+    else => point(88.0, 268.0)
+  }
+
+  <svg
+    id="stage"
+    class.can-grab={aiming.hovered is not none}
+    class.holding={game.grip is not none}
+    viewBox="0 0 {shop.width} {shop.height}"
+    role="img"
+    aria-label="The shop window"
+    on.pointerdown={if event.button == 0 { aiming.press(event.id, position(event)) }}
+    on.pointermove={aiming.move(event.id, position(event))}
+    on.pointerup={aiming.release(event.id, position(event))}
+    on.pointercancel={aiming.cancel(event.id)}
+    on.pointerleave={aiming.leave()}
+  >
+    <Backdrop display={game.display}/>
+    <shop.Stockroom/>
+    for prop in game.display.props() key prop.kind { <Piece prop={prop}/> }
+    <shop.Dresser hand={@hand}/>
+    <g id="placed">
+      for number, placed in game.window key number {
+        <Mannequin figure={placed.figure} number={number}/>
+      }
+    </g>
+    <Current/>
+    <shop.Shopfront/>
+    match game.now.phase {
+      :holding(held) => <Aim held={held}/>
+      :thrown(thrown) if thrown.landed_for is not none => <LockTimer thrown={thrown}/>
+      :ready if not game.now.has_begun => <Invitation/>
+      else => {}
+    }
+  </svg>
+}
+
+view Current() {
+  live is_locked = game.now.phase is :thrown(thrown) and thrown.is_locked()
+
+  if game.now.current() is some(figure) {
+    <g id="current" key={game.window.size}>
+      <Mannequin
+        figure={figure}
+        number={game.window.size}
+        is_locked={@is_locked}
+        highlight={aiming.hovered}
+      />
+    </g>
+  }
+}
+
+view Invitation() {
+  <g class="invitation">
+    <path d="M242 300H448q10 0 10 10v48q0 10-10 10H242q-10 0-10-10v-6L170 356L232 330V310q0-10 10-10Z"/>
+    <text x="345" y="329">"Grab any limb,"</text>
+    <text x="345" y="352">"drag over here, let go."</text>
+  </g>
+}
+
+view Aim(held: Hold) {
+  live path = held.arc_to(aiming.target)
+
+  <g class="aim">
+    for dot in 2..arc_dots {
+      at = @path.at(@path.seconds_to_target * F64(dot) / F64(arc_dots))
+      <circle cx={at.x.round_to(1)} cy={at.y.round_to(1)} r="3.5"/>
+    }
+    <circle id="target" cx={aiming.target.x.round()} cy={aiming.target.y.round()} r="12"/>
+  </g>
+}
+
+// A ring over the figure, which closes as its joints lock.
+view LockTimer(thrown: Flight) {
+  live center = thrown.figure.center_of_mass()
+
+  <g class="timer" transform="translate({@center.x.round()} {@center.y.round() - 105.0})">
+    <circle class="face" r="21"/>
+    <circle
+      class="ring"
+      r="17"
+      pathLength="100"
+      stroke-dasharray="{(100.0 * thrown.stiffness()).round()} 100"
+      transform="rotate(-90)"
+    />
+    <text y="5">
+      if thrown.is_locked() { "set" } else { {(2.0 - 2.0 * thrown.stiffness()).to_fixed(1)} }
+    </text>
+  </g>
+}
