@@ -1,5 +1,6 @@
+import ./views/commentary { Commentary }
 import ./views/stage { Stage }
 
 view Page() {
-  <main><Stage/></main>
+  <main><Stage/><Commentary/></main>
 }

@@ -1,5 +1,5 @@
 // Steps that the page tests share.
-import test_tabs { BrowserTab, becomes_true, css, open_tab, role, wait }
+import test_tabs { BrowserTab, css, open_tab, role, wait }
 
 pub const picture = role(:img, "The shop window")
 
@@ -32,7 +32,11 @@ pub fn toss(tab: BrowserTab, part: (F64, F64), x: F64, y: F64) {
   pick_up(tab, part)
   wait(2s)
   let_go(tab, x, y)
-  expect becomes_true(10s, () => placed_count(tab) == before + 1)
+  for _ in 0..8 {
+    if placed_count(tab) == before { wait(1s) }
+  }
+
+  expect placed_count(tab) == before + 1
 }
 
 // Where a part is drawn, as x, y and its heading.

@@ -51,14 +51,26 @@ fn joins(touch: Touch, region: Region, surface: Surface) -> Bool {
   covers(region, touch.part.bone) and surface.includes(touch.owner)
 }
 
+// Roughly how badly an unmet condition is missed. A missing contact counts as 25° or 25 cm.
+pub fn Condition.distance(self, placed: Placed) -> Int {
+  match @test {
+    :at_least(measure, low) => low - placed.measure(measure)
+    :at_most(measure, high) => placed.measure(measure) - high
+    :between(measure, low, high) =>
+      max(low - placed.measure(measure), placed.measure(measure) - high)
+    :touches(_, _) | :rests_on(_, _) => 25
+  }
+}
+
 // The wish, with what was measured and what would have done.
 pub fn Condition.shortfall(self, placed: Placed) -> Text {
   (measure, needed) = match @test {
-    :at_least(it, low) => (it, "{low}{it.unit} or more")
-    :at_most(it, high) => (it, "{high}{it.unit} or less")
-    :between(it, low, high) => (it, "{low} to {high}{it.unit}")
+    :at_least(it, low) if it is :hand_height | :foot_height => (it, "{low} cm above")
+    :at_least(it, low) => (it, "{low}{it.unit()} or more")
+    :at_most(it, high) => (it, "{high}{it.unit()} or less")
+    :between(it, low, high) => (it, "{low} to {high}{it.unit()}")
     :touches(_, _) | :rests_on(_, _) => return @wish
   }
 
-  "{@wish} ({placed.measure(measure)}{measure.unit}{measure.tail}, needs {needed})"
+  "{@wish} ({measure.reading(placed.measure(measure))}, needs {needed})"
 }

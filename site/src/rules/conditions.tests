@@ -21,6 +21,11 @@ test "a limit itself is allowed, and the next degree isn't" {
   expect slanted.shortfall(tilted(9.0)) == "slanted (9° from upright, needs 10 to 60°)"
 }
 
+test "a hand that hangs down is said to be below the shoulder" {
+  raised = Condition("hand up", :at_least(:hand_height, 12))
+  expect raised.shortfall(tilted(60.0)) == "hand up (30 cm below the shoulder, needs 12 cm above)"
+}
+
 test "one touch has to be the right part, the right surface and the right way up" {
   placed = tilted(0.0, touches: [
     Touch { part: :hips, owner: :floor, is_beneath: true },

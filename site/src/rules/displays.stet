@@ -27,6 +27,11 @@ pub data Role { key title: Text, pose: Pose, on: Furniture? = none }
 
 pub fn Role.conditions(self) -> List<Condition> { @pose.conditions(on: @on) }
 
+// What the role has to be doing, such as "sitting on the moon".
+pub fn Role.wish(self) -> Text {
+  if @on is some(kind) { "{@pose.label} {kind.place}" } else { @pose.label }
+}
+
 fn role(title: Str, pose: Pose, on: Furniture? = none) -> Role { Role { title, pose, on } }
 
 pub fn Display.roles(self) -> List<Role> {

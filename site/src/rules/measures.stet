@@ -20,17 +20,34 @@ pub fn Placed.new(figure: Figure, solids: [Solid]) -> Placed {
   Placed { figure, touches }
 }
 
-// A number is reported with its measure's `unit`, and `tail` after that.
-pub table Measure  | unit: Str | tail: Str {
-  lean             | "°"       | " from upright"
-  chest_to_ceiling | "°"       | " from facing the ceiling"
-  hip_bend         | "°"       | " at the hip"
-  knee_bend        | "°"       | " at the knee"
-  arm_lift         | "°"       | " at the shoulder"
-  hand_height      | " cm"     | " above the shoulder"
-  foot_height      | " cm"     | " above the hips"
-  knee_height      | " cm"     | " off the floor"
-  hip_height       | " cm"     | " off the floor"
+pub type Measure =
+  | lean
+  | chest_to_ceiling
+  | hip_bend
+  | raised_knee_bend
+  | lower_knee_bend
+  | arm_lift
+  | hand_height
+  | foot_height
+  | knee_height
+  | hip_height
+
+pub fn Measure.unit(self) -> Str {
+  if self is :hand_height | :foot_height | :knee_height | :hip_height { " cm" } else { "°" }
+}
+
+pub fn Measure.reading(self, value: Int) -> Text {
+  side = if value < 0 { "below" } else { "above" }
+  match self {
+    :lean => "{value}° from upright"
+    :chest_to_ceiling => "{value}° from facing the ceiling"
+    :hip_bend => "{value}° at the hip"
+    :raised_knee_bend | :lower_knee_bend => "{value}° at the knee"
+    :arm_lift => "{value}° at the shoulder"
+    :hand_height => "{value.abs()} cm {side} the shoulder"
+    :foot_height => "{value.abs()} cm {side} the hips"
+    :knee_height | :hip_height => "{value} cm off the floor"
+  }
 }
 
 // It's rounded before it's judged, so the number that a player is shown is the one that counted.
@@ -42,12 +59,12 @@ pub fn Placed.measure(self, measure: Measure) -> Int {
     :lean => from_upright(spine_heading(figure))
     :chest_to_ceiling => from_upright(spine_heading(figure) + 90.0 * figure.facing.sign)
     :hip_bend => max(posture.bend(:near_thigh), posture.bend(:far_thigh))
-    :knee_bend => posture.bend(shin)
+    :raised_knee_bend => posture.bend(shin)
+    :lower_knee_bend => posture.bend(lower_shin(figure))
     :arm_lift => posture.bend(upper_arm)
     :hand_height => figure.limb(upper_arm).pivot.y - level(figure, hand)
     :foot_height => figure.position.y - level(figure, foot)
-    :knee_height =>
-      room.floor_y - max(figure.limb(:near_shin).pivot.y, figure.limb(:far_shin).pivot.y)
+    :knee_height => room.floor_y - figure.limb(lower_shin(figure)).pivot.y
     :hip_height => room.floor_y - figure.position.y
   }
 
@@ -66,6 +83,12 @@ fn higher_arm(figure: Figure) -> (Part, Part) {
 fn higher_leg(figure: Figure) -> (Part, Part) {
   is_near = level(figure, :near_foot) <= level(figure, :far_foot)
   if is_near { (:near_shin, :near_foot) } else { (:far_shin, :far_foot) }
+}
+
+// The shin whose knee is lower.
+fn lower_shin(figure: Figure) -> Part {
+  is_near = figure.limb(:near_shin).pivot.y >= figure.limb(:far_shin).pivot.y
+  if is_near { :near_shin } else { :far_shin }
 }
 
 // The heading of the line from the hips to the neck.

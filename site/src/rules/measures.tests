@@ -26,9 +26,10 @@ test "the arm that's measured is the one whose hand is higher" {
   expect placed.measure(:hand_height) is 31 | 32
 }
 
-test "the leg that's measured is the one whose foot is higher" {
+test "a kick is measured on the higher leg, and a kneel on the lower" {
   placed = posed(0.0, :right, [(:far_thigh, 120.0), (:far_foot, 60.0), (:near_shin, 50.0)])
-  expect placed.measure(:hip_bend) == 120 and placed.measure(:knee_bend) == 0
+  expect placed.measure(:hip_bend) == 120 and placed.measure(:raised_knee_bend) == 0
+  expect placed.measure(:lower_knee_bend) == 50
 
   // The leg rises 85 sin 30°, and half the foot 7.5 sin 60° more.
   expect placed.measure(:foot_height) == 49

@@ -26,6 +26,7 @@ const right_way_up = Condition("not upside down", :at_most(:lean, 124))
 const hips_bent = Condition("hips bent", :at_least(:hip_bend, 40))
 const hips_lifted = Condition("hips lifted", :at_least(:hip_height, 20))
 const knee_down = Condition("a knee down", :at_most(:knee_height, 12))
+const knee_bent = Condition("that knee bent", :at_least(:lower_knee_bend, 45))
 const chest_down = Condition("chest to the floor", :at_least(:chest_to_ceiling, 140))
 const foot_down = Condition("a foot on the floor", :rests_on(:feet, :floor))
 const on_floor = Condition("body on the floor", :rests_on(:trunk, :floor))
@@ -33,8 +34,8 @@ const on_floor = Condition("body on the floor", :rests_on(:trunk, :floor))
 // A pose that needs furniture takes any piece, unless `on` names one.
 pub fn Pose.conditions(self, on: Furniture? = none) -> List<Condition> {
   (support, place) = match on {
-    some(kind) => (Surface.prop(kind), "the {kind.noun}")
-    none => (Surface.furniture, "furniture")
+    some(kind) => (Surface.prop(kind), kind.place)
+    none => (Surface.furniture, "on furniture")
   }
 
   match self {
@@ -55,20 +56,20 @@ pub fn Pose.conditions(self, on: Furniture? = none) -> List<Condition> {
     ]
     :kicking => [
       Condition("a foot kicked high", :at_least(:foot_height, 45)),
-      Condition("its leg nearly straight", :at_most(:knee_bend, 50)),
+      Condition("its leg nearly straight", :at_most(:raised_knee_bend, 50)),
       right_way_up,
     ]
-    :kneeling => [knee_down, hips_lifted, upright]
+    :kneeling => [knee_down, knee_bent, hips_lifted, upright]
     :bowing => [foot_down, Condition("hips held high", :at_least(:hip_height, 55)), chest_down]
-    :sitting => [Condition("seat on {place}", :rests_on(:seat, support)), upright, hips_bent]
+    :sitting => [Condition("seat {place}", :rests_on(:seat, support)), upright, hips_bent]
     :lounging => [
-      Condition("body on {place}", :rests_on(:trunk, support)),
+      Condition("body {place}", :rests_on(:trunk, support)),
       Condition("lying back", :at_most(:chest_to_ceiling, 45)),
     ]
-    :draped => [Condition("body on {place}", :rests_on(:trunk, support)), chest_down]
+    :draped => [Condition("body {place}", :rests_on(:trunk, support)), chest_down]
     :fainted => [on_floor, Condition("flat on the back", :at_most(:chest_to_ceiling, 30))]
     :picnicking => [Condition("hips on the floor", :at_most(:hip_height, 19)), upright, hips_bent]
-    :crawling => [knee_down, hips_lifted, chest_down]
+    :crawling => [knee_down, knee_bent, hips_lifted, chest_down]
     :face_down => [on_floor, chest_down]
   }
 }

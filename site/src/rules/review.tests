@@ -12,7 +12,7 @@ pub fn waving_sitter() -> Placed {
 pub fn sloucher() -> Placed {
   var placed = sketched(:sitting)
   placed.figure.posture.bend_to(:near_thigh, 31.0)
-  placed.figure.posture.bend_to(:far_thigh, 10.0)
+  placed.figure.posture.bend_to(:far_thigh, 30.0)
   placed
 }
 

@@ -8,14 +8,14 @@ pub const glass_left = 220.0
 pub const glass_right = 880.0
 pub const floor_y = 500.0
 
-pub table Furniture | noun: Str {
-  chair             | "chair"
-  tea_table         | "table"
-  chaise            | "chaise"
-  ladder            | "ladder"
-  plinth            | "plinth"
-  bath              | "bath"
-  moon              | "moon"
+pub table Furniture | place: Str {
+  chair             | "on the chair"
+  tea_table         | "on the table"
+  chaise            | "on the chaise"
+  ladder            | "on the ladder"
+  plinth            | "on the plinth"
+  bath              | "in the bath"
+  moon              | "on the moon"
 }
 
 pub data Prop { kind: Furniture, x: F64 }

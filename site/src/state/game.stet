@@ -2,6 +2,7 @@
 import ../physics/motion { tick_seconds }
 import ../rules/body { Part }
 import ../rules/geometry { Point }
+import ../rules/review
 import ../rules/round { Round }
 
 pub var now = Round(:tea)
@@ -9,6 +10,10 @@ pub var now = Round(:tea)
 // `now` changes in every frame and these seldom do, so most views read these.
 pub live display = @now.display
 pub live window = @now.window
+pub live roles = @display.roles()
+pub live standings = review.standings(@roles, @window)
+pub live filled = @standings.count(standing => standing is :filled(_))
+pub live seconds_left = @now.seconds_left()
 pub live is_open = @now.phase is :open
 pub live grip: Part? = if @now.phase is :holding(held) { held.grip } else { none }
 

@@ -6,6 +6,23 @@ text { text-anchor: middle; fill: var(--ink) }
 #current { animation: arrive 0.3s ease-out }
 @keyframes arrive { from { opacity: 0; translate: -40px 0 } }
 
+.dial { fill: var(--paper); stroke: #c79a3d; stroke-width: 5 }
+.remaining { fill: none; stroke: var(--good); stroke-width: 7 }
+.late .remaining { stroke: var(--bad) }
+#seconds { font: 700 42px var(--font-heading); font-variant-numeric: lining-nums }
+.late #seconds { fill: var(--bad) }
+.small-print { font: 700 8.5px var(--font-sans) }
+
+.tag {
+  font: italic 700 25px var(--font-heading);
+  stroke: #fff;
+  stroke-width: 6;
+  stroke-linejoin: round;
+  paint-order: stroke;
+  animation: announce 4s forwards;
+}
+@keyframes announce { 0%, 100% { opacity: 0 } 5%, 85% { opacity: 1 } }
+
 .invitation path { fill: #fff; stroke: var(--ink); stroke-width: 1.5; stroke-linejoin: round }
 .invitation text { font: italic 700 19px var(--font-heading) }
 

@@ -6,6 +6,8 @@ import ../art/shop
 import ../rules/flight { Flight }
 import ../rules/geometry { Point, point }
 import ../rules/hold { Hold }
+import ../rules/measures { Placed }
+import ../rules/remarks
 import ../state/aiming
 import ../state/game
 
@@ -35,6 +37,7 @@ pub view Stage() {
   >
     <Backdrop display={game.display}/>
     <shop.Stockroom/>
+    if not game.display.is_free_play() { <WallClock seconds_left={game.seconds_left}/> }
     for prop in game.display.props() key prop.kind { <Piece prop={prop}/> }
     <shop.Dresser hand={@hand}/>
     <g id="placed">
@@ -44,6 +47,9 @@ pub view Stage() {
     </g>
     <Current/>
     <shop.Shopfront/>
+    if not game.is_open and game.window.last() is some(latest) {
+      <Tag placed={latest} key={game.window.size}/>
+    }
     match game.now.phase {
       :holding(held) => <Aim held={held}/>
       :thrown(thrown) if thrown.landed_for is not none => <LockTimer thrown={thrown}/>
@@ -66,6 +72,31 @@ view Current() {
       />
     </g>
   }
+}
+
+view WallClock(seconds_left: Int) {
+  <g class="clock" class.late={seconds_left <= 10} transform="translate(102 78)">
+    <circle class="dial" r="54"/>
+    <circle
+      class="remaining"
+      r="46"
+      pathLength="60"
+      stroke-dasharray="0 {60 - seconds_left} 60"
+      transform="rotate(-90)"
+    />
+    <text id="seconds" y="9">"{seconds_left}"</text>
+    <text class="small-print" y="25">"TO OPENING"</text>
+  </g>
+}
+
+// Names the latest figure's pose, and then fades.
+view Tag(placed: Placed) {
+  live x = placed.figure.center_of_mass().x.clamp(400.0, 700.0).round()
+  live top = placed.figure.limbs().map(limb => limb.rod.to.y).min() else 0.0
+
+  <text class="tag" x={@x} y={max(@top - 36.0, 120.0).round()}>
+    {remarks.label(placed, game.roles)}
+  </text>
 }
 
 view Invitation() {

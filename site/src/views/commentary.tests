@@ -1,0 +1,29 @@
+import test_tabs { css, wait }
+import ../playing { hand, head, let_go, open_game, pick_up, toss }
+
+with test_tabs
+
+test "the commentary follows a throw, and a tag names the pose" {
+  tab = open_game()
+  toss(tab, head, 610.0, 440.0)
+  expect tab.is_visible("Margot is sitting, and plays the hostess.")
+  expect tab.count(css(".tag", text: "sitting")) == 1
+  pick_up(tab, hand)
+  expect tab.has_text(css("#commentary"), "You have Hugo by the hand.")
+  let_go(tab, 400.0, 400.0)
+  expect tab.is_visible("There goes Hugo…")
+}
+
+test "the clock starts at the first grab, and waits while the tab is hidden" {
+  tab = open_game()
+  wait(5s)
+  expect tab.texts(css("#seconds")) == ["60"]
+  pick_up(tab, head)
+  wait(3500ms)
+  tab.hide()
+  wait(2m)
+  tab.show()
+  wait(200ms)
+  expect tab.texts(css("#seconds")) == ["57"]
+  expect tab.attribute(css(".remaining"), "stroke-dasharray") == "0 3 60"
+}
