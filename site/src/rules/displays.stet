@@ -36,33 +36,33 @@ fn role(title: Str, pose: Pose, on: Furniture? = none) -> Role { Role { title, p
 
 pub fn Display.roles(self) -> List<Role> {
   match self {
-    :tea => [role("the hostess", :sitting), role("the late guest", :waving)]
+    :tea => [role("hostess", :sitting), role("late guest", :waving)]
     :friends => [
-      role("the good listener", :sitting, on: :chair),
-      role("the old flame", :leaning),
-      role("the gooseberry", :waving),
+      role("good listener", :sitting, on: :chair),
+      role("old flame", :leaning),
+      role("gooseberry", :waving),
     ]
     :decorating => [
-      role("the painter", :sitting, on: :ladder),
-      role("the foreman", :lounging),
-      role("the previous painter", :fainted),
+      role("painter", :sitting, on: :ladder),
+      role("foreman", :lounging),
+      role("previous painter", :fainted),
     ]
     :proposal => [
-      role("the beloved", :sitting, on: :moon),
-      role("the suitor", :kneeling),
-      role("the mother", :fainted),
+      role("beloved", :sitting, on: :moon),
+      role("suitor", :kneeling),
+      role("mother", :fainted),
     ]
     :spa => [
-      role("the bather", :lounging, on: :bath),
-      role("the massage client", :draped, on: :chaise),
-      role("the aerobics teacher", :kicking),
-      role("the lifeguard", :waving),
+      role("bather", :lounging, on: :bath),
+      role("massage client", :draped, on: :chaise),
+      role("aerobics teacher", :kicking),
+      role("lifeguard", :waving),
     ]
     :circus => [
-      role("the aerialist", :lounging, on: :moon),
-      role("the acrobat", :headstand),
-      role("the clown", :lap),
-      role("the ringmaster", :bowing),
+      role("aerialist", :lounging, on: :moon),
+      role("acrobat", :headstand),
+      role("clown", :lap),
+      role("ringmaster", :bowing),
     ]
     :after_hours => []
   }

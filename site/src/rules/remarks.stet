@@ -35,9 +35,9 @@ pub fn about(number: Int, window: [Placed], roles: [Role]) -> Text {
   placed = window[number]
   opening = "{names.of(number)} is {label(placed, roles)}"
   for i, standing in review.standings(roles, window) {
-    if standing.player() == number { return "{opening}, and plays {roles[i].title}." }
+    if standing.player() == number { return "{opening}, and plays the {roles[i].title}." }
     if standing is :near_miss(who, missing) and who == number {
-      return "{opening}. Missing for {roles[i].title}: {missing.shortfall(placed)}."
+      return "{opening}. Missing for the {roles[i].title}: {missing.shortfall(placed)}."
     }
   }
 

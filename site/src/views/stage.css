@@ -1,4 +1,4 @@
-#stage { display: block; width: 100%; touch-action: none; user-select: none; -webkit-user-select: none }
+#stage { display: block; width: 100%; border-radius: 8px; touch-action: none; user-select: none; -webkit-user-select: none }
 .holding { cursor: crosshair }
 .can-grab { cursor: grab }
 text { text-anchor: middle; fill: var(--ink) }

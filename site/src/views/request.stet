@@ -1,0 +1,53 @@
+// The manager's request, with how each of its roles is getting on.
+import icons { Icon }
+import ../art/sketch { Sketch }
+import ../rules/displays { Role }
+import ../rules/names
+import ../rules/remarks
+import ../rules/review { Standing }
+import ../state/game
+
+pub view Request() {
+  <aside class="memo" aria-label="The manager's request">
+    <p class="from">"From the manager · {game.display.day}"</p>
+    <h2>{game.display.title}</h2>
+    <p class="message">"“{displays.memo(game.display)}”"</p>
+    if game.display.is_free_play() {
+      <ul>
+        for number, placed in game.window key number {
+          <li class="extra"><b>{names.of(number)}</b>" is {remarks.label(placed, [])}."</li>
+        }
+      </ul>
+    } else {
+      <ul>
+        for i, role in game.roles { <RoleCard role={role} standing={game.standings[i]}/> }
+      </ul>
+      <p class="tally">
+        <b>"{game.filled} of {game.roles.size} roles filled."</b>" One role per mannequin."
+      </p>
+    }
+  </aside>
+}
+
+view RoleCard(role: Role, standing: Standing) {
+  <li class="role" class.filled={standing is :filled(_)}>
+    <Sketch class="sketch" pose={role.pose} outfit={standing.player() else 3}/>
+    <div>
+      <h3>"The {role.title}, "<i>{role.wish()}</i></h3>
+      <p class="needs">{role.conditions().map(it => it.wish).join(" · ")}</p>
+      match standing {
+        :filled(number) => <p class="standing">
+          <Icon name={icons.check}/>"Played by {names.of(number)}"
+        </p>
+        :near_miss(number, missing) => <p class="standing">
+          "{names.of(number)} only lacks: {missing.shortfall(game.window[number])}"
+        </p>
+        :busy(number, other) => <p class="standing">
+          "{names.of(number)} would do, but is already the {other.title}"
+        </p>
+        :vacant => {}
+      }
+      if standing is not :filled(_) { <p class="tip">{remarks.tip(role.pose)}</p> }
+    </div>
+  </li>
+}

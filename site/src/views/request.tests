@@ -1,0 +1,26 @@
+import test_tabs { css }
+import ../playing { hand, head, open_game, toss }
+
+with test_tabs
+
+test "the request lists each role and its conditions" {
+  tab = open_game()
+  expect tab.texts(css(".role h3")) == ["The hostess, sitting", "The late guest, waving"]
+  expect tab.texts(css(".needs"))[0] == "seat on furniture · back upright · hips bent"
+  expect tab.is_visible("0 of 2 roles filled.")
+}
+
+test "a figure that sits and waves fills one role, and the other says why it's empty" {
+  tab = open_game()
+  toss(tab, hand, 600.0, 440.0)
+  expect tab.texts(css(".standing"))
+    == ["Played by Margot", "Margot would do, but is already the hostess"]
+  expect tab.is_visible("1 of 2 roles filled.")
+}
+
+test "a figure that sits down short of the chair is told what it lacks" {
+  tab = open_game()
+  toss(tab, head, 500.0, 440.0)
+  expect tab.texts(css(".standing")) == ["Margot only lacks: seat on furniture"]
+  expect tab.is_visible("0 of 2 roles filled.")
+}
