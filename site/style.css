@@ -14,3 +14,10 @@
 }
 
 html, body { background: var(--night) }
+
+/* Buttons that sit on the night sky. */
+.brass { border: 1px solid #f0cd7866; background: #ffffff0d; color: var(--paper); box-shadow: none }
+.brass:hover:enabled { background: #ffffff24 }
+.brass:disabled { opacity: 0.4 }
+.brass:focus-visible { outline: 2px solid var(--gold); outline-offset: 2px }
+.brass:is(.lit, [aria-pressed="true"], [aria-current="true"]):enabled { background: var(--gold); color: var(--ink) }

@@ -1,15 +1,17 @@
 // A game in which mannequins are thrown into a shop window, and judged on how they land.
+import ./state/commands
 import ./views/commentary { Commentary }
+import ./views/controls { Controls }
 import ./views/request { Request }
 import ./views/stage { Stage }
 
 view Page() {
-  <main class="light">
+  <main class="light" on.keydown={commands.press(event)}>
     <header>
       <h1>"Mannequins " <i>"Before Opening"</i></h1>
     </header>
     <div class="shop">
-      <section><Stage/><Commentary/></section>
+      <section><Stage/><Commentary/><Controls/></section>
       <Request/>
     </div>
   </main>

@@ -22,7 +22,7 @@ pub live hovered: Part? = if @hovering_at is some(at) and @pressed is none {
 }
 
 fn part_near(at: Point) -> Part? {
-  if not game.now.can_grab() or at.x >= glass_left { return none }
+  if not game.can_grab or at.x >= glass_left { return none }
   (try game.now.current()).part_at(at, reach)
 }
 
@@ -50,6 +50,8 @@ pub fn release(pointer: Int, at: Point) {
 pub fn cancel(pointer: Int) {
   if @pressed == pointer { @pressed = none }
 }
+
+pub fn nudge(x: F64, y: F64) { @target = arc.within_window(@target + point(x, y)) }
 
 pub fn leave() { @hovering_at = none }
 

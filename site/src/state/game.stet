@@ -16,8 +16,15 @@ pub live filled = @standings.count(standing => standing is :filled(_))
 pub live seconds_left = @now.seconds_left()
 pub live is_open = @now.phase is :open
 pub live grip: Part? = if @now.phase is :holding(held) { held.grip } else { none }
+pub live can_grab = @now.can_grab()
+pub live can_take_back = @now.can_take_back()
+pub live can_open = @now.can_open()
 
 pub fn grab(part: Part) { @now.grab(part) }
+pub fn put_down() { @now.put_down() }
+pub fn turn_around() { @now.turn_around() }
+pub fn take_back() { @now.take_back() }
+pub fn open_early() { @now.open_early() }
 pub fn throw_at(target: Point) { @now.throw_at(target) }
 
 // Ticks have a fixed length, so a throw lands the same way at any frame rate.

@@ -1,0 +1,64 @@
+// What the buttons and the keys can do.
+import widgets/shortcuts { Command }
+import ../rules/body { Part }
+import ./aiming
+import ./game
+
+const aim_step = 15.0
+
+// The parts that can be grabbed without pointing at them.
+pub table Handle | label: Str | part: Part {
+  head           | "Head"     | :head
+  hand           | "Hand"     | :near_hand
+  hips           | "Hips"     | :hips
+  foot           | "Foot"     | :near_foot
+}
+
+pub type Move = grab(Handle) | aim(x: F64, y: F64) | throw | put_down | turn_around | take_back
+
+fn command(id: Move, label: Str, keys: shortcuts.Keys) -> Command<Move> {
+  Command { id, label, keys }
+}
+
+pub const all: List<Command<Move>> = [
+  command(:grab(:head), "Hold the head", "1"),
+  command(:grab(:hand), "Hold a hand", "2"),
+  command(:grab(:hips), "Hold the hips", "3"),
+  command(:grab(:foot), "Hold a foot", "4"),
+  command(:aim(-aim_step, 0.0), "Aim nearer", "left"),
+  command(:aim(aim_step, 0.0), "Aim further", "right"),
+  command(:aim(0.0, -aim_step), "Aim higher", "up"),
+  command(:aim(0.0, aim_step), "Aim lower", "down"),
+  command(:throw, "Throw", "space"),
+  command(:put_down, "Put it down", "escape"),
+  command(:turn_around, "Turn it around", "t"),
+  command(:take_back, "Take the last one back", "z"),
+]
+
+pub fn is_allowed(move: Move) -> Bool {
+  match move {
+    :grab(_) | :turn_around => game.can_grab
+    :aim(_, _) | :throw | :put_down => game.grip is not none
+    :take_back => game.can_take_back
+  }
+}
+
+pub fn run(move: Move) {
+  match move {
+    :grab(handle) => game.grab(handle.part)
+    :aim(x, y) => aiming.nudge(x, y)
+    :throw => game.throw_at(aiming.target)
+    :put_down => game.put_down()
+    :turn_around => game.turn_around()
+    :take_back => game.take_back()
+  }
+}
+
+var listener = shortcuts.Listener()
+
+pub fn press(event: KeyEvent) {
+  move = @listener.press(event, all.filter(it => is_allowed(it.id))) else return
+
+  // A key that's held a moment too long shouldn't empty the window.
+  if move is :aim(_, _) or not event.repeat { run(move) }
+}

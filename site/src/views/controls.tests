@@ -1,0 +1,62 @@
+import test_tabs { css, wait }
+import ../playing { drawn_at, head, let_go, open_game, pick_up, placed_count, toss }
+
+with test_tabs
+
+test "the hostess can be seated with the keyboard alone" {
+  tab = open_game()
+  tab.press("1")
+  for key in [
+    "right", "right", "right", "right", "right", "right", "right", "left", "up", "up", "down",
+  ] {
+    tab.press(key)
+  }
+
+  expect tab.attribute(css("#target"), "cx") == "610"
+    and tab.attribute(css("#target"), "cy") == "425"
+  wait(2s)
+  tab.press("space")
+  wait(5s)
+  expect tab.is_visible("Played by Margot")
+}
+
+test "a button changes the grip, and turning around keeps it" {
+  tab = open_game()
+  tab.click("Head")
+  tab.click("Foot")
+  tab.click("Turn around")
+  expect tab.texts(css("[aria-pressed=true]")) == ["Foot"]
+  wait(2s)
+  expect drawn_at(tab, "#current .near_foot")[1].is_near(225.0, 10.0)
+  expect drawn_at(tab, "#current .hips")[3] == 1.0
+}
+
+test "taking a figure back frees its role and returns it to stock" {
+  tab = open_game()
+  expect tab.is_disabled("Take back") and tab.is_disabled("Open the shop")
+  toss(tab, head, 610.0, 440.0)
+  expect tab.is_visible("7 left") and tab.is_visible("1 of 2 roles filled.")
+  tab.click("Take back")
+  expect tab.is_visible("8 left") and tab.is_visible("0 of 2 roles filled.")
+  expect placed_count(tab) == 0
+}
+
+test "holding Z down takes back only the latest figure" {
+  tab = open_game()
+  toss(tab, head, 610.0, 440.0)
+  toss(tab, head, 350.0, 440.0)
+  tab.key_down("z")
+  tab.key_repeat("z")
+  tab.key_up("z")
+  expect placed_count(tab) == 1 and tab.is_visible("Played by Margot")
+}
+
+test "Escape in the middle of a drag puts the mannequin down" {
+  tab = open_game()
+  pick_up(tab, head)
+  wait(1s)
+  tab.press("escape")
+  let_go(tab, 600.0, 400.0)
+  wait(5s)
+  expect placed_count(tab) == 0 and drawn_at(tab, "#current .hips")[..2] == [135.0, 414.0]
+}
