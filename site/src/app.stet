@@ -1,7 +1,9 @@
 // A game in which mannequins are thrown into a shop window, and judged on how they land.
 import ./state/commands
+import ./state/game
 import ./views/commentary { Commentary }
 import ./views/controls { Controls }
+import ./views/placard { Placard }
 import ./views/request { Request }
 import ./views/stage { Stage }
 
@@ -11,7 +13,15 @@ view Page() {
       <h1>"Mannequins " <i>"Before Opening"</i></h1>
     </header>
     <div class="shop">
-      <section><Stage/><Commentary/><Controls/></section>
+      <section>
+        <Stage/>
+        if game.is_open {
+          <Placard/>
+        } else {
+          <Commentary/>
+          <Controls/>
+        }
+      </section>
       <Request/>
     </div>
   </main>

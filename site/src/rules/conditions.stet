@@ -41,9 +41,17 @@ pub fn Condition.is_met(self, placed: Placed) -> Bool {
     :at_least(measure, low) => placed.measure(measure) >= low
     :at_most(measure, high) => placed.measure(measure) <= high
     :between(measure, low, high) => low <= placed.measure(measure) <= high
-    :touches(region, surface) => placed.touches.any(it => joins(it, region, surface))
+    :touches(_, _) | :rests_on(_, _) => @contact(placed) is not none
+  }
+}
+
+// The touch that meets this condition, if it's about one.
+pub fn Condition.contact(self, placed: Placed) -> Touch? {
+  match @test {
+    :touches(region, surface) => placed.touches.first_where(it => joins(it, region, surface))
     :rests_on(region, surface) =>
-      placed.touches.any(it => it.is_beneath and joins(it, region, surface))
+      placed.touches.first_where(it => it.is_beneath and joins(it, region, surface))
+    else => none
   }
 }
 

@@ -1,6 +1,7 @@
 // The round that's being played, and the loop that moves it on.
 import ../physics/motion { tick_seconds }
 import ../rules/body { Part }
+import ../rules/displays { Display }
 import ../rules/geometry { Point }
 import ../rules/review
 import ../rules/round { Round }
@@ -13,6 +14,7 @@ pub live window = @now.window
 pub live roles = @display.roles()
 pub live standings = review.standings(@roles, @window)
 pub live filled = @standings.count(standing => standing is :filled(_))
+pub live stars = review.stars(@filled, @roles.size, @window.size)
 pub live seconds_left = @now.seconds_left()
 pub live is_open = @now.phase is :open
 pub live grip: Part? = if @now.phase is :holding(held) { held.grip } else { none }
@@ -20,6 +22,7 @@ pub live can_grab = @now.can_grab()
 pub live can_take_back = @now.can_take_back()
 pub live can_open = @now.can_open()
 
+pub fn start(next: Display) { @now = Round(next) }
 pub fn grab(part: Part) { @now.grab(part) }
 pub fn put_down() { @now.put_down() }
 pub fn turn_around() { @now.turn_around() }

@@ -3,6 +3,7 @@ import ../art/backdrop { Backdrop }
 import ../art/furniture { Piece }
 import ../art/mannequin { Mannequin }
 import ../art/shop
+import ../art/street { Street }
 import ../rules/flight { Flight }
 import ../rules/geometry { Point, point }
 import ../rules/hold { Hold }
@@ -53,6 +54,7 @@ pub view Stage() {
     match game.now.phase {
       :holding(held) => <Aim held={held}/>
       :thrown(thrown) if thrown.landed_for is not none => <LockTimer thrown={thrown}/>
+      :open => <Street crowd={if game.display.is_free_play() { 3 } else { game.stars }}/>
       :ready if not game.now.has_begun => <Invitation/>
       else => {}
     }

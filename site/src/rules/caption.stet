@@ -1,0 +1,78 @@
+// The card that's put in the finished window. It has a sentence for each figure, made from its real
+// pose and contacts, and an apology for any role that's empty.
+import ./conditions { Condition }
+import ./displays { Role }
+import ./measures { Placed }
+import ./names
+import ./poses { Pose }
+import ./remarks { and_list }
+import ./review { Stars }
+
+pub fn write(roles: [Role], window: [Placed]) -> Text {
+  if window.is_empty() { return "A daring study of furniture." }
+
+  players = review.cast(roles, window)
+  var sentences = List<Text>(), absent = List<Text>()
+  for number, placed in window {
+    role = players.find(some(number)).map(i => roles[i])
+    sentences.push(sentence(names.of(number), placed, role))
+  }
+
+  for i, role in roles {
+    if players[i] is none { absent.push("the {role.title}") }
+  }
+
+  if not absent.is_empty() {
+    sentences.push("We regret that {and_list(absent)} could not attend.")
+  }
+
+  sentences.join(" ")
+}
+
+fn sentence(name: Str, placed: Placed, played: Role?) -> Text {
+  if played is some(role) {
+    return "{name}, the {role.title}, {deed(role.pose, partner(role.conditions(), placed))}."
+  }
+
+  pose = poses.recognize(placed).first() else return "{name} is modern art."
+  "{name} {deed(pose, partner(pose.conditions(), placed))}."
+}
+
+// The friend or the furniture that a pose was struck with, as "Hugo" or "in the bath".
+fn partner(wanted: [Condition], placed: Placed) -> Text {
+  for condition in wanted {
+    match condition.contact(placed)?.owner {
+      some(:figure(number, _)) => return names.of(number)
+      some(:prop(kind)) => return kind.place
+      else => continue
+    }
+  }
+
+  ""
+}
+
+fn deed(pose: Pose, other: Str) -> Text {
+  match pose {
+    :headstand => "shows this season's shoes at eye level"
+    :lap => "has found a seat, and it is {other}"
+    :waving => "waves at someone across the street"
+    :leaning => "leans fondly on {other}"
+    :kicking => "proves how well our trousers stretch"
+    :kneeling => "kneels, and has a question to ask"
+    :bowing => "takes a deep bow"
+    :sitting => "sits beautifully {other}"
+    :lounging => "lounges {other} without a care"
+    :draped => "lies draped {other} like a good coat"
+    :fainted => "has fainted at our low prices"
+    :picnicking => "prefers the floor, thank you"
+    :crawling => "is looking for an earring"
+    :face_down => "inspects the carpet very closely"
+  }
+}
+
+pub table verdict(stars: Stars) -> Str {
+  3    => "Perfect. I don't want to know how you did it."
+  2    => "Just what I asked for. Lose the spares, and it's three stars."
+  1    => "Well, some of that is what I asked for."
+  else => "My office, please."
+}

@@ -1,0 +1,20 @@
+.placard { position: relative; outline: none }
+
+#caption {
+  margin: -4.6% 3.5% 0.8rem 25.5%;
+  padding: 0.9rem 1.4rem;
+  background: var(--paper);
+  color: var(--ink);
+  outline: 1px solid #c79a3d;
+  outline-offset: -6px;
+  box-shadow: 0 6px 18px #0007;
+  font: italic 1.15rem/1.35 var(--font-heading);
+  text-align: center;
+}
+
+.ending { display: flex; flex-wrap: wrap; align-items: center; justify-content: center; gap: 0.5rem }
+#verdict { display: flex; flex: 1 1 20rem; align-items: center; gap: 0.7rem; margin: 0 }
+#verdict .rating { font-size: 1.7rem; line-height: 1; color: var(--gold); white-space: nowrap }
+q { font: italic 1.05rem/1.25 var(--font-heading) }
+
+@media (max-width: 800px) { #caption { margin: 0.6rem 0; font-size: 1rem } }

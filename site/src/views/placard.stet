@@ -1,0 +1,32 @@
+// The finished window's caption, and what the manager made of it.
+import ../rules/caption
+import ../rules/displays { Display }
+import ../state/game
+
+pub view Rating(stars: Int) {
+  <span class="rating" role="img" aria-label="{stars} of 3 stars">
+    "{"★".repeat(stars)}{"☆".repeat(3 - stars)}"
+  </span>
+}
+
+pub view Placard() {
+  live is_passed = game.stars >= 2
+
+  // The card takes the focus, and not a button, so that a Space meant for a throw doesn't skip it.
+  <div class="placard" role="group" aria-label="The finished window" tabindex="-1" autofocus>
+    <p id="caption">{caption.write(game.roles, game.window)}</p>
+    <div class="ending">
+      if not game.display.is_free_play() {
+        <p id="verdict"><Rating stars={game.stars}/><q>{caption.verdict(game.stars)}</q></p>
+      }
+      <button class="brass" class.lit={not @is_passed} on.click={game.start(game.display)}>
+        "Dress it again"
+      </button>
+      if Display.all.get(Int(game.display) + 1) is some(next) {
+        <button class="brass" class.lit={@is_passed} on.click={game.start(next)}>
+          "On to {next.day}"
+        </button>
+      }
+    </div>
+  </div>
+}

@@ -1,0 +1,43 @@
+import test_tabs { css, wait }
+import ../playing { hand, head, let_go, open_game, pick_up, placed_count, toss }
+
+with test_tabs
+
+test "meeting the request opens the shop, with a caption and three stars" {
+  tab = open_game()
+  toss(tab, head, 610.0, 440.0)
+  toss(tab, hand, 330.0, 440.0)
+  expect tab.texts(css("#caption")) == [
+    "Margot, the hostess, sits beautifully on the chair. "
+      + "Hugo, the late guest, waves at someone across the street.",
+  ]
+  expect tab.texts(css("#verdict .rating")) == ["★★★"] and tab.count(css(".onlooker")) == 3
+
+  tab.click("On to Tuesday")
+  expect tab.is_visible("Old Friends") and tab.is_visible("0 of 3 roles filled.")
+  expect placed_count(tab) == 0 and tab.texts(css("#seconds")) == ["60"]
+}
+
+test "opening early judges the window as it is" {
+  tab = open_game()
+  toss(tab, head, 610.0, 440.0)
+  tab.click("Open the shop")
+  expect tab.has_text(css("#caption"), "We regret that the late guest could not attend.")
+  expect tab.texts(css("#verdict .rating")) == ["★☆☆"]
+}
+
+test "if time runs out in the middle of a drag, letting go throws nothing" {
+  set_time_limit(120s)
+  tab = open_game()
+  pick_up(tab, head)
+  wait(61s)
+  let_go(tab, 610.0, 440.0)
+  tab.press("space")
+  wait(5s)
+  expect tab.is_visible("A daring study of furniture.")
+    and tab.texts(css("#verdict .rating")) == ["☆☆☆"]
+
+  tab.click("Dress it again")
+  toss(tab, head, 610.0, 440.0)
+  expect tab.is_visible("Played by Margot")
+}
