@@ -44,23 +44,21 @@ pub fn Matrix.inverse(self, size: Int) -> Matrix {
   for i in 0..size { right.rows[i][i] = 1.0 }
   for pivot in 0..size {
     scale = 1.0 / left.rows[pivot][pivot]
-    left.scale_row(pivot, scale)
-    right.scale_row(pivot, scale)
+    (left_row, right_row) = (scaled(left.rows[pivot], scale), scaled(right.rows[pivot], scale))
     for row in 0..size {
-      if row == pivot { continue }
       share = left.rows[row][pivot]
-      left.subtract_row(row, pivot, share)
-      right.subtract_row(row, pivot, share)
+      add_scaled(edit left.rows[row], left_row, -share)
+      add_scaled(edit right.rows[row], right_row, -share)
     }
+
+    left.rows[pivot] = left_row
+    right.rows[pivot] = right_row
   }
 
   right
 }
 
-fn Matrix.scale_row(edit self, row: Int, scale: F64) {
-  for edit entry in @rows[row] { entry *= scale }
-}
-
-fn Matrix.subtract_row(edit self, row: Int, other: Int, scale: F64) {
-  for i in 0..freedoms { @rows[row][i] -= @rows[other][i] * scale }
+fn scaled(take column: Column, scale: F64) -> Column {
+  for i in 0..freedoms { column[i] *= scale }
+  column
 }
