@@ -6,11 +6,13 @@ import ./views/controls { Controls }
 import ./views/placard { Placard }
 import ./views/request { Request }
 import ./views/stage { Stage }
+import ./views/week { Week }
 
 view Page() {
   <main class="light" on.keydown={commands.press(event)}>
     <header>
       <h1>"Mannequins " <i>"Before Opening"</i></h1>
+      <Week/>
     </header>
     <div class="shop">
       <section>
