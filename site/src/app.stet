@@ -1,8 +1,10 @@
 // A game in which mannequins are thrown into a shop window, and judged on how they land.
+import icons { Icon }
 import ./state/commands
 import ./state/game
 import ./views/commentary { Commentary }
 import ./views/controls { Controls }
+import ./views/handbook { Handbook }
 import ./views/placard { Placard }
 import ./views/request { Request }
 import ./views/stage { Stage }
@@ -13,6 +15,9 @@ view Page() {
     <header>
       <h1>"Mannequins " <i>"Before Opening"</i></h1>
       <Week/>
+      <button class="brass" aria-label="Handbook" on.click={game.set_paused(true)}>
+        <Icon name={icons.book_open}/><span class="wide-only">"Handbook"</span>
+      </button>
     </header>
     <div class="shop">
       <section>
@@ -26,5 +31,6 @@ view Page() {
       </section>
       <Request/>
     </div>
+    if game.is_paused { <Handbook on.close={game.set_paused(false)}/> }
   </main>
 }

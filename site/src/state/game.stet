@@ -7,6 +7,7 @@ import ../rules/review
 import ../rules/round { Round }
 
 pub var now = Round(:tea)
+pub var is_paused = false
 
 // `now` changes in every frame and these seldom do, so most views read these.
 pub live display = @now.display
@@ -23,6 +24,7 @@ pub live can_take_back = @now.can_take_back()
 pub live can_open = @now.can_open()
 
 pub fn start(next: Display) { @now = Round(next) }
+pub fn set_paused(should_pause: Bool) { @is_paused = should_pause }
 pub fn grab(part: Part) { @now.grab(part) }
 pub fn put_down() { @now.put_down() }
 pub fn turn_around() { @now.turn_around() }
@@ -32,7 +34,7 @@ pub fn throw_at(target: Point) { @now.throw_at(target) }
 
 // Ticks have a fixed length, so a throw lands the same way at any frame rate.
 task play {
-  run while @now.has_begun and not @is_open
+  run while @now.has_begun and not @is_open and not @is_paused
 
   var last_frame = await Window.next_frame(), owed = 0.0
   loop {

@@ -2,16 +2,28 @@
 import json { Json }
 import storage
 import ../rules/displays { Display }
+import ../rules/poses { Pose }
 import ../rules/review { Stars }
 import ./game
 
-// Displays are kept by name, so that one can be added or dropped later.
-data Progress { best_stars: Map<Text, Stars> = Map() }
+// Displays and poses are kept by name, so that one can be added or dropped later.
+data Progress { best_stars: Map<Text, Stars> = Map(), struck: List<Text> = [] }
 Progress is Json
 
 live saved = storage.slot("progress", Progress {})
 
 pub fn best_stars(display: Display) -> Stars { @saved.value.best_stars.get(display.name) else 0 }
+
+pub fn has_struck(pose: Pose) -> Bool { @saved.value.struck.has(pose.name) }
+
+task keep_poses {
+  restart on game.window
+
+  latest = game.window.last() else return
+  for pose in poses.recognize(latest) {
+    if not has_struck(pose) { @saved.change(it => it.struck.push(pose.name)) }
+  }
+}
 
 task keep_stars {
   run while game.is_open and not game.display.is_free_play()
