@@ -7,7 +7,7 @@ main {
   color: var(--paper);
 }
 
-header { display: flex; flex-wrap: wrap; align-items: center; gap: 0.5rem 1rem; margin-bottom: 1.1rem }
+header { display: flex; flex-wrap: wrap; align-items: center; gap: 0.5rem; margin-bottom: 1.1rem }
 h1 { margin: 0 auto 0 0; font: 700 1.75rem/1.1 var(--font-heading); color: var(--gold) }
 h1 i { font-weight: 400; color: var(--paper) }
 

@@ -2,6 +2,7 @@
 import icons { Icon }
 import ./state/commands
 import ./state/game
+import ./state/sound
 import ./views/commentary { Commentary }
 import ./views/controls { Controls }
 import ./views/handbook { Handbook }
@@ -17,6 +18,13 @@ view Page() {
       <Week/>
       <button class="brass" aria-label="Handbook" on.click={game.set_paused(true)}>
         <Icon name={icons.book_open}/><span class="wide-only">"Handbook"</span>
+      </button>
+      <button
+        class="brass icon"
+        aria-label={if sound.is_muted { "Unmute" } else { "Mute" }}
+        on.click={sound.toggle()}
+      >
+        <Icon name={if sound.is_muted { icons.volume_x } else { icons.volume_2 }}/>
       </button>
     </header>
     <div class="shop">

@@ -5,6 +5,7 @@ import ../rules/displays { Display }
 import ../rules/geometry { Point }
 import ../rules/review
 import ../rules/round { Round }
+import ./sound
 
 pub var now = Round(:tea)
 pub var is_paused = false
@@ -19,6 +20,7 @@ pub live stars = review.stars(@filled, @roles.size, @window.size)
 pub live seconds_left = @now.seconds_left()
 pub live is_open = @now.phase is :open
 pub live grip: Part? = if @now.phase is :holding(held) { held.grip } else { none }
+pub live is_locked = @now.phase is :thrown(thrown) and thrown.is_locked()
 pub live can_grab = @now.can_grab()
 pub live can_take_back = @now.can_take_back()
 pub live can_open = @now.can_open()
@@ -43,9 +45,31 @@ task play {
     // A hidden tab gets no frames, and shouldn't use up the minute.
     owed += min(frame - last_frame, 100.0) / 1000.0
     last_frame = frame
+    var knock = 0.0
     while owed >= tick_seconds {
       owed -= tick_seconds
-      @now.tick()
+      knock = max(knock, @now.tick())
     }
+
+    sound.knock(knock)
   }
+}
+
+task sound_the_lock {
+  run while @is_locked
+
+  sound.lock()
+}
+
+task sound_the_last_seconds {
+  run while 0 < @seconds_left <= 10
+  restart on @seconds_left
+
+  sound.tick()
+}
+
+task sound_the_doorbell {
+  run while @is_open
+
+  if @stars >= 2 { sound.chime([523.0, 659.0, 784.0, 1047.0]) } else { sound.chime([392.0, 311.0]) }
 }

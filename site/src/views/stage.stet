@@ -62,14 +62,12 @@ pub view Stage() {
 }
 
 view Current() {
-  live is_locked = game.now.phase is :thrown(thrown) and thrown.is_locked()
-
   if game.now.current() is some(figure) {
     <g id="current" key={game.window.size}>
       <Mannequin
         figure={figure}
         number={game.window.size}
-        is_locked={@is_locked}
+        is_locked={game.is_locked}
         highlight={aiming.hovered}
       />
     </g>
