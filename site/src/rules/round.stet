@@ -83,6 +83,9 @@ pub fn Round.throw_at(edit self, target: Point) {
   :holding(held) = @phase else return
   @solids = room.solids(@display.props(), @window.map(placed => placed.figure))
   @phase = :thrown(held.throw_at(target))
+
+  // The tips say when to turn a mannequin around, so each one has to start out the same way.
+  @facing = :left
 }
 
 // Only the latest figure can come out, since it's the only one that nobody can be resting on.

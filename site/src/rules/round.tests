@@ -45,6 +45,12 @@ test "nothing interrupts a throw" {
   expect round == before
 }
 
+test "turning one mannequin around doesn't turn the next" {
+  var round = Round(:tea)
+  toss(edit round, :head, :right, 400, 440)
+  expect round.window[0].figure.facing == :right and round.current()?.facing == :left
+}
+
 test "the stock runs out, until one is taken back" {
   var round = Round(:after_hours)
   for i in 0..stock { toss(edit round, :head, :left, 850.0 - 60.0 * F64(i), 300) }
