@@ -55,7 +55,7 @@ fn deed(pose: Pose, other: Str) -> Text {
   match pose {
     :headstand => "shows this season's shoes at eye level"
     :lap => "has found a seat, and it is {other}"
-    :waving => "waves at someone across the street"
+    :waving => "waves bravely at the passers-by"
     :leaning => "leans fondly on {other}"
     :kicking => "proves how well our trousers stretch"
     :kneeling => "kneels, and has a question to ask"

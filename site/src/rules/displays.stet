@@ -62,7 +62,8 @@ pub fn Display.roles(self) -> List<Role> {
       role("aerialist", :lounging, on: :moon),
       role("acrobat", :headstand),
       role("clown", :lap),
-      role("ringmaster", :bowing),
+      role("lion", :crawling),
+      role("ringmaster", :waving),
     ]
     :after_hours => []
   }

@@ -50,18 +50,18 @@ pub fn about(number: Int, window: [Placed], roles: [Role]) -> Text {
 
 // How a pose is usually reached. A mannequin faces left until it's turned around.
 pub table tip(pose: Pose) -> Str {
-  :headstand  => "Hold a foot, and aim at something to prop it up."
+  :headstand  => "Hold a foot, and aim just beyond a chair."
   :lap        => "Hold the head, and drop it on someone."
   :waving     => "Hold a hand. A short, gentle throw is best."
   :leaning    => "Hold the head, and land a step short of someone."
   :kicking    => "Turn it around, and hold a foot."
-  :kneeling   => "Turn it around, hold the head, and land short of something solid."
-  :bowing     => "Turn it around, hold the head, and land just short of a chair."
+  :kneeling   => "Turn it around, hold the head, and land a step short of a plinth or a table."
+  :bowing     => "Turn it around, hold the head, and aim for the seat of a chair."
   :sitting    => "Hold the head, and aim for the seat."
   :lounging   => "Turn it around, and hold the hips."
   :draped     => "Turn it around, hold the head, and aim for the far end."
   :fainted    => "Hold the hips, and aim at bare floor."
   :picnicking => "Hold the head, and land with its back to something."
   :crawling   => "Turn it around, hold the head, and aim at bare floor."
-  :face_down  => "Let it tumble off something tall."
+  :face_down  => "Turn it around, hold the head, and give it room to slide."
 }

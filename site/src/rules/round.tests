@@ -1,4 +1,5 @@
 import ./geometry { point }
+import ./poses { Pose }
 
 fn pass(edit round: Round, seconds: Int) {
   for _ in 0..seconds * ticks_per_second { round.tick() }
@@ -80,7 +81,7 @@ pub fn solution(display: Display) -> List<(Part, Facing, F64, F64)> {
     ]
     :circus => [
       (:head, :left, 670, 440), (:head, :left, 770, 310),
-      (:head, :left, 630, 310), (:head, :right, 340, 310),
+      (:head, :left, 630, 310), (:head, :right, 285, 470), (:near_hand, :left, 340, 440),
     ]
     :after_hours => []
   }
@@ -96,4 +97,31 @@ test "every request can be met with no figure to spare, which opens the shop" {
 
   expect round.phase is :open and round.seconds_left() > 30
   expect round.window.size == display.roles().size
+}
+
+// A throw that does what the pose's tip says.
+table following_tip(pose: Pose) -> (Display, Part, Facing, F64) {
+  :headstand  => (:circus, :near_foot, :left, 495)
+  :lap        => (:tea, :head, :left, 620)
+  :waving     => (:tea, :near_hand, :left, 330)
+  :leaning    => (:tea, :head, :left, 490)
+  :kicking    => (:spa, :near_foot, :right, 350)
+  :kneeling   => (:proposal, :head, :right, 520)
+  :bowing     => (:tea, :head, :right, 610)
+  :sitting    => (:tea, :head, :left, 610)
+  :lounging   => (:spa, :hips, :right, 520)
+  :draped     => (:spa, :head, :right, 780)
+  :fainted    => (:tea, :hips, :left, 350)
+  :picnicking => (:tea, :head, :left, 510)
+  :crawling   => (:tea, :head, :right, 320)
+  :face_down  => (:tea, :head, :right, 400)
+}
+
+test "every pose can be struck by following its tip" {
+  pose = each(Pose.all)
+  (display, grip, facing, x) = following_tip(pose)
+  var round = Round(display)
+  if pose is :lap | :leaning { toss(edit round, :head, :left, 610, 440) }
+  toss(edit round, grip, facing, x, 440)
+  expect round.window.last() is some(placed) and poses.recognize(placed).has(pose)
 }

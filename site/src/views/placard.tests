@@ -9,7 +9,7 @@ test "meeting the request opens the shop, with a caption and three stars" {
   toss(tab, hand, 330.0, 440.0)
   expect tab.texts(css("#caption")) == [
     "Margot, the hostess, sits beautifully on the chair. "
-      + "Hugo, the late guest, waves at someone across the street.",
+      + "Hugo, the late guest, waves bravely at the passers-by.",
   ]
   expect tab.texts(css("#verdict .rating")) == ["★★★"] and tab.count(css(".onlooker")) == 3
 
