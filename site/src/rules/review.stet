@@ -22,7 +22,22 @@ pub fn cast(roles: [Role], window: [Placed]) -> List<Int?> {
     every j, b in result { i == j or a is none or a != b }
   }
 
+  // No other way of giving out the roles, one to a mannequin, would fill more of them.
+  claim every other: List<Int?> {
+    if could_play(other, roles, window) { casting.filled(other) <= casting.filled(result) }
+  }
+
   casting.cast(roles.map(role => fitting(role, window)))
+}
+
+spec fn could_play(players: [Int?], roles: [Role], window: [Placed]) -> Bool {
+  players.size == roles.size and every i, player in players {
+    if player is some(number) {
+      0 <= number < window.size
+        and judge(roles[i].conditions(), window[number]) is :met
+        and every earlier in 0..i { players[earlier] != player }
+    }
+  }
 }
 
 fn fitting(role: Role, window: [Placed]) -> List<Int> {

@@ -112,6 +112,15 @@ pub fn Round.tick(edit self) -> ignorable F64 {
   // Nothing that's thrown later moves a figure in the window, or changes what it's touching.
   claim @window.size >= old @window.size
   claim every i, placed in old @window { identical(@window[i], placed) }
+
+  // A locked figure keeps its posture while it topples, and as it joins the window.
+  claim if old @phase is :thrown(before) and before.is_locked() {
+    (if @phase is :thrown(after) { identical(after.figure.posture, before.figure.posture) })
+      and every placed in @window[old @window.size..] {
+        identical(placed.figure.posture, before.figure.posture)
+      }
+  }
+
   claim if old @phase is :open { identical(self, old self) }
 
   if @phase is :open or not @has_begun { return 0.0 }
