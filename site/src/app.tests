@@ -1,4 +1,4 @@
-import test_tabs
+import test_tabs { css }
 import ./playing { open_game }
 
 with test_tabs
@@ -8,4 +8,18 @@ test "muting is remembered" {
   tab.click("Mute")
   tab.reload()
   expect tab.is_visible("Unmute")
+}
+
+test "the page fits a phone" {
+  tab = open_game()
+  tab.resize(340, 700)
+  tab.click(css("#circus"))
+  expect not tab.overflows_horizontally(css("html"))
+  tab.click("Handbook")
+  expect not tab.overflows_horizontally(css("dialog"))
+}
+
+test "clicking and typing at random breaks nothing" {
+  set_time_limit(180s)
+  open_game().run_random_steps(60)
 }

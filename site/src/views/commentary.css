@@ -9,4 +9,4 @@
   color: var(--paper);
 }
 
-@media (max-width: 600px) { #commentary { min-height: 4.4rem; font-size: 0.95rem } }
+@media (max-width: 1000px) { #commentary { min-height: 5.4rem; padding-inline: 0; font-size: 0.92rem } }

@@ -60,3 +60,21 @@ test "Escape in the middle of a drag puts the mannequin down" {
   wait(5s)
   expect placed_count(tab) == 0 and drawn_at(tab, "#current .hips")[..2] == [135.0, 414.0]
 }
+
+test "when the stock runs out, the page says what can still be done" {
+  set_time_limit(120s)
+  tab = open_game()
+  tab.click(css("#after_hours"))
+  for _ in 0..8 {
+    tab.press("3")
+    for _ in 0..3 { tab.press("right") }
+    wait(1s)
+    tab.press("space")
+    wait(8s)
+  }
+
+  expect tab.is_visible("0 left") and tab.is_disabled("Head") and tab.count(css("#current")) == 0
+  expect tab.has_text(css("#commentary"), "That was the last one")
+  tab.click("Take back")
+  expect tab.is_enabled("Head")
+}

@@ -13,6 +13,7 @@ pub view Request() {
     <h2>{game.display.title}</h2>
     <p class="message">"“{displays.memo(game.display)}”"</p>
     if game.display.is_free_play() {
+      <p class="extra">"There's no clock today. The handbook has poses to collect."</p>
       <ul>
         for number, placed in game.window key number {
           <li class="extra"><b>{names.of(number)}</b>" is {remarks.label(placed, [])}."</li>

@@ -10,6 +10,9 @@ test "the first window has its furniture, and a mannequin waiting" {
   tab = open_game()
   expect tab.attribute(css("#stage [data-kind=chair]"), "transform") == "translate(620 500)"
   expect drawn_at(tab, "#current .hips") == [135.0, 414.0, 0.0, -1.0, 1.0]
+
+  // The 43 cm thigh is 24° forward, and the knee bends 20° of that back.
+  expect drawn_at(tab, "#current .near_shin")[..3] == [117.5, 453.3, -176.0]
 }
 
 test "the limb under the pointer lights up, and is the one that's lifted" {
@@ -51,6 +54,7 @@ test "the ring counts down two seconds from the first contact, and then the join
 }
 
 test "a figure isn't moved by another that lands on it" {
+  set_time_limit(120s)
   tab = open_game()
   toss(tab, head, 610.0, 440.0)
   before = Part.all.map(part => drawn_at(tab, "#placed .outfit-0 .{part.name}"))

@@ -30,7 +30,7 @@ test "Sunday has no clock and no verdict, but still gets a caption" {
   tab = open_game()
   tab.click(css("#after_hours"))
   toss(tab, head, 360.0, 440.0)
-  expect tab.texts(css(".extra")) == ["Margot is sitting."]
+  expect tab.texts(css("li.extra")) == ["Margot is sitting."]
   tab.click("Open the shop")
   expect tab.is_visible("Margot sits beautifully on the chair.")
   expect tab.count(css("#seconds, #verdict")) == 0
