@@ -1,6 +1,6 @@
 main {
   /* The page narrows on a short screen, so that the window and its buttons fit without scrolling. */
-  max-width: max(58rem, (100dvh - 12.5rem) * 1.62 + 25rem);
+  max-width: max(68rem, (100dvh - 12.5rem) * 1.62 + 25rem);
   margin: 0 auto;
   padding: 0.8rem 1.2rem;
   background: none;
@@ -13,8 +13,8 @@ h1 i { font-weight: 400; color: var(--paper) }
 
 .shop { display: grid; grid-template-columns: minmax(0, 1fr) 21.5rem; align-items: start; gap: 1.2rem }
 
-@media (max-width: 800px) {
+@media (max-width: 960px) {
   main { padding: 0.6rem }
   h1 { font-size: 1.2rem }
-  .shop { grid-template-columns: minmax(0, 1fr) }
+  .shop { grid-template-columns: minmax(0, min(100%, 155svh)); justify-content: center }
 }

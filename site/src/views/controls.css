@@ -1,3 +1,3 @@
-.controls { display: flex; flex-wrap: wrap; justify-content: center; gap: 0.6rem 1.3rem }
-.group { display: flex; align-items: center; gap: 0.35rem }
+.controls { display: flex; flex-wrap: wrap; justify-content: center; gap: 0.6rem 0.8rem }
+.group { display: flex; align-items: center; gap: 0.3rem }
 span { margin-right: 0.2rem; font-size: 0.82rem; color: #b9b6a9 }
