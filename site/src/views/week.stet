@@ -10,7 +10,6 @@ pub view Week() {
       <button
         class="brass"
         id={display.name}
-        title={display.title}
         aria-current={if game.display == display { "true" } else { "false" }}
         on.click={game.start(display)}
       >
