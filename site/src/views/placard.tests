@@ -41,3 +41,13 @@ test "if time runs out in the middle of a drag, letting go throws nothing" {
   toss(tab, head, 610.0, 440.0)
   expect tab.is_visible("Played by Margot")
 }
+
+test "a spare figure costs the third star" {
+  set_time_limit(120s)
+  tab = open_game()
+  toss(tab, head, 610.0, 440.0)
+  toss(tab, head, 620.0, 440.0)
+  toss(tab, hand, 330.0, 440.0)
+  expect tab.has_text(css("#caption"), "Hugo has found a seat, and it is Margot.")
+  expect tab.texts(css("#verdict .rating")) == ["★★☆"]
+}

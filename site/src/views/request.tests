@@ -1,5 +1,5 @@
 import test_tabs { css }
-import ../playing { hand, head, open_game, toss }
+import ../playing { drawn_at, hand, head, open_game, toss }
 
 with test_tabs
 
@@ -23,4 +23,21 @@ test "a figure that sits down short of the chair is told what it lacks" {
   toss(tab, head, 500.0, 440.0)
   expect tab.texts(css(".standing")) == ["Margot only lacks: seat on furniture"]
   expect tab.is_visible("0 of 2 roles filled.")
+}
+
+test "the angle that a near miss quotes is the one that's drawn" {
+  set_time_limit(120s)
+  tab = open_game()
+  tab.click(css("#proposal"))
+  toss(tab, head, 760.0, 310.0)
+  tab.click("Turn around")
+  toss(tab, head, 440.0, 440.0)
+
+  hips = drawn_at(tab, "#placed .outfit-1 .hips")
+  neck = drawn_at(tab, "#placed .outfit-1 .head")
+  lean = (neck[0] - hips[0]).atan2(hips[1] - neck[1]).to_degrees()
+  said = tab.texts(css(".standing"))[1]
+  expect said.strip_prefix("Hugo only lacks: back upright (") is some(rest)
+    and rest.cut_text("°").0.to_float() is some(quoted)
+    and quoted.is_near(lean, 0.7)
 }
