@@ -1,6 +1,6 @@
 // A thrown mannequin, from the dresser's hand until it comes to rest. Its joints lock two seconds
 // after it first touches anything. If it's off balance then, it topples as a statue would.
-import ../physics/linear { Column, across, down, turn }
+import ../physics/linear { Column, across, down, turn, zeros }
 import ../physics/motion { Joints, Motion, tick_seconds, ticks_per_second }
 import ./body { Part, Posture }
 import ./figure { Figure }
@@ -58,14 +58,39 @@ pub fn Flight.tick(edit self, solids: [Solid]) -> ignorable F64 {
     none => if result > 0.0 { @landed_for == some(0) } else { @landed_for is none }
   }
 
-  Motion { speeds, knock } = motion.next(@figure, @speeds, @joints(), solids)
+  // Whatever the physics proposes, no limb is ever pushed through anything.
+  claim if room.is_clear(old @figure, solids) { room.is_clear(@figure, solids) }
+
+  Step { figure, speeds, knock } = @safe_step(solids)
+  @figure = figure
   @speeds = speeds
-  carry(edit @figure, speeds)
-  if not @is_locked() { flex(edit @figure, speeds) }
 
   @still_for = if @is_locked() and is_still(speeds) { @still_for + 1 } else { 0 }
   if @landed_for is some(ticks) { @landed_for = ticks + 1 } else if knock > 0.0 { @landed_for = 0 }
   knock
+}
+
+data Step { figure: Figure, speeds: Column, knock: F64 }
+
+// A hand or a foot can't always fold as fast as a hard landing needs, and the body would drive it
+// into what it hit. The whole figure then takes that tick's blow in one piece, or else stops dead.
+fn Flight.safe_step(self, solids: [Solid]) -> Step {
+  usual = @step(@joints(), solids)
+
+  // One that left the hand tangled in an earlier figure has to be free to come loose.
+  if room.is_clear(usual.figure, solids) or not room.is_clear(@figure, solids) { return usual }
+
+  braced = @step(:locked, solids)
+  if room.is_clear(braced.figure, solids) { return braced }
+  Step { figure: @figure, speeds: zeros, knock: braced.knock }
+}
+
+fn Flight.step(self, joints: Joints, solids: [Solid]) -> Step {
+  Motion { speeds, knock } = motion.next(@figure, @speeds, joints, solids)
+  var moved = @figure
+  carry(edit moved, speeds)
+  if joints is not :locked { flex(edit moved, speeds) }
+  Step { figure: moved, speeds, knock }
 }
 
 // The joints thicken as the lock comes on, so it catches a figure halfway through its slump.

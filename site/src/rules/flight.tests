@@ -40,3 +40,23 @@ test "furniture holds a figure up" {
   expect flight.figure.position.y < floor_y - 50.0
   expect room.contacts(flight.figure.limbs(), solids, -1.0).is_empty()
 }
+
+test "a figure that's too fast for the physics to catch stops short of the floor" {
+  solids = room.solids([], [])
+  var flight = dropped(100.0, 0.0)
+  flight.speeds[down] = 30.0 / tick_seconds
+  flight.tick(solids)
+  expect flight.figure == dropped(100.0, 0.0).figure
+
+  // It then falls the rest of the way.
+  for _ in 0..ticks_per_second { flight.tick(solids) }
+  expect flight.landed_for is not none
+}
+
+test "a figure that starts inside something is eased out" {
+  solids = room.solids([], [])
+  var flight = dropped(70.0, 0.0)
+  expect not room.is_clear(flight.figure, solids)
+  while not flight.is_at_rest() { flight.tick(solids) }
+  expect room.contacts(flight.figure.limbs(), solids, -1.0).is_empty()
+}

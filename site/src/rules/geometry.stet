@@ -25,6 +25,21 @@ pub fn Rod.nearest(self, target: Point) -> Point {
 // How far `target` is from the rod's surface. It's negative inside the rod.
 pub fn Rod.distance(self, target: Point) -> F64 { (target - @nearest(target)).length() - @radius }
 
+// How far apart two rods' surfaces are. It's negative if they overlap.
+pub fn Rod.gap(self, other: Rod) -> F64 {
+  if @divides(other) and other.divides(self) { return -@radius - other.radius }
+  min(
+    min(@distance(other.from), @distance(other.to)) - other.radius,
+    min(other.distance(@from), other.distance(@to)) - @radius,
+  )
+}
+
+// Whether the ends of `other` are on opposite sides of this rod's line.
+fn Rod.divides(self, other: Rod) -> Bool {
+  span = @to - @from
+  span.cross(other.from - @from) * span.cross(other.to - @from) < 0.0
+}
+
 // A quick test by bounding boxes. If it's false, the rods are more than `within` apart.
 pub fn Rod.might_reach(self, other: Rod, within: F64) -> Bool {
   reach = @radius + other.radius + within

@@ -87,6 +87,17 @@ pub fn solids(props: [Prop], figures: [Figure]) -> List<Solid> {
   all
 }
 
+// A hard landing may press a limb this far into a solid. It's half the thickness of a hand, so no
+// limb's center line gets inside, and the way out is always the way that it came.
+const deepest_cm = 4.0
+
+// Whether none of the figure's limbs is stuck in anything.
+pub fn is_clear(subject: Figure, obstacles: [Solid]) -> Bool {
+  subject.limbs().all(limb => obstacles.all(solid => {
+    not limb.rod.might_reach(solid.rod, 0.0) or limb.rod.gap(solid.rod) >= -deepest_cm
+  }))
+}
+
 // A place where a part is close to a solid. `normal` points out of the solid, and `gap` is negative
 // if they overlap.
 pub data Contact { part: Part, owner: Owner, at: Point, normal: Point, gap: F64 }

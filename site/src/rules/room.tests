@@ -27,3 +27,13 @@ test "a contact says which earlier figure it's with" {
   found = touches(Figure { position: point(400.0, 200.0) }, solids([], earlier))
   expect found.has((:chest, :figure(1, :chest)))
 }
+
+test "a figure is clear until any one limb is over 4 cm into any one solid" {
+  // The ends of the shins are 90 cm below the hips.
+  expect is_clear(Figure { position: point(400.0, floor_y - 86.1) }, solids([], []))
+  expect not is_clear(Figure { position: point(400.0, floor_y - 85.9) }, solids([], []))
+
+  // The table's top passes through the middle of both thighs.
+  standing = Figure { position: point(400.0, floor_y - 95.0) }
+  expect not is_clear(standing, solids([Prop { kind: :tea_table, x: 400.0 }], []))
+}

@@ -5,12 +5,16 @@ fn pass(edit round: Round, seconds: Int) {
   for _ in 0..seconds * ticks_per_second { round.tick() }
 }
 
-// Holds a mannequin for two seconds, throws it, and waits until it's at rest.
-pub fn toss(edit round: Round, grip: Part, facing: Facing, x: F64, y: F64) {
+pub fn launch(edit round: Round, grip: Part, facing: Facing, ticks_held: Int, target: Point) {
   if round.facing != facing { round.turn_around() }
   round.grab(grip)
-  pass(edit round, 2)
-  round.throw_at(point(x, y))
+  for _ in 0..ticks_held { round.tick() }
+  round.throw_at(target)
+}
+
+// Holds a mannequin for two seconds, throws it, and waits until it's at rest.
+pub fn toss(edit round: Round, grip: Part, facing: Facing, x: F64, y: F64) {
+  launch(edit round, grip, facing, 2 * ticks_per_second, point(x, y))
   while round.phase is :thrown(_) { round.tick() }
 }
 

@@ -1,0 +1,77 @@
+// Whole throws into the week's real windows, among the figures that are already there.
+import ./body { Part }
+import ./displays { Display }
+import ./figure { Facing, Figure }
+import ./flight { Flight }
+import ./geometry { point, sampled_gap }
+import ./hold { Down }
+import ./room { Solid, floor_y, glass_left, glass_right }
+import ./round { Round, launch }
+
+// Plays a throw to its end, and returns the flight as it was a tick before that.
+fn land(edit game: Round, grip: Part, facing: Facing, ticks_held: Int, x: Int, y: Int) -> Flight {
+  launch(edit game, grip, facing, ticks_held, point(F64(x), F64(y)))
+  loop {
+    :thrown(thrown) = copy game.phase else panic("nothing was thrown")
+    game.tick()
+    if game.phase is not :thrown(_) { return thrown }
+  }
+}
+
+// This doesn't use `room.is_clear`, so that it would notice a mistake there.
+fn deepest_overlap(landed: Figure, solids: [Solid]) -> F64 {
+  var deepest = -1000.0
+  for limb in landed.limbs() {
+    for solid in solids {
+      // No limb reaches this far from its middle.
+      if solid.rod.distance(limb.rod.middle()) > 40.0 { continue }
+      deepest = max(deepest, -sampled_gap(limb.rod, solid.rod))
+    }
+  }
+
+  deepest
+}
+
+fn latest_overlap(game: Round) -> F64 {
+  var earlier = game.window.map(placed => placed.figure)
+  latest = earlier.pop() else panic("the window is empty")
+  deepest_overlap(latest, room.solids(game.display.props(), earlier))
+}
+
+test "a foot that lands hard on an earlier figure's shin doesn't go through it" {
+  var game = Round(:friends)
+  _ = land(edit game, :hips, :left, 360, 660, 450)
+  _ = land(edit game, :far_thigh, :right, 88, 580, 470)
+  expect game.window.size == 2 and latest_overlap(game).abs() < 0.5
+}
+
+test "an arm that lands hard on furniture doesn't go through it" {
+  (display, grip, ticks_held, x, y) = each(
+    (Display.proposal, Part.near_shin, 360, 590, 230),
+    (Display.decorating, Part.far_hand, 17, 440, 130),
+  )
+  var game = Round(display)
+  _ = land(edit game, grip, :left, ticks_held, x, y)
+  expect latest_overlap(game).abs() < 0.5
+}
+
+type Middle = Int where 300 <= it <= 840
+type Scatter = Int where -80 <= it <= 80
+data Throw { grip: Part, facing: Facing, ticks_held: u8, wide_by: Scatter, y: Down }
+
+test "each figure in a pile touches something, and is at most 4 cm into anything" (
+  display: Display,
+  x: Middle,
+  throws: [Throw; 4],
+) {
+  set_time_limit(240s)
+  var game = Round(display)
+  for it in throws {
+    if not game.can_grab() { return }
+    _ = land(edit game, it.grip, it.facing, it.ticks_held, x + it.wide_by, it.y)
+    if game.has_missed { continue }
+    hips = game.window[game.window.size - 1].figure.position
+    expect glass_left <= hips.x < glass_right and hips.y < floor_y
+    expect -1.0 <= latest_overlap(game) <= 4.0
+  }
+}
