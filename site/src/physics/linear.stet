@@ -58,7 +58,7 @@ pub fn Matrix.inverse(self, size: Int) -> Matrix {
   right
 }
 
-fn scaled(take column: Column, scale: F64) -> Column {
+pub fn scaled(take column: Column, scale: F64) -> Column {
   for i in 0..freedoms { column[i] *= scale }
   column
 }

@@ -12,6 +12,9 @@ const ticks_to_lock = 2 * ticks_per_second
 // A locked figure is at rest once it has kept still for this long.
 const ticks_to_settle = ticks_per_second / 8
 
+// Most have toppled by this time, and one that's still moving is probably rocking.
+const ticks_to_steady = ticks_to_lock + ticks_per_second / 2
+
 // One that's wedged may tremble forever, so the wait for that has an end.
 const longest_landing = 6 * ticks_per_second
 
@@ -39,6 +42,9 @@ pub fn Flight.is_locked(self) -> Bool {
 pub fn Flight.is_at_rest(self) -> Bool {
   claim if result { @is_locked() }
 
+  // Nobody waits more than four seconds after the lock.
+  claim if @landed_for is some(ticks) and ticks >= (2 + 4) * ticks_per_second { result }
+
   @is_locked() and (@still_for >= ticks_to_settle or (@landed_for else 0) >= longest_landing)
 }
 
@@ -63,7 +69,7 @@ pub fn Flight.tick(edit self, solids: [Solid]) -> ignorable F64 {
 
   Step { figure, speeds, knock } = @safe_step(solids)
   @figure = figure
-  @speeds = speeds
+  @speeds = if @is_rocking(speeds, knock) { linear.scaled(speeds, 0.8) } else { speeds }
 
   @still_for = if @is_locked() and is_still(speeds) { @still_for + 1 } else { 0 }
   if @landed_for is some(ticks) { @landed_for = ticks + 1 } else if knock > 0.0 { @landed_for = 0 }
@@ -96,6 +102,14 @@ fn Flight.step(self, joints: Joints, solids: [Solid]) -> Step {
 // The joints thicken as the lock comes on, so it catches a figure halfway through its slump.
 fn Flight.joints(self) -> Joints {
   if @is_locked() { :locked } else { :loose(0.12 + 8.0 * @stiffness(), @slack) }
+}
+
+// Hips and heads are round, and friction takes nothing from a roll, so a locked figure would rock
+// on them forever. It's braked only while its turn is slowing, which leaves it free to fall.
+fn Flight.is_rocking(self, next: Column, knock: F64) -> Bool {
+  (@landed_for else 0) >= ticks_to_steady
+    and knock > 0.0
+    and next[turn(:hips)].abs() < @speeds[turn(:hips)].abs()
 }
 
 fn is_still(speeds: Column) -> Bool {

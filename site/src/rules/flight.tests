@@ -60,3 +60,11 @@ test "a figure that starts inside something is eased out" {
   while not flight.is_at_rest() { flight.tick(solids) }
   expect room.contacts(flight.figure.limbs(), solids, -1.0).is_empty()
 }
+
+test "the brake on rocking doesn't slow a figure that falls late" {
+  var flight = Flight { ..dropped(400.0, 50.0), landed_for: ticks_to_steady }
+  flight.speeds[turn(:hips)] = 0.5
+  start = flight.figure.center_of_mass().y
+  for _ in 0..ticks_per_second / 2 { flight.tick([]) }
+  expect (flight.figure.center_of_mass().y - start).is_near(100.0, 5.0)
+}

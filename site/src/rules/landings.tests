@@ -1,4 +1,5 @@
 // Whole throws into the week's real windows, among the figures that are already there.
+import ../physics/motion { ticks_per_second }
 import ./body { Part }
 import ./displays { Display }
 import ./figure { Facing, Figure }
@@ -55,11 +56,30 @@ test "an arm that lands hard on furniture doesn't go through it" {
   expect latest_overlap(game).abs() < 0.5
 }
 
+// The wait for a figure to keep still ends six seconds after its first contact.
+fn beat_the_limit(last: Flight) -> Bool {
+  last.landed_for is some(ticks) and ticks + 1 < 6 * ticks_per_second
+}
+
+test "a figure that rocks on its hips really stops, before the wait for it runs out" {
+  var game = Round(:proposal)
+  var last = land(edit game, :near_hand, :right, 360, 710, 170)
+  expect beat_the_limit(last)
+
+  solids = room.solids(game.display.props(), [])
+  fixed = game.window[0].figure
+  for _ in 0..ticks_per_second {
+    last.tick(solids)
+    expect (last.figure.position - fixed.position).length() < 1.0
+    expect last.figure.tilt.is_near(fixed.tilt, 2.0)
+  }
+}
+
 type Middle = Int where 300 <= it <= 840
 type Scatter = Int where -80 <= it <= 80
 data Throw { grip: Part, facing: Facing, ticks_held: u8, wide_by: Scatter, y: Down }
 
-test "each figure in a pile touches something, and is at most 4 cm into anything" (
+test "each figure in a pile stops on something, and is at most 4 cm into anything" (
   display: Display,
   x: Middle,
   throws: [Throw; 4],
@@ -68,7 +88,8 @@ test "each figure in a pile touches something, and is at most 4 cm into anything
   var game = Round(display)
   for it in throws {
     if not game.can_grab() { return }
-    _ = land(edit game, it.grip, it.facing, it.ticks_held, x + it.wide_by, it.y)
+    last = land(edit game, it.grip, it.facing, it.ticks_held, x + it.wide_by, it.y)
+    expect beat_the_limit(last)
     if game.has_missed { continue }
     hips = game.window[game.window.size - 1].figure.position
     expect glass_left <= hips.x < glass_right and hips.y < floor_y
