@@ -76,6 +76,13 @@ pub fn Flight.tick(edit self, solids: [Solid]) -> ignorable F64 {
   knock
 }
 
+// `tick` in a form that a claim can call.
+pub fn Flight.ticked(self, solids: [Solid]) -> Flight {
+  var next = self
+  next.tick(solids)
+  next
+}
+
 data Step { figure: Figure, speeds: Column, knock: F64 }
 
 // A hand or a foot can't always fold as fast as a hard landing needs, and the body would drive it

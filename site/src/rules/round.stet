@@ -33,8 +33,28 @@ pub type Round {
 }
   // There's never a mannequin more than the shop owns.
   claim @window.size + (if @phase is :holding(_) | :thrown(_) { 1 } else { 0 }) <= stock
+  // Nothing hangs in the air, waiting for the clock to start.
+  claim if @phase is :holding(_) | :thrown(_) { @has_begun }
+  claim 0 <= @ticks_left <= 60 * ticks_per_second
+  // A throw can hit the furniture and the figures that are there now, and none that was taken back.
+  claim if @phase is :thrown(_) { identical(@solids, obstacles(@display, @window)) }
+  // Each figure's touches were measured against what came before it, and it's stuck in none of
+  // that.
+  claim every i, placed in @window { belongs(placed, obstacles(@display, @window[..i])) }
 
-pub fn Round.new(display: Display) -> Round { Round { display } }
+fn obstacles(display: Display, window: [Placed]) -> List<Solid> {
+  room.solids(display.props(), window.map(placed => placed.figure))
+}
+
+spec fn belongs(placed: Placed, solids: [Solid]) -> Bool {
+  identical(placed, Placed(placed.figure, solids)) and room.is_clear(placed.figure, solids)
+}
+
+pub fn Round.new(display: Display) -> Round {
+  claim result.seconds_left() == 60 and not result.has_begun
+
+  Round { display }
+}
 
 pub fn Round.seconds_left(self) -> Int { @ticks_left.ceil_div(ticks_per_second) }
 
@@ -54,9 +74,16 @@ pub fn Round.current(self) -> Figure? {
   }
 }
 
+// Nothing that the player does winds the clock, or disturbs a mannequin that has been thrown.
+spec fn takes_no_time(before: Round, after: Round) -> Bool {
+  after.ticks_left == before.ticks_left
+    and (if before.has_begun { after.has_begun })
+    and (if before.phase is :thrown(_) | :open { identical(after, before) })
+}
+
 // Picks up the next mannequin, or changes the grip on it.
 pub fn Round.grab(edit self, part: Part) {
-  claim identical(@window, old @window)
+  claim identical(@window, old @window) and takes_no_time(old self, self)
 
   if not @can_grab() { return }
   @phase = :holding(Hold(@current() else return, part))
@@ -64,13 +91,13 @@ pub fn Round.grab(edit self, part: Part) {
 }
 
 pub fn Round.put_down(edit self) {
-  claim identical(@window, old @window)
+  claim identical(@window, old @window) and takes_no_time(old self, self)
 
   if @phase is :holding(_) { @phase = :ready }
 }
 
 pub fn Round.turn_around(edit self) {
-  claim identical(@window, old @window)
+  claim identical(@window, old @window) and takes_no_time(old self, self)
 
   if not @can_grab() { return }
   @facing = if @facing == :left { :right } else { :left }
@@ -78,10 +105,17 @@ pub fn Round.turn_around(edit self) {
 }
 
 pub fn Round.throw_at(edit self, target: Point) {
-  claim identical(@window, old @window)
+  claim identical(@window, old @window) and takes_no_time(old self, self)
+
+  // It leaves the hand as it hung, with all of its two seconds to come.
+  claim if old @phase is :holding(held) {
+    @phase is :thrown(thrown)
+      and thrown.landed_for is none
+      and identical(thrown.figure, held.figure)
+  }
 
   :holding(held) = @phase else return
-  @solids = room.solids(@display.props(), @window.map(placed => placed.figure))
+  @solids = obstacles(@display, @window)
   @phase = :thrown(held.throw_at(target))
 
   // The tips say when to turn a mannequin around, so each one has to start out the same way.
@@ -92,6 +126,7 @@ pub fn Round.throw_at(edit self, target: Point) {
 pub fn Round.take_back(edit self) {
   claim @window.size == old @window.size - (if old @can_take_back() { 1 } else { 0 })
   claim every i, placed in @window { identical(placed, (old @window)[i]) }
+  claim takes_no_time(old self, self)
 
   if not @can_take_back() { return }
   _ = @window.pop()
@@ -102,7 +137,7 @@ pub fn Round.take_back(edit self) {
 pub fn Round.can_open(self) -> Bool { @can_take_back() }
 
 pub fn Round.open_early(edit self) {
-  claim identical(@window, old @window)
+  claim identical(@window, old @window) and takes_no_time(old self, self)
 
   if @can_open() { @phase = :open }
 }
@@ -121,6 +156,41 @@ pub fn Round.tick(edit self) -> ignorable F64 {
       }
   }
 
+  // A flight moves on by exactly one tick, and ends only when it's at rest.
+  claim if old @phase is :thrown(before) {
+    next = before.ticked(old @solids)
+    if next.is_at_rest() {
+      @phase is :ready | :open
+    } else {
+      @phase is :thrown(after) and identical(after, next)
+    }
+  }
+
+  // Only a locked figure joins the window, exactly as it stopped.
+  claim if @window.size > old @window.size {
+    old @phase is :thrown(before)
+      and before.ticked(old @solids).is_locked()
+      and @window.size == old @window.size + 1
+      and identical(@window[old @window.size].figure, before.ticked(old @solids).figure)
+  }
+
+  // It joins as soon as it's at rest, unless it's in the stockroom or stuck in something.
+  claim if old @phase is :thrown(before) {
+    next = before.ticked(old @solids)
+    (@window.size > old @window.size)
+      == (next.is_at_rest()
+        and next.figure.position.x >= room.glass_left
+        and room.is_clear(next.figure, old @solids))
+  }
+
+  // The minute runs from the first grab, and the shop opens at its end, once any throw has landed.
+  claim if old @phase is not :open and old @has_begun and not @display.is_free_play() {
+    @ticks_left == max(old @ticks_left - 1, 0)
+      and (if @ticks_left == 0 { @phase is :open | :thrown(_) })
+  } else {
+    @ticks_left == old @ticks_left
+  }
+
   claim if old @phase is :open { identical(self, old self) }
 
   if @phase is :open or not @has_begun { return 0.0 }
@@ -136,10 +206,15 @@ pub fn Round.tick(edit self) -> ignorable F64 {
   knock
 }
 
+// One can be stuck only if it left the hand tangled in a limb that reached into the stockroom.
+fn may_stay(landed: Figure, solids: [Solid]) -> Bool {
+  landed.position.x >= room.glass_left and room.is_clear(landed, solids)
+}
+
 fn Round.settle(edit self, landed: Figure) {
   require @phase is :thrown(_)
 
-  @has_missed = landed.position.x < room.glass_left
+  @has_missed = not may_stay(landed, @solids)
   if not @has_missed { @window.push(Placed(landed, @solids)) }
   roles = @display.roles()
   is_complete =

@@ -72,6 +72,16 @@ test "a mannequin that ends up in the stockroom goes back into stock" {
   expect round.has_missed and round.window.is_empty() and round.can_grab()
 }
 
+test "so does one that never came loose from something" {
+  var round = Round(:tea)
+  round.grab(:head)
+  round.throw_at(point(400.0, 400.0))
+
+  // The table's top passes through its thighs.
+  round.settle(Figure { position: point(770.0, 410.0) })
+  expect round.has_missed and round.window.is_empty() and round.can_grab()
+}
+
 // A throw for each of a window's roles, in their order.
 pub fn solution(display: Display) -> List<(Part, Facing, F64, F64)> {
   match display {
