@@ -25,6 +25,17 @@ pub fn Rod.nearest(self, target: Point) -> Point {
 // How far `target` is from the rod's surface. It's negative inside the rod.
 pub fn Rod.distance(self, target: Point) -> F64 { (target - @nearest(target)).length() - @radius }
 
+// Each end of either center line, paired with the nearest point of the other. This rod's point
+// comes first. Rods that don't cross are closest at one of these pairs.
+pub fn Rod.near_points(self, other: Rod) -> [(Point, Point); 4] {
+  [
+    (@from, other.nearest(@from)),
+    (@to, other.nearest(@to)),
+    (@nearest(other.from), other.from),
+    (@nearest(other.to), other.to),
+  ]
+}
+
 // How far apart two rods' surfaces are. It's negative if they overlap.
 pub fn Rod.gap(self, other: Rod) -> F64 {
   if @divides(other) and other.divides(self) { return -@radius - other.radius }

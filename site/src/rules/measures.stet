@@ -1,6 +1,7 @@
 // What can be seen of a mannequin that has come to rest: its angles, and what it's touching.
 import ./body { Part }
-import ./figure { Figure }
+import ./figure { Figure, Limb }
+import ./geometry { Point }
 import ./room { Owner, Solid }
 
 // Parts this close to something look as if they're on it.
@@ -14,10 +15,25 @@ pub data Placed { figure: Figure, touches: List<Touch> }
 pub fn Placed.new(figure: Figure, solids: [Solid]) -> Placed {
   claim identical(result.figure, figure)
 
+  // No touch is made up, and no limb or solid is overlooked.
+  claim every touch: Touch {
+    result.touches.has(touch) == any limb in figure.limbs() {
+      any solid in solids { touch.is_between(limb, solid) }
+    }
+  }
+
   contacts = room.contacts(figure.limbs(), solids, touching_cm)
   touches =
     contacts.map(it => Touch { part: it.part, owner: it.owner, is_beneath: it.normal.y < -0.4 })
   Placed { figure, touches }
+}
+
+// The touch names this limb and this solid, which come within 2.5 cm. The solid is beneath if the
+// way from it to the limb is within 66° of straight up.
+spec fn Touch.is_between(self, limb: Limb, solid: Solid) -> Bool {
+  @part == limb.part and @owner == solid.owner and any way: Point {
+    room.are_close(limb, solid, 2.5, way) and @is_beneath == (way.y < -0.4)
+  }
 }
 
 pub type Measure =

@@ -1,6 +1,7 @@
 import ./body { Posture }
 import ./figure { Facing }
-import ./geometry { point }
+import ./geometry { Rod, direction, point, sampled_gap }
+import ./room { Furniture, Prop }
 
 fn posed(tilt: F64, facing: Facing, bends: [(Part, F64)]) -> Placed {
   Placed(Figure { position: point(500.0, 380.0), tilt, facing, posture: Posture.of(bends) }, [])
@@ -34,4 +35,49 @@ test "a kick is measured on the higher leg, and a kneel on the lower" {
   // The leg rises 85 sin 30°, and half the foot 7.5 sin 60° more.
   expect placed.measure(:foot_height) == 49
   expect placed.measure(:hip_height) == 120 and placed.measure(:knee_height) == 77
+}
+
+// The touches of a standing figure, when a small ball is `gap` from the tip of its far foot.
+fn near_ball(degrees_from_below: F64, gap: F64) -> Set<Touch> {
+  posture = Posture.of([(:far_thigh, 60.0), (:far_shin, 60.0), (:far_foot, 60.0)])
+  figure = Figure { position: point(500.0, 200.0), posture }
+  center = figure.limb(:far_foot).rod.to + direction(180.0 + degrees_from_below) * (5.5 + gap)
+  ball = Solid { rod: Rod { from: center, to: center, radius: 1.0 }, owner: :prop(:moon) }
+  Set.of(Placed(figure, [ball]).touches)
+}
+
+test "a part touches what's within 2.5 cm, which is beneath it up to 66° from straight down" {
+  beneath = Touch { part: :far_foot, owner: :prop(:moon), is_beneath: true }
+  expect near_ball(0.0, 2.4) == Set.of([beneath]) and near_ball(0.0, 2.6).size == 0
+  expect near_ball(66.0, 2.4) == Set.of([beneath])
+  expect near_ball(67.0, 2.4) == Set.of([Touch { ..beneath, is_beneath: false }])
+}
+
+type Offset = Int where -60 <= it <= 60
+type Degrees = Int where -180 <= it <= 180
+
+test "a figure's touches agree with sampling its limbs" (
+  kind: Furniture,
+  x: Offset,
+  height: u8,
+  tilt: Degrees,
+  bends: List<(Part, Degrees)>,
+) {
+  posture = Posture.of(bends.map(((part, degrees)) => (part, F64(degrees))))
+  figure = Figure { position: point(500.3 + F64(x), 480.3 - F64(height)), tilt: F64(tilt), posture }
+  solids = room.solids([Prop { kind, x: 500.0 }], [Figure { position: point(470.0, 410.0) }])
+  touches = Placed(figure, solids).touches
+  for limb in figure.limbs() {
+    var gaps = Map<Owner, F64>()
+    for solid in solids {
+      gaps[solid.owner] = min(gaps.get(solid.owner) else 1000.0, sampled_gap(limb.rod, solid.rod))
+    }
+
+    for owner, gap in gaps {
+      // A limb that's through a solid has no contact there, and a Round never places such a figure.
+      if gap < -4.0 { continue }
+      is_touching = touches.any(it => it.part == limb.part and it.owner == owner)
+      expect if is_touching { gap <= 2.6 } else { gap > 2.4 }
+    }
+  }
 }

@@ -102,10 +102,52 @@ pub fn is_clear(subject: Figure, obstacles: [Solid]) -> Bool {
 // if they overlap.
 pub data Contact { part: Part, owner: Owner, at: Point, normal: Point, gap: F64 }
 
+// The limb's surface comes within `within` of the solid's, and `normal` is the way from there to
+// it.
+pub spec fn are_close(limb: Limb, solid: Solid, within: F64, normal: Point) -> Bool {
+  opaque
+
+  limb.rod.might_reach(solid.rod, within) and any pair in limb.rod.near_points(solid.rod) {
+    (pair.0 - pair.1).length() - limb.rod.radius - solid.rod.radius <= within
+      and identical((pair.0 - pair.1).normalize(), some(normal))
+  }
+}
+
+pub spec fn has_all(found: [Contact], limb: Limb, solid: Solid, within: F64) -> Bool {
+  every normal: Point {
+    if are_close(limb, solid, within, normal) {
+      any it in found {
+        it.part == limb.part and it.owner == solid.owner and identical(it.normal, normal)
+      }
+    }
+  }
+}
+
 pub fn contacts(limbs: [Limb], obstacles: [Solid], within: F64) -> List<Contact> {
+  // No contact is made up.
+  claim every it in result {
+    any limb in limbs {
+      any solid in obstacles {
+        it.part == limb.part
+          and it.owner == solid.owner
+          and are_close(limb, solid, within, it.normal)
+      }
+    }
+  }
+
+  // No limb or solid is overlooked.
+  claim every limb in limbs {
+    every solid in obstacles { has_all(result, limb, solid, within) }
+  }
+
   var found = List<Contact>()
-  for limb in limbs {
-    for solid in obstacles {
+  for i, limb in limbs {
+    invariant every done in limbs[..i] { every solid in obstacles { has_all(found, done, solid, within) } }
+
+    for j, solid in obstacles {
+      invariant every done in limbs[..i] { every it in obstacles { has_all(found, done, it, within) } }
+      invariant every done in obstacles[..j] { has_all(found, limb, done, within) }
+
       if limb.rod.might_reach(solid.rod, within) { add_contacts(edit found, limb, solid, within) }
     }
   }
@@ -113,17 +155,18 @@ pub fn contacts(limbs: [Limb], obstacles: [Solid], within: F64) -> List<Contact>
   found
 }
 
-// Two rods are closest at an end of one of them. Trying all four ends gives a limb that lies along
-// a surface two contacts, so that it doesn't rock.
+// Trying all four ends gives a limb that lies along a surface two contacts, so that it doesn't
+// rock.
 fn add_contacts(edit found: List<Contact>, limb: Limb, solid: Solid, within: F64) {
+  proved require limb.rod.might_reach(solid.rod, within)
+  claim has_all(found, limb, solid, within)
+  claim found.size >= old found.size and every i, it in old found { identical(found[i], it) }
+  claim every it in found[old found.size..] {
+    it.part == limb.part and it.owner == solid.owner and are_close(limb, solid, within, it.normal)
+  }
+
   (own, other) = (limb.rod, solid.rod)
-  pairs = [
-    (own.from, other.nearest(own.from)),
-    (own.to, other.nearest(own.to)),
-    (own.nearest(other.from), other.from),
-    (own.nearest(other.to), other.to),
-  ]
-  for (on_limb, on_solid) in pairs {
+  for (on_limb, on_solid) in own.near_points(other) {
     gap = (on_limb - on_solid).length() - own.radius - other.radius
     if gap <= within and (on_limb - on_solid).normalize() is some(normal) {
       at = on_limb - normal * own.radius
