@@ -1,6 +1,6 @@
-// The tests that poses are made of. Each looks at one angle, one height or one kind of contact.
+// The tests that poses are made of. Each looks at an angle, a height or a kind of contact.
 import ./body { Bone }
-import ./measures { Measure, Placed, Touch }
+import ./measures { Measure, Placed, Spot, Touch }
 import ./room { Furniture, Owner }
 
 pub type Region = seat | trunk | upper_body | feet
@@ -30,6 +30,8 @@ pub type Test =
   | between(Measure, Int, Int)
   | touches(Region, Surface)
   | rests_on(Region, Surface)
+  // The spot is at most this high, and its part rests on the floor. A low one may be propped up.
+  | grounded(Spot, Int)
 
 // `wish` says in the manager's words what `test` looks for.
 pub data Condition { wish: Text, test: Test }
@@ -42,6 +44,7 @@ pub fn Condition.is_met(self, placed: Placed) -> Bool {
     :at_most(measure, high) => placed.measure(measure) <= high
     :between(measure, low, high) => low <= placed.measure(measure) <= high
     :touches(_, _) | :rests_on(_, _) => @contact(placed) is not none
+    :grounded(spot, high) => placed.measure(spot.height) <= high and @contact(placed) is not none
   }
 }
 
@@ -51,6 +54,10 @@ pub fn Condition.contact(self, placed: Placed) -> Touch? {
     :touches(region, surface) => placed.touches.first_where(it => joins(it, region, surface))
     :rests_on(region, surface) =>
       placed.touches.first_where(it => it.is_beneath and joins(it, region, surface))
+    :grounded(spot, _) => {
+      part = placed.part_at(spot)
+      placed.touches.first_where(it => it.is_beneath and it.part == part and it.owner is :floor)
+    }
     else => none
   }
 }
@@ -67,6 +74,7 @@ pub fn Condition.distance(self, placed: Placed) -> Int {
     :between(measure, low, high) =>
       max(low - placed.measure(measure), placed.measure(measure) - high)
     :touches(_, _) | :rests_on(_, _) => 25
+    :grounded(spot, high) => max(placed.measure(spot.height) - high, 1)
   }
 }
 
@@ -77,6 +85,7 @@ pub fn Condition.shortfall(self, placed: Placed) -> Text {
     :at_least(it, low) => (it, "{low}{it.unit()} or more")
     :at_most(it, high) => (it, "{high}{it.unit()} or less")
     :between(it, low, high) => (it, "{low} to {high}{it.unit()}")
+    :grounded(spot, _) => (spot.height, "to touch it")
     :touches(_, _) | :rests_on(_, _) => return @wish
   }
 

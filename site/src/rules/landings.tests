@@ -6,6 +6,7 @@ import ./figure { Facing, Figure }
 import ./flight { Flight }
 import ./geometry { point, sampled_gap }
 import ./hold { Down }
+import ./poses { Pose }
 import ./room { Solid, floor_y, glass_left, glass_right }
 import ./round { Round, launch }
 
@@ -73,6 +74,15 @@ test "a figure that rocks on its hips really stops, before the wait for it runs 
     expect (last.figure.position - fixed.position).length() < 1.0
     expect last.figure.tilt.is_near(fixed.tilt, 2.0)
   }
+}
+
+test "a figure that's propped on one hand isn't sitting on the floor" {
+  var game = Round(:tea)
+  _ = land(edit game, :near_foot, :right, 360, 640, 180)
+  placed = game.window[0]
+  expect placed.measure(:hip_height) <= 19
+  expect poses.judge(Pose.picnicking.conditions(), placed) is :near_miss(missing)
+    and missing.wish == "hips on the floor"
 }
 
 type Middle = Int where 300 <= it <= 840

@@ -87,6 +87,20 @@ pub fn Placed.measure(self, measure: Measure) -> Int {
   exact.round().to_int_clamped()
 }
 
+// A spot of the body that a pose can want on the floor.
+pub table Spot | height: Measure {
+  hips         | :hip_height
+  knee         | :knee_height
+}
+
+// The part that would meet the floor there. A thigh is thicker than a shin, so a knee is its end.
+pub fn Placed.part_at(self, spot: Spot) -> Part {
+  match spot {
+    :hips => :hips
+    :knee => if lower_shin(@figure) == :near_shin { :near_thigh } else { :far_thigh }
+  }
+}
+
 fn level(figure: Figure, part: Part) -> F64 { figure.limb(part).rod.middle().y }
 
 // The upper arm and the hand on the side whose hand is higher.

@@ -25,7 +25,7 @@ const upright = Condition("back upright", :at_most(:lean, 50))
 const right_way_up = Condition("not upside down", :at_most(:lean, 124))
 const hips_bent = Condition("hips bent", :at_least(:hip_bend, 40))
 const hips_lifted = Condition("hips lifted", :at_least(:hip_height, 20))
-const knee_down = Condition("a knee down", :at_most(:knee_height, 12))
+const knee_down = Condition("a knee down", :grounded(:knee, 12))
 const knee_bent = Condition("that knee bent", :at_least(:lower_knee_bend, 45))
 const chest_down = Condition("chest to the floor", :at_least(:chest_to_ceiling, 140))
 const foot_down = Condition("a foot on the floor", :rests_on(:feet, :floor))
@@ -68,7 +68,7 @@ pub fn Pose.conditions(self, on: Furniture? = none) -> List<Condition> {
     ]
     :draped => [Condition("body {place}", :rests_on(:trunk, support)), chest_down]
     :fainted => [on_floor, Condition("flat on the back", :at_most(:chest_to_ceiling, 30))]
-    :picnicking => [Condition("hips on the floor", :at_most(:hip_height, 19)), upright, hips_bent]
+    :picnicking => [Condition("hips on the floor", :grounded(:hips, 19)), upright, hips_bent]
     :crawling => [knee_down, knee_bent, hips_lifted, chest_down]
     :face_down => [on_floor, chest_down]
   }

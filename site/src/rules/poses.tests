@@ -38,3 +38,16 @@ test "sitting against the plinth isn't sitting on it" {
 }
 
 expect judge(Pose.sitting.conditions(), sketched(:face_down)) is :far_off
+
+test "hips or a knee that are just off the floor aren't on it" {
+  (pose, lift, lacking) = each(
+    (Pose.picnicking, 5.0, "hips on the floor (16 cm off the floor, needs to touch it)"),
+    (Pose.kneeling, 4.0, "a knee down (11 cm off the floor, needs to touch it)"),
+    (Pose.crawling, 4.0, "a knee down (11 cm off the floor, needs to touch it)"),
+  )
+  var lifted = sketches.of(pose).figure
+  lifted.position.y -= lift
+  placed = Placed(lifted, room.solids([], []))
+  expect judge(pose.conditions(), placed) is :near_miss(missing)
+    and missing.shortfall(placed) == lacking
+}
