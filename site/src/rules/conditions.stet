@@ -39,6 +39,12 @@ pub data Condition { wish: Text, test: Test }
 pub fn Condition.new(wish: Str, test: Test) -> Condition { Condition { wish, test } }
 
 pub fn Condition.is_met(self, placed: Placed) -> Bool {
+  spec has_contact = any touch in placed.touches { @test.accepts(touch, placed) }
+  claim if @test is :touches(_, _) | :rests_on(_, _) { result == has_contact }
+  claim if @test is :grounded(spot, high) {
+    result == (has_contact and placed.measure(spot.height) <= high)
+  }
+
   match @test {
     :at_least(measure, low) => placed.measure(measure) >= low
     :at_most(measure, high) => placed.measure(measure) <= high
@@ -50,15 +56,21 @@ pub fn Condition.is_met(self, placed: Placed) -> Bool {
 
 // The touch that meets this condition, if it's about one.
 pub fn Condition.contact(self, placed: Placed) -> Touch? {
-  match @test {
-    :touches(region, surface) => placed.touches.first_where(it => joins(it, region, surface))
-    :rests_on(region, surface) =>
-      placed.touches.first_where(it => it.is_beneath and joins(it, region, surface))
-    :grounded(spot, _) => {
-      part = placed.part_at(spot)
-      placed.touches.first_where(it => it.is_beneath and it.part == part and it.owner is :floor)
-    }
-    else => none
+  claim match result {
+    some(touch) => placed.touches.has(touch) and @test.accepts(touch, placed)
+    none => every touch in placed.touches { not @test.accepts(touch, placed) }
+  }
+
+  placed.touches.first_where(touch => @test.accepts(touch, placed))
+}
+
+fn Test.accepts(self, touch: Touch, placed: Placed) -> Bool {
+  match self {
+    :touches(region, surface) => joins(touch, region, surface)
+    :rests_on(region, surface) => touch.is_beneath and joins(touch, region, surface)
+    :grounded(spot, _) =>
+      touch.is_beneath and touch.owner is :floor and touch.part == placed.part_at(spot)
+    else => false
   }
 }
 

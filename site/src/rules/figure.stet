@@ -24,6 +24,9 @@ pub fn Figure.sense(self, part: Part) -> F64 { @facing.sign * part.joint().sense
 
 // Every part, in the order of `Part.all`.
 pub fn Figure.limbs(self) -> List<Limb> {
+  claim never panics
+  claim result.size == Part.all.size and every i, limb in result { Int(limb.part) == i }
+
   var limbs = List<Limb>()
   for part in Part.all {
     bone = part.bone

@@ -3,6 +3,8 @@ import ./conditions { Condition, Surface }
 import ./measures { Placed }
 import ./room { Furniture }
 
+part meanings
+
 // A figure can be in several poses at once. The more striking ones come first.
 pub table Pose | label: Str {
   headstand    | "upside down"
@@ -96,19 +98,4 @@ pub fn recognize(placed: Placed) -> List<Pose> {
   }
 
   Pose.all.filter(pose => judge(pose.conditions(), placed) is :met)
-}
-
-// Whatever its angles, nobody sits on thin air, or leans on a friend who isn't there.
-pub proof fn needs_real_contact(placed: Placed) {
-  claim if recognize(placed).has(:sitting) {
-    any touch in placed.touches { touch.is_beneath and touch.owner is :prop(_) }
-  }
-
-  claim if recognize(placed).has(:leaning) {
-    any touch in placed.touches { touch.owner is :figure(_, _) }
-  }
-
-  // In each of these poses, the first condition is the contact.
-  prove if recognize(placed).has(:sitting) { Pose.sitting.conditions()[0].is_met(placed) }
-  prove if recognize(placed).has(:leaning) { Pose.leaning.conditions()[0].is_met(placed) }
 }

@@ -51,3 +51,23 @@ test "hips or a knee that are just off the floor aren't on it" {
   expect judge(pose.conditions(), placed) is :near_miss(missing)
     and missing.shortfall(placed) == lacking
 }
+
+fn wishes(pose: Pose) -> Text { pose.conditions().map(it => it.wish).join("; ") }
+
+// meanings.stet proves what each of these conditions tests, in this order, but not its words.
+test wishes {
+  :headstand  => "head downward; a foot in the air"
+  :lap        => "seat on a friend; back upright; hips bent"
+  :waving     => "an arm lifted; its hand held high; not upside down"
+  :leaning    => "head, chest or arm on a friend; back at a slant; a foot on the floor"
+  :kicking    => "a foot kicked high; its leg nearly straight; not upside down"
+  :kneeling   => "a knee down; that knee bent; hips lifted; back upright"
+  :bowing     => "a foot on the floor; hips held high; chest to the floor"
+  :sitting    => "seat on furniture; back upright; hips bent"
+  :lounging   => "body on furniture; lying back"
+  :draped     => "body on furniture; chest to the floor"
+  :fainted    => "body on the floor; flat on the back"
+  :picnicking => "hips on the floor; back upright; hips bent"
+  :crawling   => "a knee down; that knee bent; hips lifted; chest to the floor"
+  :face_down  => "body on the floor; chest to the floor"
+}

@@ -1,0 +1,171 @@
+// What each pose's name means, in terms of a figure's own parts. It's written apart from the tables
+// in poses.stet and conditions.stet, and proved to agree with them, so that a slip there is
+// refused. Don't merge the two.
+part of poses
+
+import ./body { Part }
+import ./displays { Role }
+import ./measures { Placed }
+import ./room { Furniture, Owner }
+
+spec fn is_seat(part: Part) -> Bool { part is :hips | :near_thigh | :far_thigh }
+spec fn is_trunk(part: Part) -> Bool { part is :hips | :chest }
+spec fn is_foot(part: Part) -> Bool { part is :near_foot | :far_foot }
+
+spec fn is_above_waist(part: Part) -> Bool {
+  not (is_seat(part) or is_foot(part) or part is :near_shin | :far_shin)
+}
+
+spec fn is_piece(owner: Owner, wanted: Furniture?) -> Bool {
+  owner is :prop(kind) and (wanted is none or wanted == some(kind))
+}
+
+spec fn is_on_floor(placed: Placed, part: Part) -> Bool {
+  any it in placed.touches { it.part == part and it.is_beneath and it.owner is :floor }
+}
+
+spec fn has_foot_down(placed: Placed) -> Bool {
+  is_on_floor(placed, :near_foot) or is_on_floor(placed, :far_foot)
+}
+
+spec fn lies_on_floor(placed: Placed) -> Bool {
+  is_on_floor(placed, :hips) or is_on_floor(placed, :chest)
+}
+
+spec fn has_hips_down(placed: Placed) -> Bool {
+  placed.measure(:hip_height) < 20 and is_on_floor(placed, :hips)
+}
+
+spec fn has_knee_down(placed: Placed) -> Bool {
+  is_near = placed.figure.limb(:near_shin).pivot.y >= placed.figure.limb(:far_shin).pivot.y
+  placed.measure(:knee_height) <= 12
+    and is_on_floor(placed, if is_near { :near_thigh } else { :far_thigh })
+}
+
+spec fn lies_on_piece(placed: Placed, on: Furniture?) -> Bool {
+  any it in placed.touches {
+    is_trunk(it.part) and it.is_beneath and is_piece(it.owner, on)
+  }
+}
+
+spec fn sits_on_piece(placed: Placed, on: Furniture?) -> Bool {
+  any it in placed.touches {
+    is_seat(it.part) and it.is_beneath and is_piece(it.owner, on)
+  }
+}
+
+spec fn sits_on_friend(placed: Placed) -> Bool {
+  any it in placed.touches {
+    is_seat(it.part) and it.is_beneath and it.owner is :figure(_, _)
+  }
+}
+
+spec fn is_against_friend(placed: Placed) -> Bool {
+  any it in placed.touches { is_above_waist(it.part) and it.owner is :figure(_, _) }
+}
+
+// Whether each thing that the pose takes is so, in the order that the handbook lists them.
+spec fn checklist(placed: Placed, pose: Pose, on: Furniture?) -> [Bool] {
+  (lean, chest) = (placed.measure(:lean), placed.measure(:chest_to_ceiling))
+  (hip_height, foot_height) = (placed.measure(:hip_height), placed.measure(:foot_height))
+  are_hips_bent = placed.measure(:hip_bend) >= 40
+  is_knee_bent = placed.measure(:lower_knee_bend) >= 45
+
+  match pose {
+    :headstand => [lean >= 125, foot_height >= 20]
+    :lap => [sits_on_friend(placed), lean <= 50, are_hips_bent]
+    :waving => [placed.measure(:arm_lift) >= 60, placed.measure(:hand_height) >= 12, lean < 125]
+    :leaning => [is_against_friend(placed), 10 <= lean <= 70, has_foot_down(placed)]
+    :kicking => [foot_height >= 45, placed.measure(:raised_knee_bend) <= 50, lean < 125]
+    :kneeling => [has_knee_down(placed), is_knee_bent, hip_height >= 20, lean <= 50]
+    :bowing => [has_foot_down(placed), hip_height >= 55, chest >= 140]
+    :sitting => [sits_on_piece(placed, on), lean <= 50, are_hips_bent]
+    :lounging => [lies_on_piece(placed, on), chest <= 45]
+    :draped => [lies_on_piece(placed, on), chest >= 140]
+    :fainted => [lies_on_floor(placed), chest <= 30]
+    :picnicking => [has_hips_down(placed), lean <= 50, are_hips_bent]
+    :crawling => [has_knee_down(placed), is_knee_bent, hip_height >= 20, chest >= 140]
+    :face_down => [lies_on_floor(placed), chest >= 140]
+  }
+}
+
+spec fn strikes(placed: Placed, pose: Pose, on: Furniture?) -> Bool {
+  every is_so in checklist(placed, pose, on) { is_so }
+}
+
+// No condition is dropped, added or changed, so a near miss means what it should too.
+pub proof fn conditions_are_as_listed(placed: Placed, pose: Pose, on: Furniture?) {
+  claim pose.conditions(on: on).size == checklist(placed, pose, on).size
+  claim every i, condition in pose.conditions(on: on) {
+    condition.is_met(placed) == checklist(placed, pose, on)[i]
+  }
+
+  prove every i, condition in pose.conditions(on: on) {
+    condition.is_met(placed) == checklist(placed, pose, on)[i]
+  } by {
+    contact_is_as_listed(condition, placed, on)
+    cases pose
+  }
+}
+
+proof fn contact_is_as_listed(condition: Condition, placed: Placed, on: Furniture?) {
+  spec is_met = condition.is_met(placed)
+  spec piece = if on is some(kind) { Surface.prop(kind) } else { Surface.furniture }
+  claim if condition.test == :rests_on(:seat, piece) { is_met == sits_on_piece(placed, on) }
+  claim if condition.test == :rests_on(:trunk, piece) { is_met == lies_on_piece(placed, on) }
+  claim if condition.test == :rests_on(:seat, :friend) { is_met == sits_on_friend(placed) }
+  claim if condition.test == :touches(:upper_body, :friend) { is_met == is_against_friend(placed) }
+  claim if condition.test == :rests_on(:feet, :floor) { is_met == has_foot_down(placed) }
+  claim if condition.test == :rests_on(:trunk, :floor) { is_met == lies_on_floor(placed) }
+  claim if condition.test == :grounded(:knee, 12) { is_met == has_knee_down(placed) }
+  claim if condition.test == :grounded(:hips, 19) { is_met == has_hips_down(placed) }
+}
+
+pub proof fn names_are_earned(placed: Placed, pose: Pose) {
+  claim recognize(placed).has(pose) == strikes(placed, pose, none)
+
+  conditions_are_as_listed(placed, pose, none)
+}
+
+// A role that names a piece of furniture takes that piece, and no other.
+pub proof fn roles_are_earned(placed: Placed, role: Role) {
+  claim (judge(role.conditions(), placed) is :met) == strikes(placed, role.pose, role.on)
+
+  conditions_are_as_listed(placed, role.pose, role.on)
+}
+
+// Whatever its angles, nobody sits on thin air, or leans on a friend who isn't there.
+pub proof fn needs_real_contact(placed: Placed) {
+  claim if recognize(placed).has(:sitting) {
+    any touch in placed.touches { touch.is_beneath and touch.owner is :prop(_) }
+  }
+
+  claim if recognize(placed).has(:leaning) {
+    any touch in placed.touches { touch.owner is :figure(_, _) }
+  }
+
+  names_are_earned(placed, :sitting)
+  names_are_earned(placed, :leaning)
+}
+
+// Nor does a figure with nothing under it lie, kneel, crawl or bow.
+pub proof fn nobody_rests_on_air(placed: Placed, pose: Pose) {
+  claim if recognize(placed).has(pose) and pose is not :headstand | :waving | :kicking {
+    any it in placed.touches { it.is_beneath and it.owner is not :wall }
+  }
+
+  names_are_earned(placed, pose)
+}
+
+// No figure is given two names that can't both be true.
+pub proof fn names_never_clash(placed: Placed, one: Pose, other: Pose) {
+  claim if recognize(placed).has(one) and recognize(placed).has(other) {
+    not (one is :headstand
+        and other is :sitting | :lap | :picnicking | :kneeling | :leaning | :waving | :kicking)
+      and not (one is :fainted | :lounging and other is :face_down | :draped | :crawling | :bowing)
+      and not (one is :picnicking and other is :kneeling | :crawling | :bowing)
+  }
+
+  names_are_earned(placed, one)
+  names_are_earned(placed, other)
+}
