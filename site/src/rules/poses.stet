@@ -78,12 +78,21 @@ pub fn Pose.conditions(self, on: Furniture? = none) -> List<Condition> {
 
 pub type Verdict = met | near_miss(Condition) | far_off
 
+// `missing` was asked for, and is the one thing that's wrong.
+pub spec fn lacks_only(placed: Placed, missing: Condition, wanted: [Condition]) -> Bool {
+  wanted.has(missing) and every it in wanted { it.is_met(placed) == (it != missing) }
+}
+
+pub spec fn lacks_one(placed: Placed, wanted: [Condition]) -> Bool {
+  wanted.count(it => not it.is_met(placed)) == 1
+}
+
 pub fn judge(wanted: [Condition], placed: Placed) -> Verdict {
   claim (result is :met) == every condition in wanted { condition.is_met(placed) }
-  claim (result is :near_miss(_)) == (wanted.count(it => not it.is_met(placed)) == 1)
+  claim (result is :near_miss(_)) == lacks_one(placed, wanted)
 
   // A player is never told to mend something that's right, or that wasn't asked for.
-  claim if result is :near_miss(missing) { wanted.has(missing) and not missing.is_met(placed) }
+  claim if result is :near_miss(missing) { lacks_only(placed, missing, wanted) }
 
   match wanted.filter(it => not it.is_met(placed)) {
     [] => :met

@@ -3,7 +3,7 @@ import ./casting
 import ./conditions { Condition }
 import ./displays { Role }
 import ./measures { Placed }
-import ./poses { judge }
+import ./poses { judge, lacks_one, lacks_only }
 
 // For each role, the number of the figure that plays it.
 pub fn cast(roles: [Role], window: [Placed]) -> List<Int?> {
@@ -64,6 +64,9 @@ pub type Standing =
 pub fn standings(roles: [Role], window: [Placed]) -> List<Standing> {
   claim result.size == roles.size
   claim every i, standing in result { standing.player() == cast(roles, window)[i] }
+  claim every i, standing in result {
+    standing is :filled(_) or explains(standing, roles[i], roles, cast(roles, window), window)
+  }
 
   players = cast(roles, window)
   List.filled_by(roles.size, i => match players[i] {
@@ -72,13 +75,50 @@ pub fn standings(roles: [Role], window: [Placed]) -> List<Standing> {
   })
 }
 
+// What's said of a role that nobody plays is true, and hides no near miss.
+pub spec fn explains(
+  standing: Standing,
+  role: Role,
+  roles: [Role],
+  players: [Int?],
+  window: [Placed],
+) -> Bool {
+  is_true = match standing {
+    :near_miss(number, missing) => 0 <= number < window.size
+      and not players.has(some(number))
+      and lacks_only(window[number], missing, role.conditions())
+    :busy(number, other) => 0 <= number < window.size
+      and judge(role.conditions(), window[number]) is :met
+      and any i, it in roles {
+        it == other and i < players.size and players[i] == some(number)
+      }
+    :vacant => every number, placed in window {
+      if players.has(some(number)) { judge(role.conditions(), placed) is not :met }
+    }
+    :filled(_) => false
+  }
+
+  // If any figure that has no role is one condition short, the latest of them is shown.
+  is_true and every number, placed in window {
+    if not players.has(some(number)) and lacks_one(placed, role.conditions()) {
+      standing is :near_miss(shown, _) and shown >= number
+    }
+  }
+}
+
 // The latest throw is looked at first, since that's the one that the player is wondering about.
 fn why_vacant(role: Role, roles: [Role], players: [Int?], window: [Placed]) -> Standing {
+  claim explains(result, role, roles, players, window)
+
   for number, placed in reverse window {
-    match (judge(role.conditions(), placed), players.find(some(number))) {
-      (:near_miss(missing), none) => return :near_miss(number, missing)
-      (:met, some(other)) => return :busy(number, roles[other])
-      else => continue
+    if not players.has(some(number)) and judge(role.conditions(), placed) is :near_miss(missing) {
+      return :near_miss(number, missing)
+    }
+  }
+
+  for number, placed in reverse window {
+    if players.find(some(number)) is some(other) and judge(role.conditions(), placed) is :met {
+      return :busy(number, roles[other])
     }
   }
 

@@ -31,6 +31,14 @@ test "a vacant role points to its latest near miss" {
   expect found[0] is :near_miss(1, missing) and missing.wish == "hips bent"
 }
 
+test "a later figure that's busy doesn't hide a free one's near miss" {
+  var shy = sketched(:waving)
+  shy.figure.posture.bend_to(:near_upper_arm, 70.0)
+  shy.figure.posture.bend_to(:near_forearm, 0.0)
+  expect standings(tea, [shy, waving_sitter()]) is [:filled(1), :near_miss(0, missing)]
+    and missing.wish == "its hand held high"
+}
+
 test "stars are for half the roles, for all of them, and for leaving no spare figures" {
   expect [stars(0, 2, 0), stars(1, 3, 3), stars(1, 2, 2), stars(2, 2, 3), stars(2, 2, 2)]
     == [0, 0, 1, 2, 3]
