@@ -3,7 +3,7 @@ import ./conditions { Condition }
 import ./displays { Role }
 import ./measures { Placed }
 import ./names
-import ./poses { Pose, judge }
+import ./poses { Pose, judge, lacks_one, lacks_only }
 import ./review
 
 pub fn and_list(items: [Text]) -> Text {
@@ -14,6 +14,11 @@ pub fn and_list(items: [Text]) -> Text {
 // Of the poses that the figure misses by one condition, the one that it comes closest to. A pose
 // that was asked for gets a head start, since it's likely to be what the player was trying.
 fn nearest_miss(placed: Placed, roles: [Role]) -> (Pose, Condition)? {
+  claim match result {
+    some((pose, missing)) => lacks_only(placed, missing, pose.conditions())
+    none => every pose: Pose { not lacks_one(placed, pose.conditions()) }
+  }
+
   var misses = List<(Pose, Condition)>()
   for pose in Pose.all {
     if judge(pose.conditions(), placed) is :near_miss(missing) { misses.push((pose, missing)) }
@@ -24,28 +29,79 @@ fn nearest_miss(placed: Placed, roles: [Role]) -> (Pose, Condition)? {
   })
 }
 
+type Remark =
+  | plays(role: Role)
+  | misses_role(role: Role, missing: Condition)
+  | misses_pose(pose: Pose, missing: Condition)
+  | nothing
+
+// What there is to say of a figure, besides the poses that it's in.
+fn choose(number: Int, window: [Placed], roles: [Role]) -> Remark {
+  require 0 <= number < window.size
+  spec subject = window[number]
+  spec players = review.cast(roles, window)
+
+  // It's true of this figure.
+  claim match result {
+    :plays(role) => any i, it in roles { it == role and players[i] == some(number) }
+    :misses_role(role, missing) => lacks_only(subject, missing, role.conditions())
+      and any i, it in roles { it == role and players[i] is none }
+    :misses_pose(pose, missing) => lacks_only(subject, missing, pose.conditions())
+    :nothing => true
+  }
+
+  claim (result is :plays(_)) == players.has(some(number))
+
+  // The latest figure is always told if it's one condition short of an empty role.
+  claim every i, role in roles {
+    if number == window.size - 1 and players[i] is none and lacks_one(subject, role.conditions()) {
+      result is :plays(_) | :misses_role(_, _)
+    }
+  }
+
+  // A figure that's in no pose is never left without a word, if it's one condition short of any.
+  claim every pose: Pose {
+    if poses.recognize(subject).is_empty() and lacks_one(subject, pose.conditions()) {
+      result is not :nothing
+    }
+  }
+
+  for i, standing in review.standings(roles, window) {
+    if standing.player() == number { return :plays(roles[i]) }
+    if standing is :near_miss(who, missing) and who == number {
+      return :misses_role(roles[i], missing)
+    }
+  }
+
+  placed = window[number]
+  if poses.recognize(placed).is_empty() and nearest_miss(placed, roles) is some((pose, missing)) {
+    return :misses_pose(pose, missing)
+  }
+
+  :nothing
+}
+
 // A few words for its pose, such as "waving and sitting" or "almost kneeling".
-pub fn label(placed: Placed, roles: [Role]) -> Text {
-  found = poses.recognize(placed)
+pub fn label(number: Int, window: [Placed], roles: [Role]) -> Text {
+  found = poses.recognize(window[number])
   if not found.is_empty() { return and_list(found.map(pose => "{pose.label}")) }
-  if nearest_miss(placed, roles) is some((pose, _)) { "almost {pose.label}" } else { "in a heap" }
+  match choose(number, window, roles) {
+    :misses_role(role, _) => "almost {role.pose.label}"
+    :misses_pose(pose, _) => "almost {pose.label}"
+    else => "in a heap"
+  }
 }
 
 pub fn about(number: Int, window: [Placed], roles: [Role]) -> Text {
   placed = window[number]
-  opening = "{names.of(number)} is {label(placed, roles)}"
-  for i, standing in review.standings(roles, window) {
-    if standing.player() == number { return "{opening}, and plays the {roles[i].title}." }
-    if standing is :near_miss(who, missing) and who == number {
-      return "{opening}. Missing for the {roles[i].title}: {missing.shortfall(placed)}."
-    }
+  opening = "{names.of(number)} is {label(number, window, roles)}"
+  match choose(number, window, roles) {
+    :plays(role) => "{opening}, and plays the {role.title}."
+    :misses_role(role, missing) =>
+      "{opening}. Missing for the {role.title}: {missing.shortfall(placed)}."
+    :misses_pose(_, missing) => "{opening}. Missing: {missing.shortfall(placed)}."
+    :nothing => if roles.is_empty() { "{opening}." } else { "{opening}, and has no role." }
   }
-
-  if poses.recognize(placed).is_empty() and nearest_miss(placed, roles) is some((_, missing)) {
-    return "{opening}. Missing: {missing.shortfall(placed)}."
-  }
-
-  if roles.is_empty() { "{opening}." } else { "{opening}, and has no role." }
 }
 
 // How a pose is usually reached. A mannequin faces left until it's turned around.

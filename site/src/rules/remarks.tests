@@ -1,3 +1,4 @@
+import ./body { Posture }
 import ./displays { Display }
 import ./poses { sketched }
 import ./review { sloucher, waving_sitter }
@@ -16,6 +17,22 @@ test "a near miss names its missing condition, whether or not a role asked for i
     == "Margot is almost sitting. Missing for the hostess: hips bent (31° at the hip, needs 40° or more)."
   expect about(0, [sloucher()], [])
     == "Margot is almost sitting. Missing: hips bent (31° at the hip, needs 40° or more)."
+}
+
+test "a near miss quotes that figure's own angle, and not an earlier one's" {
+  var nearer = sloucher()
+  nearer.figure.posture.bend_to(:far_thigh, 38.0)
+  expect about(1, [sloucher(), nearer], tea)
+    == "Hugo is almost sitting. Missing for the hostess: hips bent (38° at the hip, needs 40° or more)."
+}
+
+test "the pose that a figure is almost in is the one whose missing condition is named" {
+  // Her hand is nearer to waving than her hips are to sitting, but this request has no waver.
+  var placed = sloucher()
+  placed.figure.posture = Posture.of([(:near_upper_arm, 94.0)])
+  expect about(0, [placed], []).starts_with("Margot is almost waving. Missing: its hand held high")
+  expect about(0, [placed], tea[..1])
+    == "Margot is almost sitting. Missing for the hostess: hips bent (0° at the hip, needs 40° or more)."
 }
 
 expect and_list(["a", "b", "c"]) == "a, b and c"

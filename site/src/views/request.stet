@@ -15,8 +15,10 @@ pub view Request() {
     if game.display.is_free_play() {
       <p class="extra">"There's no clock today. The handbook has poses to collect."</p>
       <ul>
-        for number, placed in game.window key number {
-          <li class="extra"><b>{names.of(number)}</b>" is {remarks.label(placed, [])}."</li>
+        for number in 0..game.window.size {
+          <li class="extra">
+            <b>{names.of(number)}</b>" is {remarks.label(number, game.window, [])}."
+          </li>
         }
       </ul>
     } else {

@@ -49,7 +49,11 @@ pub view Stage() {
     <Current/>
     <shop.Shopfront/>
     if not game.is_open and game.window.last() is some(latest) {
-      <Tag placed={latest} key={game.window.size}/>
+      <Tag
+        placed={latest}
+        label={remarks.label(game.window.size - 1, game.window, game.roles)}
+        key={game.window.size}
+      />
     }
     match game.now.phase {
       :holding(held) => <Aim held={held}/>
@@ -90,13 +94,11 @@ view WallClock(seconds_left: Int) {
 }
 
 // Names the latest figure's pose, and then fades.
-view Tag(placed: Placed) {
+view Tag(placed: Placed, label: Str) {
   live x = placed.figure.center_of_mass().x.clamp(400.0, 700.0).round()
   live top = placed.figure.limbs().map(limb => limb.rod.to.y).min() else 0.0
 
-  <text class="tag" x={@x} y={max(@top - 36.0, 120.0).round()}>
-    {remarks.label(placed, game.roles)}
-  </text>
+  <text class="tag" x={@x} y={max(@top - 36.0, 120.0).round()}>{label}</text>
 }
 
 view Invitation() {

@@ -42,3 +42,18 @@ test "saved stars that can't be right are ignored" {
   tab.visit("/")
   expect tab.texts(css("#tea .rating")) == ["☆☆☆"]
 }
+
+test "Sunday's list and the tag name each figure's own pose, as figures come and go" {
+  set_time_limit(120s)
+  tab = open_game()
+  tab.click(css("#after_hours"))
+  toss(tab, head, 360.0, 440.0)
+  toss(tab, head, 370.0, 440.0)
+  expect tab.texts(css("li.extra")) == ["Margot is sitting.", "Hugo is almost sitting on a friend."]
+  expect tab.count(css(".tag", text: "almost sitting on a friend")) == 1
+  expect tab.is_visible("Hugo is almost sitting on a friend. Missing: seat on a friend.")
+  tab.click("Take back")
+  expect tab.texts(css("li.extra")) == ["Margot is sitting."]
+  tab.click("Take back")
+  expect tab.count(css("li.extra, .tag")) == 0
+}
