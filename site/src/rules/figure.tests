@@ -1,3 +1,5 @@
+import ./body { Bone }
+
 fn is_at(found: Point, x: F64, y: F64) -> Bool { (found - point(x, y)).length() < 0.001 }
 
 test "a figure at attention has its head over its ankles, and its toes to the front" {
@@ -18,4 +20,21 @@ test "a hip bends forward and a knee backward, whichever way the figure faces" (
 test "tilting turns the whole figure clockwise" (facing: Facing) {
   figure = Figure { position: point(0.0, 0.0), tilt: 90.0, facing }
   expect is_at(figure.limb(:head).rod.to, 77.0, 0.0)
+}
+
+// Where a part points, clockwise from straight up, if only its own joint is bent, by 20°.
+table bent_heading(bone: Bone) -> F64 {
+  :hips                                     => 0.0
+  :chest or :head                           => 20.0
+  :upper_arm or :forearm or :hand or :thigh => 160.0
+  :shin                                     => 200.0
+  :foot                                     => 110.0
+}
+
+test "each joint turns its limb by its own angle, and the right way" (part: Part, facing: Facing) {
+  figure = Figure { position: point(0.0, 0.0), facing, posture: Posture.of([(part, 20.0)]) }
+  rod = figure.limb(part).rod
+  length = part.bone.end - part.bone.start
+  expected = direction(facing.sign * bent_heading(part.bone)) * length
+  expect is_at(rod.to - rod.from, expected.x, expected.y)
 }

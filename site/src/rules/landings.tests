@@ -6,6 +6,7 @@ import ./figure { Facing, Figure }
 import ./flight { Flight }
 import ./geometry { point, sampled_gap }
 import ./hold { Down }
+import ./measures { Placed }
 import ./poses { Pose }
 import ./room { Solid, floor_y, glass_left, glass_right }
 import ./round { Round, launch }
@@ -34,10 +35,16 @@ fn deepest_overlap(landed: Figure, solids: [Solid]) -> F64 {
   deepest
 }
 
+// The latest figure, and what it landed among.
+fn latest(game: Round) -> (Placed, List<Solid>) {
+  last = game.window.size - 1
+  earlier = game.window[..last].map(placed => placed.figure)
+  (game.window[last], room.solids(game.display.props(), earlier))
+}
+
 fn latest_overlap(game: Round) -> F64 {
-  var earlier = game.window.map(placed => placed.figure)
-  latest = earlier.pop() else panic("the window is empty")
-  deepest_overlap(latest, room.solids(game.display.props(), earlier))
+  (placed, solids) = latest(game)
+  deepest_overlap(placed.figure, solids)
 }
 
 test "a foot that lands hard on an earlier figure's shin doesn't go through it" {
@@ -101,7 +108,9 @@ test "each figure in a pile stops on something, and is at most 4 cm into anythin
     last = land(edit game, it.grip, it.facing, it.ticks_held, x + it.wide_by, it.y)
     expect beat_the_limit(last)
     if game.has_missed { continue }
-    hips = game.window[game.window.size - 1].figure.position
+    (placed, solids) = latest(game)
+    expect placed == Placed(placed.figure, solids)
+    hips = placed.figure.position
     expect glass_left <= hips.x < glass_right and hips.y < floor_y
     expect -1.0 <= latest_overlap(game) <= 4.0
   }

@@ -37,6 +37,23 @@ test "a kick is measured on the higher leg, and a kneel on the lower" {
   expect placed.measure(:hip_height) == 120 and placed.measure(:knee_height) == 77
 }
 
+test "the near limbs are measured when they're the higher ones" {
+  placed = posed(0.0, :right, [
+    (:near_upper_arm, 90.0), (:near_forearm, 90.0), (:far_upper_arm, 100.0),
+    (:near_thigh, 120.0), (:near_foot, 60.0), (:far_shin, 50.0),
+  ])
+  expect placed.measure(:arm_lift) == 90 and placed.measure(:hand_height) is 31 | 32
+  expect placed.measure(:hip_bend) == 120 and placed.measure(:raised_knee_bend) == 0
+  expect placed.measure(:lower_knee_bend) == 50
+  expect placed.measure(:foot_height) == 49 and placed.measure(:knee_height) == 77
+}
+
+test "a bend at the waist counts toward the lean" {
+  // The neck is 40 sin 50° ahead of the hips, and 16 + 40 cos 50° above them.
+  stooped = posed(0.0, each(Facing.all), [(:chest, 50.0)])
+  expect stooped.measure(:lean) == 36 and stooped.measure(:chest_to_ceiling) == 126
+}
+
 // The touches of a standing figure, when a small ball is `gap` from the tip of its far foot.
 fn near_ball(degrees_from_below: F64, gap: F64) -> Set<Touch> {
   posture = Posture.of([(:far_thigh, 60.0), (:far_shin, 60.0), (:far_foot, 60.0)])

@@ -132,6 +132,10 @@ pub fn Standing.player(self) -> Int? {
 pub type Stars = Int where 0 <= it <= 3
 
 pub fn stars(filled: Size, roles: Size, figures: Size) -> Stars {
+  claim (result >= 1) == (filled >= roles - filled)
+  claim (result >= 2) == (filled == roles)
+  claim (result == 3) == (filled == roles and figures == filled)
+
   if filled == roles {
     return if figures == roles { 3 } else { 2 }
   }

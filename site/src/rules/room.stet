@@ -68,6 +68,15 @@ fn wall(x: F64) -> Solid {
 }
 
 pub fn solids(props: [Prop], figures: [Figure]) -> List<Solid> {
+  // Every limb of every earlier figure is there, under that figure's own number.
+  claim every number, earlier in figures {
+    every limb in earlier.limbs() {
+      any it in result {
+        it.owner == :figure(number, limb.part) and identical(it.rod, limb.rod)
+      }
+    }
+  }
+
   // The stockroom's wall is out of sight, so a mannequin that's swinging doesn't start inside it.
   var all: List<Solid> = [floor, wall(-150.0 - thick), wall(glass_right + thick)]
   for prop in props {
