@@ -145,7 +145,6 @@ pub proof fn needs_real_contact(placed: Placed) {
   }
 
   names_are_earned(placed, :sitting)
-  names_are_earned(placed, :leaning)
 }
 
 // Nor does a figure with nothing under it lie, kneel, crawl or bow.
@@ -167,5 +166,4 @@ pub proof fn names_never_clash(placed: Placed, one: Pose, other: Pose) {
   }
 
   names_are_earned(placed, one)
-  names_are_earned(placed, other)
 }

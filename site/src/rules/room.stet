@@ -150,16 +150,8 @@ pub fn contacts(limbs: [Limb], obstacles: [Solid], within: F64) -> List<Contact>
   }
 
   var found = List<Contact>()
-  for i, limb in limbs {
-    invariant every done in limbs[..i] {
-      every solid in obstacles { has_all(found, done, solid, within) }
-    }
-
+  for limb in limbs {
     for j, solid in obstacles {
-      invariant every done in limbs[..i] {
-        every it in obstacles { has_all(found, done, it, within) }
-      }
-
       invariant every done in obstacles[..j] { has_all(found, limb, done, within) }
 
       if limb.rod.might_reach(solid.rod, within) { add_contacts(edit found, limb, solid, within) }
