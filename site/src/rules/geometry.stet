@@ -59,3 +59,15 @@ pub fn Rod.might_reach(self, other: Rod, within: F64) -> Bool {
     and min(@from.y, @to.y) - reach <= max(other.from.y, other.to.y)
     and min(other.from.y, other.to.y) - reach <= max(@from.y, @to.y)
 }
+
+// A rod whose bounding box holds all of these, so that one `might_reach` can rule them all out.
+pub fn bounds(rods: [Rod]) -> Rod {
+  var whole = rods[0]
+  for rod in rods {
+    whole.from = whole.from.min(rod.from).min(rod.to)
+    whole.to = whole.to.max(rod.from).max(rod.to)
+    whole.radius = max(whole.radius, rod.radius)
+  }
+
+  whole
+}

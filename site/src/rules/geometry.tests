@@ -38,3 +38,13 @@ test "a gap agrees with sampling, and the quick test never hides one" (
   expect -1e-9 <= sampled_gap(rod, other) - rod.gap(other) <= 0.3
   expect rod.might_reach(other, rod.gap(other) + 1e-9)
 }
+
+test "the bounds of some rods might reach whatever one of them might" (
+  ends: [[Small; 4]; 3],
+  x: Small,
+  y: Small,
+) {
+  rods = [rod_between(ends[0], 1.0), rod_between(ends[1], 6.0), rod_between(ends[2], 2.0)]
+  speck = rod_between([x, y, x, y], 0.0)
+  expect bounds(rods).might_reach(speck, 0.0) or not rods.any(rod => rod.might_reach(speck, 0.0))
+}

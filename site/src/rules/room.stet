@@ -102,9 +102,13 @@ const deepest_cm = 4.0
 
 // Whether none of the figure's limbs is stuck in anything.
 pub fn is_clear(subject: Figure, obstacles: [Solid]) -> Bool {
-  subject.limbs().all(limb => obstacles.all(solid => {
-    not limb.rod.might_reach(solid.rod, 0.0) or limb.rod.gap(solid.rod) >= -deepest_cm
-  }))
+  rods = subject.limbs().map(limb => limb.rod)
+  whole = geometry.bounds(rods)
+  obstacles.all(
+    solid => not whole.might_reach(solid.rod, 0.0) or rods.all(rod => {
+      not rod.might_reach(solid.rod, 0.0) or rod.gap(solid.rod) >= -deepest_cm
+    })
+  )
 }
 
 // A place where a part is close to a solid. `normal` points out of the solid, and `gap` is negative
