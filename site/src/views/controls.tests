@@ -78,3 +78,15 @@ test "when the stock runs out, the page says what can still be done" {
   tab.click("Take back")
   expect tab.is_enabled("Head")
 }
+
+test "a Space too many doesn't press the day's button, and wipe the window" {
+  tab = open_game()
+  tab.click(css("#after_hours"))
+  tab.press("1")
+  wait(1s)
+  tab.press("space")
+  wait(6s)
+  expect placed_count(tab) == 1
+  tab.press("space")
+  expect placed_count(tab) == 1
+}
