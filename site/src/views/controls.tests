@@ -1,4 +1,4 @@
-import test_tabs { css, wait }
+import test_tabs { becomes_true, css, wait }
 import ../playing { drawn_at, head, let_go, open_game, pick_up, placed_count, toss }
 
 with test_tabs
@@ -89,4 +89,24 @@ test "a Space too many doesn't press the day's button, and wipe the window" {
   expect placed_count(tab) == 1
   tab.press("space")
   expect placed_count(tab) == 1
+}
+
+test "whichever button had the focus, the Space that throws does nothing else" {
+  set_time_limit(180s)
+  tab = open_game()
+  tab.click(css("#after_hours"))
+  toss(tab, head, 360.0, 440.0)
+  for label in ["Mon", "Sun", "Handbook", "Head", "Turn around", "Take back", "Open the shop"] {
+    tab.focus(css("button", showing: label))
+    tab.press("3")
+    tab.key_down("space")
+    tab.key_repeat("space")
+    tab.key_up("space")
+    expect becomes_true(8s, () => placed_count(tab) == 2)
+
+    before = (tab.screen(), drawn_at(tab, "#current .hips"))
+    tab.press("space")
+    expect (tab.screen(), drawn_at(tab, "#current .hips")) == before
+    tab.press("z")
+  }
 }
