@@ -59,6 +59,9 @@ var listener = shortcuts.Listener()
 pub fn press(event: KeyEvent) {
   move = @listener.press(event, all.filter(it => is_allowed(it.id))) else return
 
+  // If a button kept the focus, a Space that came after the throw would press it.
+  Window.focus("stage")
+
   // A key that's held a moment too long shouldn't empty the window.
   if move is :aim(_, _) or not event.repeat { run(move) }
 }

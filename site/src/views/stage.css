@@ -1,4 +1,6 @@
 #stage { display: block; width: 100%; border-radius: 8px; touch-action: none; user-select: none; -webkit-user-select: none }
+#stage:focus { outline: none }
+#stage:focus-visible { outline: 2px solid var(--gold); outline-offset: 2px }
 .holding { cursor: crosshair }
 .can-grab { cursor: grab }
 text { text-anchor: middle; fill: var(--ink) }

@@ -30,6 +30,8 @@ pub view Stage() {
     viewBox="0 0 {shop.width} {shop.height}"
     role="img"
     aria-label="The shop window"
+    tabindex="-1"
+    on.keydown.space.prevent={}
     on.pointerdown={if event.button == 0 { aiming.press(event.id, position(event)) }}
     on.pointermove={aiming.move(event.id, position(event))}
     on.pointerup={aiming.release(event.id, position(event))}
