@@ -92,6 +92,16 @@ test "a figure that's propped on one hand isn't sitting on the floor" {
     and missing.wish == "hips on the floor"
 }
 
+test "a wave or a kick counts, even if the other hand or foot is higher" {
+  (pose, display, grip, facing, ticks_held, x, y) = each(
+    (Pose.waving, Display.tea, Part.far_hand, Facing.right, 18, 430, 480),
+    (Pose.kicking, Display.spa, Part.far_forearm, Facing.left, 180, 360, 160),
+  )
+  var game = Round(display)
+  _ = land(edit game, grip, facing, ticks_held, x, y)
+  expect poses.recognize(game.window[0]).has(pose)
+}
+
 type Middle = Int where 300 <= it <= 840
 type Scatter = Int where -80 <= it <= 80
 data Throw { grip: Part, facing: Facing, ticks_held: u8, wide_by: Scatter, y: Down }

@@ -52,6 +52,12 @@ test "hips or a knee that are just off the floor aren't on it" {
     and missing.shortfall(placed) == lacking
 }
 
+test "a figure crawls on its bent knee, even if its straight one is a little lower" {
+  var crawler = sketches.of(:crawling).figure
+  crawler.posture.bend_to(:near_shin, 0.0)
+  expect recognize(Placed(crawler, room.solids([], []))).has(:crawling)
+}
+
 fn wishes(pose: Pose) -> Text { pose.conditions().map(it => it.wish).join("; ") }
 
 // meanings.stet proves what each of these conditions tests, in this order, but not its words.
