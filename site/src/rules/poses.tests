@@ -1,4 +1,5 @@
-import ./figure { Figure }
+import ./body { Part, part_count }
+import ./figure { Facing, Figure }
 import ./geometry { point }
 import ./sketches
 
@@ -56,6 +57,58 @@ test "a figure crawls on its bent knee, even if its straight one is a little low
   var crawler = sketches.of(:crawling).figure
   crawler.posture.bend_to(:near_shin, 0.0)
   expect recognize(Placed(crawler, room.solids([], []))).has(:crawling)
+}
+
+// How many of the handbook's conditions the "near" or the "far" limbs miss, read off the limbs.
+fn misses(placed: Placed, pose: Pose, side: Str) -> Int {
+  [arm, hand, thigh, shin, foot] = ["upper_arm", "hand", "thigh", "shin", "foot"].map(
+    bone => placed.figure.limb(Part.from_name("{side}_{bone}") else panic("there's no such part"))
+  ) else panic("a side has five parts")
+  (posture, lean) = (placed.figure.posture, placed.measure(:lean))
+  checks: List<Bool> = match pose {
+    :waving => [
+      posture.bend(arm.part) >= 59.5,
+      arm.pivot.y - hand.rod.middle().y >= 11.5,
+      lean < 125,
+    ]
+    :kicking => [
+      placed.figure.position.y - foot.rod.middle().y >= 44.5,
+      posture.bend(shin.part) < 50.5,
+      lean < 125,
+    ]
+    else => [
+      room.floor_y - shin.pivot.y < 12.5 and placed.touches.any(it => it.part == thigh.part),
+      posture.bend(shin.part) >= 44.5,
+      placed.measure(:hip_height) >= 20,
+      if pose == :kneeling { lean <= 50 } else { placed.measure(:chest_to_ceiling) >= 140 },
+    ]
+  }
+
+  checks.count(is_so => not is_so)
+}
+
+type Percent = Int where 0 <= it <= 100
+
+test "a pose of one arm or leg is met, or nearly, if it is on either side" (
+  facing: Facing,
+  turn: Percent,
+  bends: [Percent; part_count],
+) {
+  var subject = Figure { position: point(500.0, 0.0), tilt: 3.6 * F64(turn), facing }
+  for part in Part.all {
+    (low, high) = (part.joint().low, part.joint().high)
+    subject.posture.bend_to(part, low + (high - low) * F64(bends[Int(part)]) / 100.0)
+  }
+
+  // Its lower knee is put on the floor.
+  knee_y = max(subject.limb(:near_shin).pivot.y, subject.limb(:far_shin).pivot.y)
+  subject.position.y = room.floor_y - 7.0 - knee_y
+  placed = Placed(subject, [room.floor])
+  for pose in [Pose.waving, :kicking, :kneeling, :crawling] {
+    fewest = min(misses(placed, pose, "near"), misses(placed, pose, "far"))
+    expect recognize(placed).has(pose) == (fewest == 0)
+    expect (judge(pose.conditions(), placed) is :near_miss(_)) == (fewest == 1)
+  }
 }
 
 fn wishes(pose: Pose) -> Text { pose.conditions().map(it => it.wish).join("; ") }
