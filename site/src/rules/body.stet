@@ -52,6 +52,11 @@ pub table Part   | bone: Bone | parent: Part? {
 
 pub const part_count = 15
 
+pub table Side | upper_arm: Part | hand: Part | thigh: Part | shin: Part | foot: Part {
+  near         | :near_upper_arm | :near_hand | :near_thigh | :near_shin | :near_foot
+  far          | :far_upper_arm  | :far_hand  | :far_thigh  | :far_shin  | :far_foot
+}
+
 // The joint that holds this part to its parent.
 pub fn Part.joint(self) -> Joint { @bone.joint }
 

@@ -31,11 +31,11 @@ pub fn write(roles: [Role], window: [Placed]) -> Text {
 
 fn sentence(name: Str, placed: Placed, played: Role?) -> Text {
   if played is some(role) {
-    return "{name}, the {role.title}, {deed(role.pose, partner(role.conditions(), placed))}."
+    return "{name}, the {role.title}, {deed(role.pose, partner(role.conditions(placed), placed))}."
   }
 
   pose = poses.recognize(placed).first() else return "{name} is modern art."
-  "{name} {deed(pose, partner(pose.conditions(), placed))}."
+  "{name} {deed(pose, partner(pose.conditions(placed), placed))}."
 }
 
 // The friend or the furniture that a pose was struck with, as "Hugo" or "in the bath".

@@ -39,10 +39,10 @@ pub data Condition { wish: Text, test: Test }
 pub fn Condition.new(wish: Str, test: Test) -> Condition { Condition { wish, test } }
 
 pub fn Condition.is_met(self, placed: Placed) -> Bool {
-  spec has_contact = any touch in placed.touches { @test.accepts(touch, placed) }
+  spec has_contact = any touch in placed.touches { @test.accepts(touch) }
   claim if @test is :touches(_, _) | :rests_on(_, _) { result == has_contact }
   claim if @test is :grounded(spot, high) {
-    result == (has_contact and placed.measure(spot.height) <= high)
+    result == (has_contact and placed.measure(spot.height()) <= high)
   }
 
   match @test {
@@ -50,26 +50,25 @@ pub fn Condition.is_met(self, placed: Placed) -> Bool {
     :at_most(measure, high) => placed.measure(measure) <= high
     :between(measure, low, high) => low <= placed.measure(measure) <= high
     :touches(_, _) | :rests_on(_, _) => @contact(placed) is not none
-    :grounded(spot, high) => placed.measure(spot.height) <= high and @contact(placed) is not none
+    :grounded(spot, high) => placed.measure(spot.height()) <= high and @contact(placed) is not none
   }
 }
 
 // The touch that meets this condition, if it's about one.
 pub fn Condition.contact(self, placed: Placed) -> Touch? {
   claim match result {
-    some(touch) => placed.touches.has(touch) and @test.accepts(touch, placed)
-    none => every touch in placed.touches { not @test.accepts(touch, placed) }
+    some(touch) => placed.touches.has(touch) and @test.accepts(touch)
+    none => every touch in placed.touches { not @test.accepts(touch) }
   }
 
-  placed.touches.first_where(touch => @test.accepts(touch, placed))
+  placed.touches.first_where(touch => @test.accepts(touch))
 }
 
-fn Test.accepts(self, touch: Touch, placed: Placed) -> Bool {
+fn Test.accepts(self, touch: Touch) -> Bool {
   match self {
     :touches(region, surface) => joins(touch, region, surface)
     :rests_on(region, surface) => touch.is_beneath and joins(touch, region, surface)
-    :grounded(spot, _) =>
-      touch.is_beneath and touch.owner is :floor and touch.part == placed.part_at(spot)
+    :grounded(spot, _) => touch.is_beneath and touch.owner is :floor and touch.part == spot.part()
     else => false
   }
 }
@@ -79,25 +78,29 @@ fn joins(touch: Touch, region: Region, surface: Surface) -> Bool {
 }
 
 // Roughly how badly an unmet condition is missed. A missing contact counts as 25° or 25 cm.
-pub fn Condition.distance(self, placed: Placed) -> Int {
+pub fn Condition.distance(self, placed: Placed) -> F64 {
   match @test {
-    :at_least(measure, low) => low - placed.measure(measure)
-    :at_most(measure, high) => placed.measure(measure) - high
+    :at_least(measure, low) => -excess(placed, measure, low)
+    :at_most(measure, high) => excess(placed, measure, high)
     :between(measure, low, high) =>
-      max(low - placed.measure(measure), placed.measure(measure) - high)
-    :touches(_, _) | :rests_on(_, _) => 25
-    :grounded(spot, high) => max(placed.measure(spot.height) - high, 1)
+      max(-excess(placed, measure, low), excess(placed, measure, high))
+    :touches(_, _) | :rests_on(_, _) => 25.0
+    :grounded(spot, high) => max(excess(placed, spot.height(), high), 1.0)
   }
+}
+
+fn excess(placed: Placed, measure: Measure, limit: Int) -> F64 {
+  F64(placed.measure(measure)) - F64(limit)
 }
 
 // The wish, with what was measured and what would have done.
 pub fn Condition.shortfall(self, placed: Placed) -> Text {
   (measure, needed) = match @test {
-    :at_least(it, low) if it is :hand_height | :foot_height => (it, "{low} cm above")
+    :at_least(it, low) if it is :hand_height(_) | :foot_height(_) => (it, "{low} cm above")
     :at_least(it, low) => (it, "{low}{it.unit()} or more")
     :at_most(it, high) => (it, "{high}{it.unit()} or less")
     :between(it, low, high) => (it, "{low} to {high}{it.unit()}")
-    :grounded(spot, _) => (spot.height, "to touch it")
+    :grounded(spot, _) => (spot.height(), "to touch it")
     :touches(_, _) | :rests_on(_, _) => return @wish
   }
 

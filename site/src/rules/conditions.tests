@@ -22,7 +22,7 @@ test "a limit itself is allowed, and the next degree isn't" {
 }
 
 test "a hand that hangs down is said to be below the shoulder" {
-  raised = Condition("hand up", :at_least(:hand_height, 12))
+  raised = Condition("hand up", :at_least(:hand_height(:near), 12))
   expect raised.shortfall(tilted(60.0)) == "hand up (30 cm below the shoulder, needs 12 cm above)"
 }
 

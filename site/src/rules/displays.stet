@@ -1,5 +1,6 @@
 // The week's windows: what's in each, and what the manager asks for.
 import ./conditions { Condition }
+import ./measures { Placed }
 import ./poses { Pose }
 import ./room { Furniture, Prop }
 
@@ -25,7 +26,9 @@ pub table memo(display: Display) -> Str {
 
 pub data Role { key title: Text, pose: Pose, on: Furniture? = none }
 
-pub fn Role.conditions(self) -> List<Condition> { @pose.conditions(on: @on) }
+pub fn Role.conditions(self, placed: Placed) -> List<Condition> {
+  @pose.conditions(placed, on: @on)
+}
 
 // What the role has to be doing, such as "sitting on the moon".
 pub fn Role.wish(self) -> Text {

@@ -88,7 +88,7 @@ test "a figure that's propped on one hand isn't sitting on the floor" {
   _ = land(edit game, :near_foot, :right, 360, 640, 180)
   placed = game.window[0]
   expect placed.measure(:hip_height) <= 19
-  expect poses.judge(Pose.picnicking.conditions(), placed) is :near_miss(missing)
+  expect poses.judge(Pose.picnicking.conditions(placed), placed) is :near_miss(missing)
     and missing.wish == "hips on the floor"
 }
 

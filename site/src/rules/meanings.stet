@@ -3,7 +3,7 @@
 // refused. Don't merge the two.
 part of poses
 
-import ./body { Part }
+import ./body { Part, Side }
 import ./displays { Role }
 import ./measures { Placed }
 import ./room { Furniture, Owner }
@@ -36,10 +36,9 @@ spec fn has_hips_down(placed: Placed) -> Bool {
   placed.measure(:hip_height) < 20 and is_on_floor(placed, :hips)
 }
 
-spec fn has_knee_down(placed: Placed) -> Bool {
-  is_near = placed.figure.limb(:near_shin).pivot.y >= placed.figure.limb(:far_shin).pivot.y
-  placed.measure(:knee_height) <= 12
-    and is_on_floor(placed, if is_near { :near_thigh } else { :far_thigh })
+spec fn has_knee_down(placed: Placed, side: Side) -> Bool {
+  placed.measure(:knee_height(side)) <= 12
+    and is_on_floor(placed, if side == :near { :near_thigh } else { :far_thigh })
 }
 
 spec fn lies_on_piece(placed: Placed, on: Furniture?) -> Bool {
@@ -64,51 +63,58 @@ spec fn is_against_friend(placed: Placed) -> Bool {
   any it in placed.touches { is_above_waist(it.part) and it.owner is :figure(_, _) }
 }
 
-// Whether each thing that the pose takes is so, in the order that the handbook lists them.
-spec fn checklist(placed: Placed, pose: Pose, on: Furniture?) -> [Bool] {
+// Whether each thing that the pose takes is so on this side, in the order that the handbook lists
+// them.
+spec fn checklist(placed: Placed, pose: Pose, side: Side, on: Furniture?) -> [Bool] {
   (lean, chest) = (placed.measure(:lean), placed.measure(:chest_to_ceiling))
-  (hip_height, foot_height) = (placed.measure(:hip_height), placed.measure(:foot_height))
+  (hip_height, foot_height) = (placed.measure(:hip_height), placed.measure(:foot_height(side)))
   are_hips_bent = placed.measure(:hip_bend) >= 40
-  is_knee_bent = placed.measure(:lower_knee_bend) >= 45
+  is_knee_bent = placed.measure(:knee_bend(side)) >= 45
 
   match pose {
     :headstand => [lean >= 125, foot_height >= 20]
     :lap => [sits_on_friend(placed), lean <= 50, are_hips_bent]
-    :waving => [placed.measure(:arm_lift) >= 60, placed.measure(:hand_height) >= 12, lean < 125]
+    :waving => [
+      placed.measure(:arm_lift(side)) >= 60,
+      placed.measure(:hand_height(side)) >= 12,
+      lean < 125,
+    ]
     :leaning => [is_against_friend(placed), 10 <= lean <= 70, has_foot_down(placed)]
-    :kicking => [foot_height >= 45, placed.measure(:raised_knee_bend) <= 50, lean < 125]
-    :kneeling => [has_knee_down(placed), is_knee_bent, hip_height >= 20, lean <= 50]
+    :kicking => [foot_height >= 45, placed.measure(:knee_bend(side)) <= 50, lean < 125]
+    :kneeling => [has_knee_down(placed, side), is_knee_bent, hip_height >= 20, lean <= 50]
     :bowing => [has_foot_down(placed), hip_height >= 55, chest >= 140]
     :sitting => [sits_on_piece(placed, on), lean <= 50, are_hips_bent]
     :lounging => [lies_on_piece(placed, on), chest <= 45]
     :draped => [lies_on_piece(placed, on), chest >= 140]
     :fainted => [lies_on_floor(placed), chest <= 30]
     :picnicking => [has_hips_down(placed), lean <= 50, are_hips_bent]
-    :crawling => [has_knee_down(placed), is_knee_bent, hip_height >= 20, chest >= 140]
+    :crawling => [has_knee_down(placed, side), is_knee_bent, hip_height >= 20, chest >= 140]
     :face_down => [lies_on_floor(placed), chest >= 140]
   }
 }
 
 spec fn strikes(placed: Placed, pose: Pose, on: Furniture?) -> Bool {
-  every is_so in checklist(placed, pose, on) { is_so }
+  any side: Side {
+    every is_so in checklist(placed, pose, side, on) { is_so }
+  }
 }
 
 // No condition is dropped, added or changed, so a near miss means what it should too.
-pub proof fn conditions_are_as_listed(placed: Placed, pose: Pose, on: Furniture?) {
-  claim pose.conditions(on: on).size == checklist(placed, pose, on).size
-  claim every i, condition in pose.conditions(on: on) {
-    condition.is_met(placed) == checklist(placed, pose, on)[i]
+pub proof fn conditions_are_as_listed(placed: Placed, pose: Pose, side: Side, on: Furniture?) {
+  claim pose.conditions_of(side, on).size == checklist(placed, pose, side, on).size
+  claim every i, condition in pose.conditions_of(side, on) {
+    condition.is_met(placed) == checklist(placed, pose, side, on)[i]
   }
 
-  prove every i, condition in pose.conditions(on: on) {
-    condition.is_met(placed) == checklist(placed, pose, on)[i]
+  prove every i, condition in pose.conditions_of(side, on) {
+    condition.is_met(placed) == checklist(placed, pose, side, on)[i]
   } by {
-    contact_is_as_listed(condition, placed, on)
+    contact_is_as_listed(condition, placed, side, on)
     cases pose
   }
 }
 
-proof fn contact_is_as_listed(condition: Condition, placed: Placed, on: Furniture?) {
+proof fn contact_is_as_listed(condition: Condition, placed: Placed, side: Side, on: Furniture?) {
   spec is_met = condition.is_met(placed)
   spec piece = if on is some(kind) { Surface.prop(kind) } else { Surface.furniture }
   claim if condition.test == :rests_on(:seat, piece) { is_met == sits_on_piece(placed, on) }
@@ -117,21 +123,33 @@ proof fn contact_is_as_listed(condition: Condition, placed: Placed, on: Furnitur
   claim if condition.test == :touches(:upper_body, :friend) { is_met == is_against_friend(placed) }
   claim if condition.test == :rests_on(:feet, :floor) { is_met == has_foot_down(placed) }
   claim if condition.test == :rests_on(:trunk, :floor) { is_met == lies_on_floor(placed) }
-  claim if condition.test == :grounded(:knee, 12) { is_met == has_knee_down(placed) }
+  claim if condition.test == :grounded(:knee(side), 12) { is_met == has_knee_down(placed, side) }
   claim if condition.test == :grounded(:hips, 19) { is_met == has_hips_down(placed) }
+}
+
+proof fn either_side_counts(placed: Placed, pose: Pose, on: Furniture?) {
+  claim strikes(placed, pose, on)
+    == every it in pose.conditions(placed, on: on) { it.is_met(placed) }
+
+  prove every side: Side {
+    pose.unmet(placed, side, on).is_empty()
+      == every is_so in checklist(placed, pose, side, on) { is_so }
+  } by {
+    conditions_are_as_listed(placed, pose, side, on)
+  }
 }
 
 pub proof fn names_are_earned(placed: Placed, pose: Pose) {
   claim recognize(placed).has(pose) == strikes(placed, pose, none)
 
-  conditions_are_as_listed(placed, pose, none)
+  either_side_counts(placed, pose, none)
 }
 
 // A role that names a piece of furniture takes that piece, and no other.
 pub proof fn roles_are_earned(placed: Placed, role: Role) {
-  claim (judge(role.conditions(), placed) is :met) == strikes(placed, role.pose, role.on)
+  claim (judge(role.conditions(placed), placed) is :met) == strikes(placed, role.pose, role.on)
 
-  conditions_are_as_listed(placed, role.pose, role.on)
+  either_side_counts(placed, role.pose, role.on)
 }
 
 // Whatever its angles, nobody sits on thin air, or leans on a friend who isn't there.

@@ -1,5 +1,5 @@
 // What can be seen of a mannequin that has come to rest: its angles, and what it's touching.
-import ./body { Part }
+import ./body { Part, Side }
 import ./figure { Figure, Limb }
 import ./geometry { Point }
 import ./room { Owner, Solid }
@@ -40,16 +40,19 @@ pub type Measure =
   | lean
   | chest_to_ceiling
   | hip_bend
-  | raised_knee_bend
-  | lower_knee_bend
-  | arm_lift
-  | hand_height
-  | foot_height
-  | knee_height
+  | knee_bend(Side)
+  | arm_lift(Side)
+  | hand_height(Side)
+  | foot_height(Side)
+  | knee_height(Side)
   | hip_height
 
 pub fn Measure.unit(self) -> Str {
-  if self is :hand_height | :foot_height | :knee_height | :hip_height { " cm" } else { "°" }
+  if self is :hand_height(_) | :foot_height(_) | :knee_height(_) | :hip_height {
+    " cm"
+  } else {
+    "°"
+  }
 }
 
 pub fn Measure.reading(self, value: Int) -> Text {
@@ -58,29 +61,26 @@ pub fn Measure.reading(self, value: Int) -> Text {
     :lean => "{value}° from upright"
     :chest_to_ceiling => "{value}° from facing the ceiling"
     :hip_bend => "{value}° at the hip"
-    :raised_knee_bend | :lower_knee_bend => "{value}° at the knee"
-    :arm_lift => "{value}° at the shoulder"
-    :hand_height => "{value.abs()} cm {side} the shoulder"
-    :foot_height => "{value.abs()} cm {side} the hips"
-    :knee_height | :hip_height => "{value} cm off the floor"
+    :knee_bend(_) => "{value}° at the knee"
+    :arm_lift(_) => "{value}° at the shoulder"
+    :hand_height(_) => "{value.abs()} cm {side} the shoulder"
+    :foot_height(_) => "{value.abs()} cm {side} the hips"
+    :knee_height(_) | :hip_height => "{value} cm off the floor"
   }
 }
 
 // It's rounded before it's judged, so the number that a player is shown is the one that counted.
 pub fn Placed.measure(self, measure: Measure) -> Int {
   (figure, posture) = (@figure, @figure.posture)
-  (upper_arm, hand) = higher_arm(figure)
-  (shin, foot) = higher_leg(figure)
   exact = match measure {
     :lean => from_upright(spine_heading(figure))
     :chest_to_ceiling => from_upright(spine_heading(figure) + 90.0 * figure.facing.sign)
     :hip_bend => max(posture.bend(:near_thigh), posture.bend(:far_thigh))
-    :raised_knee_bend => posture.bend(shin)
-    :lower_knee_bend => posture.bend(lower_shin(figure))
-    :arm_lift => posture.bend(upper_arm)
-    :hand_height => figure.limb(upper_arm).pivot.y - level(figure, hand)
-    :foot_height => figure.position.y - level(figure, foot)
-    :knee_height => room.floor_y - figure.limb(lower_shin(figure)).pivot.y
+    :knee_bend(side) => posture.bend(side.shin)
+    :arm_lift(side) => posture.bend(side.upper_arm)
+    :hand_height(side) => figure.limb(side.upper_arm).pivot.y - level(figure, side.hand)
+    :foot_height(side) => figure.position.y - level(figure, side.foot)
+    :knee_height(side) => room.floor_y - figure.limb(side.shin).pivot.y
     :hip_height => room.floor_y - figure.position.y
   }
 
@@ -88,38 +88,18 @@ pub fn Placed.measure(self, measure: Measure) -> Int {
 }
 
 // A spot of the body that a pose can want on the floor.
-pub table Spot | height: Measure {
-  hips         | :hip_height
-  knee         | :knee_height
+pub type Spot = hips | knee(Side)
+
+pub fn Spot.height(self) -> Measure {
+  if self is :knee(side) { :knee_height(side) } else { :hip_height }
 }
 
 // The part that would meet the floor there. A thigh is thicker than a shin, so a knee is its end.
-pub fn Placed.part_at(self, spot: Spot) -> Part {
-  match spot {
-    :hips => :hips
-    :knee => if lower_shin(@figure) == :near_shin { :near_thigh } else { :far_thigh }
-  }
+pub fn Spot.part(self) -> Part {
+  if self is :knee(side) { side.thigh } else { :hips }
 }
 
 fn level(figure: Figure, part: Part) -> F64 { figure.limb(part).rod.middle().y }
-
-// The upper arm and the hand on the side whose hand is higher.
-fn higher_arm(figure: Figure) -> (Part, Part) {
-  is_near = level(figure, :near_hand) <= level(figure, :far_hand)
-  if is_near { (:near_upper_arm, :near_hand) } else { (:far_upper_arm, :far_hand) }
-}
-
-// The shin and the foot on the side whose foot is higher.
-fn higher_leg(figure: Figure) -> (Part, Part) {
-  is_near = level(figure, :near_foot) <= level(figure, :far_foot)
-  if is_near { (:near_shin, :near_foot) } else { (:far_shin, :far_foot) }
-}
-
-// The shin whose knee is lower.
-fn lower_shin(figure: Figure) -> Part {
-  is_near = figure.limb(:near_shin).pivot.y >= figure.limb(:far_shin).pivot.y
-  if is_near { :near_shin } else { :far_shin }
-}
 
 // The heading of the line from the hips to the neck.
 fn spine_heading(figure: Figure) -> F64 {

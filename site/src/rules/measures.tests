@@ -18,34 +18,34 @@ test "a figure that tips over backward faces the ceiling" {
   expect posed(0.0, :right, []).measure(:chest_to_ceiling) == 90
 }
 
-test "the arm that's measured is the one whose hand is higher" {
+test "each arm is measured by itself" {
   placed =
     posed(0.0, :left, [(:far_upper_arm, 90.0), (:far_forearm, 90.0), (:near_upper_arm, 100.0)])
-  expect placed.measure(:arm_lift) == 90
+  expect placed.measure(:arm_lift(:far)) == 90 and placed.measure(:arm_lift(:near)) == 100
 
   // That's a forearm of 25 and half a hand of 13, which may round either way.
-  expect placed.measure(:hand_height) is 31 | 32
+  expect placed.measure(:hand_height(:far)) is 31 | 32
 }
 
-test "a kick is measured on the higher leg, and a kneel on the lower" {
+test "each leg is measured by itself" {
   placed = posed(0.0, :right, [(:far_thigh, 120.0), (:far_foot, 60.0), (:near_shin, 50.0)])
-  expect placed.measure(:hip_bend) == 120 and placed.measure(:raised_knee_bend) == 0
-  expect placed.measure(:lower_knee_bend) == 50
+  expect placed.measure(:hip_bend) == 120 and placed.measure(:knee_bend(:far)) == 0
+  expect placed.measure(:knee_bend(:near)) == 50
 
   // The leg rises 85 sin 30°, and half the foot 7.5 sin 60° more.
-  expect placed.measure(:foot_height) == 49
-  expect placed.measure(:hip_height) == 120 and placed.measure(:knee_height) == 77
+  expect placed.measure(:foot_height(:far)) == 49
+  expect placed.measure(:hip_height) == 120 and placed.measure(:knee_height(:near)) == 77
 }
 
-test "the near limbs are measured when they're the higher ones" {
+test "the measures swap sides when the limbs do" {
   placed = posed(0.0, :right, [
     (:near_upper_arm, 90.0), (:near_forearm, 90.0), (:far_upper_arm, 100.0),
     (:near_thigh, 120.0), (:near_foot, 60.0), (:far_shin, 50.0),
   ])
-  expect placed.measure(:arm_lift) == 90 and placed.measure(:hand_height) is 31 | 32
-  expect placed.measure(:hip_bend) == 120 and placed.measure(:raised_knee_bend) == 0
-  expect placed.measure(:lower_knee_bend) == 50
-  expect placed.measure(:foot_height) == 49 and placed.measure(:knee_height) == 77
+  expect placed.measure(:arm_lift(:near)) == 90 and placed.measure(:hand_height(:near)) is 31 | 32
+  expect placed.measure(:hip_bend) == 120 and placed.measure(:knee_bend(:near)) == 0
+  expect placed.measure(:knee_bend(:far)) == 50
+  expect placed.measure(:foot_height(:near)) == 49 and placed.measure(:knee_height(:far)) == 77
 }
 
 test "a bend at the waist counts toward the lean" {

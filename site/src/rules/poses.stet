@@ -1,4 +1,5 @@
 // The poses that the page knows. A figure is in a pose when it meets all of that pose's conditions.
+import ./body { Side }
 import ./conditions { Condition, Surface }
 import ./measures { Placed }
 import ./room { Furniture }
@@ -27,14 +28,39 @@ const upright = Condition("back upright", :at_most(:lean, 50))
 const right_way_up = Condition("not upside down", :at_most(:lean, 124))
 const hips_bent = Condition("hips bent", :at_least(:hip_bend, 40))
 const hips_lifted = Condition("hips lifted", :at_least(:hip_height, 20))
-const knee_down = Condition("a knee down", :grounded(:knee, 12))
-const knee_bent = Condition("that knee bent", :at_least(:lower_knee_bend, 45))
 const chest_down = Condition("chest to the floor", :at_least(:chest_to_ceiling, 140))
 const foot_down = Condition("a foot on the floor", :rests_on(:feet, :floor))
 const on_floor = Condition("body on the floor", :rests_on(:trunk, :floor))
 
-// A pose that needs furniture takes any piece, unless `on` names one.
-pub fn Pose.conditions(self, on: Furniture? = none) -> List<Condition> {
+// What this figure is judged by. Either arm may wave, and either leg kick or kneel, so these are
+// about the side that comes closer. A pose that needs furniture takes any piece, unless `on` names
+// one.
+pub fn Pose.conditions(self, placed: Placed, on: Furniture? = none) -> List<Condition> {
+  @conditions_of(@better_side(placed, on), on)
+}
+
+// The conditions in words, which are the same for both sides.
+pub fn Pose.needs(self, on: Furniture? = none) -> List<Text> {
+  @conditions_of(:near, on).map(it => it.wish)
+}
+
+fn Pose.better_side(self, placed: Placed, on: Furniture?) -> Side {
+  claim every side: Side {
+    @unmet(placed, result, on).size <= @unmet(placed, side, on).size
+  }
+
+  (near, far) = (@unmet(placed, :near, on), @unmet(placed, :far, on))
+  is_closer = near.sum(it => it.distance(placed)) <= far.sum(it => it.distance(placed))
+  if near.size < far.size or (near.size == far.size and is_closer) { :near } else { :far }
+}
+
+fn Pose.unmet(self, placed: Placed, side: Side, on: Furniture?) -> List<Condition> {
+  @conditions_of(side, on).filter(it => not it.is_met(placed))
+}
+
+fn Pose.conditions_of(self, side: Side, on: Furniture?) -> List<Condition> {
+  knee_down = Condition("a knee down", :grounded(:knee(side), 12))
+  knee_bent = Condition("that knee bent", :at_least(:knee_bend(side), 45))
   (support, place) = match on {
     some(kind) => (Surface.prop(kind), kind.place)
     none => (Surface.furniture, "on furniture")
@@ -43,12 +69,12 @@ pub fn Pose.conditions(self, on: Furniture? = none) -> List<Condition> {
   match self {
     :headstand => [
       Condition("head downward", :at_least(:lean, 125)),
-      Condition("a foot in the air", :at_least(:foot_height, 20)),
+      Condition("a foot in the air", :at_least(:foot_height(side), 20)),
     ]
     :lap => [Condition("seat on a friend", :rests_on(:seat, :friend)), upright, hips_bent]
     :waving => [
-      Condition("an arm lifted", :at_least(:arm_lift, 60)),
-      Condition("its hand held high", :at_least(:hand_height, 12)),
+      Condition("an arm lifted", :at_least(:arm_lift(side), 60)),
+      Condition("its hand held high", :at_least(:hand_height(side), 12)),
       right_way_up,
     ]
     :leaning => [
@@ -57,8 +83,8 @@ pub fn Pose.conditions(self, on: Furniture? = none) -> List<Condition> {
       foot_down,
     ]
     :kicking => [
-      Condition("a foot kicked high", :at_least(:foot_height, 45)),
-      Condition("its leg nearly straight", :at_most(:raised_knee_bend, 50)),
+      Condition("a foot kicked high", :at_least(:foot_height(side), 45)),
+      Condition("its leg nearly straight", :at_most(:knee_bend(side), 50)),
       right_way_up,
     ]
     :kneeling => [knee_down, knee_bent, hips_lifted, upright]
@@ -103,8 +129,8 @@ pub fn judge(wanted: [Condition], placed: Placed) -> Verdict {
 
 pub fn recognize(placed: Placed) -> List<Pose> {
   claim every pose: Pose {
-    result.has(pose) == every condition in pose.conditions() { condition.is_met(placed) }
+    result.has(pose) == every condition in pose.conditions(placed) { condition.is_met(placed) }
   }
 
-  Pose.all.filter(pose => judge(pose.conditions(), placed) is :met)
+  Pose.all.filter(pose => judge(pose.conditions(placed), placed) is :met)
 }

@@ -16,19 +16,20 @@ test "each sketch is in its own pose, and no other" {
 test "a sitter who leans too far back is a near miss, and is told by how much" {
   var placed = sketched(:sitting)
   placed.figure.tilt = 51.0
-  expect judge(Pose.sitting.conditions(), placed) is :near_miss(missing)
+  expect judge(Pose.sitting.conditions(placed), placed) is :near_miss(missing)
     and missing.shortfall(placed) == "back upright (51° from upright, needs 50° or less)"
 }
 
 test "the right angles aren't enough without the contact" {
   hovering = Placed(sketches.of(:sitting).figure, room.solids([], []))
-  expect judge(Pose.sitting.conditions(), hovering) is :near_miss(missing)
+  expect judge(Pose.sitting.conditions(hovering), hovering) is :near_miss(missing)
     and missing.wish == "seat on furniture"
 }
 
 test "sitting on the chair isn't sitting on the moon" {
-  expect judge(Pose.sitting.conditions(on: :chair), sketched(:sitting)) is :met
-  expect judge(Pose.sitting.conditions(on: :moon), sketched(:sitting)) is :near_miss(_)
+  placed = sketched(:sitting)
+  expect judge(Pose.sitting.conditions(placed, on: :chair), placed) is :met
+  expect judge(Pose.sitting.conditions(placed, on: :moon), placed) is :near_miss(_)
 }
 
 test "sitting against the plinth isn't sitting on it" {
@@ -38,7 +39,7 @@ test "sitting against the plinth isn't sitting on it" {
   expect not recognize(placed).has(:sitting)
 }
 
-expect judge(Pose.sitting.conditions(), sketched(:face_down)) is :far_off
+expect judge(Pose.sitting.conditions(sketched(:face_down)), sketched(:face_down)) is :far_off
 
 test "hips or a knee that are just off the floor aren't on it" {
   (pose, lift, lacking) = each(
@@ -49,7 +50,7 @@ test "hips or a knee that are just off the floor aren't on it" {
   var lifted = sketches.of(pose).figure
   lifted.position.y -= lift
   placed = Placed(lifted, room.solids([], []))
-  expect judge(pose.conditions(), placed) is :near_miss(missing)
+  expect judge(pose.conditions(placed), placed) is :near_miss(missing)
     and missing.shortfall(placed) == lacking
 }
 
@@ -57,6 +58,15 @@ test "a figure crawls on its bent knee, even if its straight one is a little low
   var crawler = sketches.of(:crawling).figure
   crawler.posture.bend_to(:near_shin, 0.0)
   expect recognize(Placed(crawler, room.solids([], []))).has(:crawling)
+}
+
+test "of two arms that nearly wave, the nearer miss is quoted" {
+  (near, far) = each((70.0, 90.0), (90.0, 70.0))
+  var placed = sketched(:waving)
+  placed.figure.posture = body.Posture.of([(:near_upper_arm, near), (:far_upper_arm, far)])
+  expect judge(Pose.waving.conditions(placed), placed) is :near_miss(missing)
+    and missing.shortfall(placed)
+      == "its hand held high (0 cm above the shoulder, needs 12 cm above)"
 }
 
 // How many of the handbook's conditions the "near" or the "far" limbs miss, read off the limbs.
@@ -107,11 +117,11 @@ test "a pose of one arm or leg is met, or nearly, if it is on either side" (
   for pose in [Pose.waving, :kicking, :kneeling, :crawling] {
     fewest = min(misses(placed, pose, "near"), misses(placed, pose, "far"))
     expect recognize(placed).has(pose) == (fewest == 0)
-    expect (judge(pose.conditions(), placed) is :near_miss(_)) == (fewest == 1)
+    expect (judge(pose.conditions(placed), placed) is :near_miss(_)) == (fewest == 1)
   }
 }
 
-fn wishes(pose: Pose) -> Text { pose.conditions().map(it => it.wish).join("; ") }
+fn wishes(pose: Pose) -> Text { pose.needs().join("; ") }
 
 // meanings.stet proves what each of these conditions tests, in this order, but not its words.
 test wishes {

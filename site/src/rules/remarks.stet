@@ -15,17 +15,19 @@ pub fn and_list(items: [Text]) -> Text {
 // that was asked for gets a head start, since it's likely to be what the player was trying.
 fn nearest_miss(placed: Placed, roles: [Role]) -> (Pose, Condition)? {
   claim match result {
-    some((pose, missing)) => lacks_only(placed, missing, pose.conditions())
-    none => every pose: Pose { not lacks_one(placed, pose.conditions()) }
+    some((pose, missing)) => lacks_only(placed, missing, pose.conditions(placed))
+    none => every pose: Pose { not lacks_one(placed, pose.conditions(placed)) }
   }
 
   var misses = List<(Pose, Condition)>()
   for pose in Pose.all {
-    if judge(pose.conditions(), placed) is :near_miss(missing) { misses.push((pose, missing)) }
+    if judge(pose.conditions(placed), placed) is :near_miss(missing) {
+      misses.push((pose, missing))
+    }
   }
 
   misses.min_by(((pose, missing)) => {
-    missing.distance(placed) - (if roles.any(role => role.pose == pose) { 10 } else { 0 })
+    missing.distance(placed) - (if roles.any(role => role.pose == pose) { 10.0 } else { 0.0 })
   })
 }
 
@@ -44,9 +46,9 @@ fn choose(number: Int, window: [Placed], roles: [Role]) -> Remark {
   // It's true of this figure.
   claim match result {
     :plays(role) => any i, it in roles { it == role and players[i] == some(number) }
-    :misses_role(role, missing) => lacks_only(subject, missing, role.conditions())
+    :misses_role(role, missing) => lacks_only(subject, missing, role.conditions(subject))
       and any i, it in roles { it == role and players[i] is none }
-    :misses_pose(pose, missing) => lacks_only(subject, missing, pose.conditions())
+    :misses_pose(pose, missing) => lacks_only(subject, missing, pose.conditions(subject))
     :nothing => true
   }
 
@@ -54,14 +56,16 @@ fn choose(number: Int, window: [Placed], roles: [Role]) -> Remark {
 
   // The latest figure is always told if it's one condition short of an empty role.
   claim every i, role in roles {
-    if number == window.size - 1 and players[i] is none and lacks_one(subject, role.conditions()) {
+    if number == window.size - 1
+        and players[i] is none
+        and lacks_one(subject, role.conditions(subject)) {
       result is :plays(_) | :misses_role(_, _)
     }
   }
 
   // A figure that's in no pose is never left without a word, if it's one condition short of any.
   claim every pose: Pose {
-    if poses.recognize(subject).is_empty() and lacks_one(subject, pose.conditions()) {
+    if poses.recognize(subject).is_empty() and lacks_one(subject, pose.conditions(subject)) {
       result is not :nothing
     }
   }

@@ -12,8 +12,9 @@ pub fn cast(roles: [Role], window: [Placed]) -> List<Int?> {
   // Whoever plays a role is in the window, and meets every one of its conditions.
   claim every i, player in result {
     if player is some(number) {
-      0 <= number < window.size
-        and every condition in roles[i].conditions() { condition.is_met(window[number]) }
+      0 <= number < window.size and every condition in roles[i].conditions(window[number]) {
+        condition.is_met(window[number])
+      }
     }
   }
 
@@ -34,7 +35,7 @@ spec fn could_play(players: [Int?], roles: [Role], window: [Placed]) -> Bool {
   players.size == roles.size and every i, player in players {
     if player is some(number) {
       0 <= number < window.size
-        and judge(roles[i].conditions(), window[number]) is :met
+        and judge(roles[i].conditions(window[number]), window[number]) is :met
         and every earlier in 0..i { players[earlier] != player }
     }
   }
@@ -43,12 +44,13 @@ spec fn could_play(players: [Int?], roles: [Role], window: [Placed]) -> Bool {
 fn fitting(role: Role, window: [Placed]) -> List<Int> {
   claim every number: Int {
     result.has(number)
-      == (0 <= number < window.size and judge(role.conditions(), window[number]) is :met)
+      == (0 <= number < window.size
+        and judge(role.conditions(window[number]), window[number]) is :met)
   }
 
   var numbers = List<Int>()
   for number, placed in window {
-    if judge(role.conditions(), placed) is :met { numbers.push(number) }
+    if judge(role.conditions(placed), placed) is :met { numbers.push(number) }
   }
 
   numbers
@@ -86,21 +88,21 @@ pub spec fn explains(
   is_true = match standing {
     :near_miss(number, missing) => 0 <= number < window.size
       and not players.has(some(number))
-      and lacks_only(window[number], missing, role.conditions())
+      and lacks_only(window[number], missing, role.conditions(window[number]))
     :busy(number, other) => 0 <= number < window.size
-      and judge(role.conditions(), window[number]) is :met
+      and judge(role.conditions(window[number]), window[number]) is :met
       and any i, it in roles {
         it == other and i < players.size and players[i] == some(number)
       }
     :vacant => every number, placed in window {
-      if players.has(some(number)) { judge(role.conditions(), placed) is not :met }
+      if players.has(some(number)) { judge(role.conditions(placed), placed) is not :met }
     }
     :filled(_) => false
   }
 
   // If any figure that has no role is one condition short, the latest of them is shown.
   is_true and every number, placed in window {
-    if not players.has(some(number)) and lacks_one(placed, role.conditions()) {
+    if not players.has(some(number)) and lacks_one(placed, role.conditions(placed)) {
       standing is :near_miss(shown, _) and shown >= number
     }
   }
@@ -111,13 +113,15 @@ fn why_vacant(role: Role, roles: [Role], players: [Int?], window: [Placed]) -> S
   claim explains(result, role, roles, players, window)
 
   for number, placed in reverse window {
-    if not players.has(some(number)) and judge(role.conditions(), placed) is :near_miss(missing) {
+    if not players.has(some(number))
+        and judge(role.conditions(placed), placed) is :near_miss(missing) {
       return :near_miss(number, missing)
     }
   }
 
   for number, placed in reverse window {
-    if players.find(some(number)) is some(other) and judge(role.conditions(), placed) is :met {
+    if players.find(some(number)) is some(other)
+        and judge(role.conditions(placed), placed) is :met {
       return :busy(number, roles[other])
     }
   }

@@ -31,7 +31,7 @@ pub view Handbook(on.close) {
             <h4>
               {pose.label} if progress.has_struck(pose) { " ✓" }
             </h4>
-            <p>{pose.conditions().map(it => it.wish).join(" · ")}</p>
+            <p>{pose.needs().join(" · ")}</p>
             <p class="tip">{remarks.tip(pose)}</p>
           </div>
         </li>

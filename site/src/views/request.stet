@@ -37,7 +37,7 @@ view RoleCard(role: Role, standing: Standing) {
     <Sketch class="sketch" pose={role.pose} outfit={standing.player() else 3}/>
     <div>
       <h3>"The {role.title}, "<i>{role.wish()}</i></h3>
-      <p class="needs">{role.conditions().map(it => it.wish).join(" · ")}</p>
+      <p class="needs">{role.pose.needs(on: role.on).join(" · ")}</p>
       match standing {
         :filled(number) => <p class="standing">
           <Icon name={icons.check}/>"Played by {names.of(number)}"
