@@ -35,4 +35,11 @@ test "the pose that a figure is almost in is the one whose missing condition is 
     == "Margot is almost sitting. Missing for the hostess: hips bent (0° at the hip, needs 40° or more)."
 }
 
+test "a second kicker is a spare, and doesn't push the waver out of his role" {
+  var both = sketched(:kicking)
+  both.figure.posture.bend_to(:near_upper_arm, 130.0)
+  window = [both, sketched(:waving), sketched(:kicking)]
+  expect about(2, window, Display.spa.roles()) == "Odette is high-kicking, and has no role."
+}
+
 expect and_list(["a", "b", "c"]) == "a, b and c"
