@@ -11,4 +11,20 @@ test "a newcomer doesn't take a role that's already filled" {
   expect cast([[0, 1], []]) == [some(0), none]
 }
 
+test "as figures arrive, nobody loses a role, and a spare changes nothing" (
+  figures: [[Bool; 5]; 8],
+) {
+  var fits = List.filled(5, List<Int>())
+  for number, can_play in figures {
+    before = cast(fits)
+    for role, can in can_play {
+      if can { fits[role].push(number) }
+    }
+
+    after = cast(fits)
+    expect before.all(player => player is none or after.has(player))
+    expect filled(after) > filled(before) or after == before
+  }
+}
+
 expect cast([]).is_empty()
