@@ -2,7 +2,8 @@
 // that could play it. A cast has the number of the one that does, if any.
 
 // Fills as many roles as can be filled. So a figure that could play two gives up the one that
-// somebody else can take.
+// somebody else can take. Of equally full casts it takes the one with the earliest figures, so that
+// a spare is always the newcomer, which can still be taken back.
 pub fn cast(fits: [List<Int>]) -> List<Int?> {
   claim result.size == fits.size and is_fair(result, fits, fits.size, [])
 
@@ -66,8 +67,14 @@ fn best(fits: [List<Int>], roles: Int, busy: [Int]) -> List<Int?> {
       }
     }
 
-    if filled(players) > filled(chosen) { chosen = players }
+    if is_better(players, chosen) { chosen = players }
   }
 
   chosen
 }
+
+fn is_better(one: [Int?], other: [Int?]) -> Bool {
+  filled(one) > filled(other) or (filled(one) == filled(other) and lateness(one) < lateness(other))
+}
+
+fn lateness(players: [Int?]) -> i128 { players.sum(it => i128(it else 0)) }
