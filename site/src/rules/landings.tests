@@ -69,11 +69,8 @@ fn beat_the_limit(last: Flight) -> Bool {
   last.landed_for is some(ticks) and ticks + 1 < 6 * ticks_per_second
 }
 
-test "a figure that rocks on its hips really stops, before the wait for it runs out" {
-  var game = Round(:proposal)
-  var last = land(edit game, :near_hand, :right, 360, 710, 170)
-  expect beat_the_limit(last)
-
+// Lets the only figure's flight run on for a second after it was fixed in place.
+fn expect_stopped(game: Round, take last: Flight) {
   solids = room.solids(game.display.props(), [])
   fixed = game.window[0].figure
   for _ in 0..ticks_per_second {
@@ -81,6 +78,19 @@ test "a figure that rocks on its hips really stops, before the wait for it runs 
     expect (last.figure.position - fixed.position).length() < 1.0
     expect last.figure.tilt.is_near(fixed.tilt, 2.0)
   }
+}
+
+test "a figure that rocks on its hips really stops, before the wait for it runs out" {
+  var game = Round(:proposal)
+  last = land(edit game, :near_hand, :right, 360, 710, 170)
+  expect beat_the_limit(last)
+  expect_stopped(game, last)
+}
+
+test "a figure that tips slowly off the moon, and then off the chair, isn't frozen as it falls" {
+  var game = Round(:circus)
+  last = land(edit game, :far_shin, :left, 360, 559, 198)
+  expect_stopped(game, last)
 }
 
 test "a figure that's propped on one hand isn't sitting on the floor" {
