@@ -40,7 +40,8 @@ pub fn Flight.is_locked(self) -> Bool {
 }
 
 pub fn Flight.is_at_rest(self) -> Bool {
-  claim if result { @is_locked() }
+  // Nobody is frozen in the middle of a fall.
+  claim if result { @is_locked() and @still_for >= ticks_per_second / 8 and is_still(@speeds) }
 
   // Nobody waits more than four seconds after the lock.
   claim if @landed_for is some(ticks) and ticks >= (2 + 4) * ticks_per_second { result }
