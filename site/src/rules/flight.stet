@@ -15,8 +15,9 @@ const ticks_to_settle = ticks_per_second / 8
 // Most have toppled by this time, and one that's still moving is probably rocking.
 const ticks_to_steady = ticks_to_lock + ticks_per_second / 2
 
-// One that's wedged may tremble forever, so the wait for that has an end.
-const longest_landing = 6 * ticks_per_second
+// One that's wedged may tremble forever, so the wait has an end. It's long enough for a slow tumble
+// from one piece of furniture to the next.
+const longest_landing = 12 * ticks_per_second
 
 // `landed_for` counts the ticks since the first contact, and is none until then.
 pub type Flight {
@@ -26,6 +27,7 @@ pub type Flight {
   slack: Posture,
   still_for: Int = 0,
 }
+  claim if @still_for > 0 { is_still(@speeds) }
 
 pub fn Flight.new(figure: Figure, speeds: Column, slack: Posture) -> Flight {
   claim result.landed_for is none
@@ -41,12 +43,19 @@ pub fn Flight.is_locked(self) -> Bool {
 
 pub fn Flight.is_at_rest(self) -> Bool {
   // Nobody is frozen in the middle of a fall.
-  claim if result { @is_locked() and @still_for >= ticks_per_second / 8 and is_still(@speeds) }
+  claim if result {
+    @is_locked() and @still_for >= ticks_per_second / 8 and is_still(@speeds)
+  }
 
-  // Nobody waits more than four seconds after the lock.
-  claim if @landed_for is some(ticks) and ticks >= (2 + 4) * ticks_per_second { result }
+  @is_locked() and @still_for >= ticks_to_settle
+}
 
-  @is_locked() and (@still_for >= ticks_to_settle or (@landed_for else 0) >= longest_landing)
+pub fn Flight.is_over(self) -> Bool {
+  // Nobody waits more than ten seconds after the lock.
+  claim result
+    == (@is_at_rest() or (@landed_for is some(ticks) and ticks >= (2 + 10) * ticks_per_second))
+
+  @is_at_rest() or (@landed_for else 0) >= longest_landing
 }
 
 // How far the joints are on their way to locking, from 0 to 1.
@@ -65,14 +74,18 @@ pub fn Flight.tick(edit self, solids: [Solid]) -> ignorable F64 {
     none => if result > 0.0 { @landed_for == some(0) } else { @landed_for is none }
   }
 
+  // Stillness is counted a tick at a time.
+  claim @still_for == 0 or @still_for == old @still_for + 1
+
   // Whatever the physics proposes, no limb is ever pushed through anything.
   claim if room.is_clear(old @figure, solids) { room.is_clear(@figure, solids) }
 
   Step { figure, speeds, knock } = @safe_step(solids)
+  braked = if @is_rocking(speeds, knock) { linear.scaled(speeds, 0.8) } else { speeds }
+  @still_for = if @is_locked() and is_still(braked) { @still_for + 1 } else { 0 }
+  @speeds = braked
   @figure = figure
-  @speeds = if @is_rocking(speeds, knock) { linear.scaled(speeds, 0.8) } else { speeds }
 
-  @still_for = if @is_locked() and is_still(speeds) { @still_for + 1 } else { 0 }
   if @landed_for is some(ticks) { @landed_for = ticks + 1 } else if knock > 0.0 { @landed_for = 0 }
   knock
 }

@@ -7,6 +7,8 @@ fn dropped(height: F64, tilt: F64) -> Flight {
   Flight(Figure { position: point(500.0, floor_y - height), tilt, posture }, zeros, posture)
 }
 
+pub fn falling_after(ticks: Int) -> Flight { Flight { ..dropped(300.0, 0.0), landed_for: ticks } }
+
 test "the joints are loose for two seconds after the first contact, and no longer" {
   solids = room.solids([], [])
   var flight = dropped(189.5, 0.0), fall = 0

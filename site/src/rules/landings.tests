@@ -64,9 +64,9 @@ test "an arm that lands hard on furniture doesn't go through it" {
   expect latest_overlap(game).abs() < 0.5
 }
 
-// The wait for a figure to keep still ends six seconds after its first contact.
+// The wait for a figure to keep still ends twelve seconds after its first contact.
 fn beat_the_limit(last: Flight) -> Bool {
-  last.landed_for is some(ticks) and ticks + 1 < 6 * ticks_per_second
+  last.landed_for is some(ticks) and ticks + 1 < 12 * ticks_per_second
 }
 
 // Lets the only figure's flight run on for a second after it was fixed in place.
@@ -80,10 +80,10 @@ fn expect_stopped(game: Round, take last: Flight) {
   }
 }
 
-test "a figure that rocks on its hips really stops, before the wait for it runs out" {
+test "a figure that rocks on its hips really stops, within four seconds of the lock" {
   var game = Round(:proposal)
   last = land(edit game, :near_hand, :right, 360, 710, 170)
-  expect beat_the_limit(last)
+  expect last.landed_for is some(ticks) and ticks + 1 < 6 * ticks_per_second
   expect_stopped(game, last)
 }
 

@@ -25,7 +25,7 @@ pub type Round {
   pub readonly facing: Facing = :left,
   // The clock waits for the first grab, so that there's time to read the request.
   pub readonly has_begun: Bool = false,
-  // Whether the latest throw fell back into the stockroom.
+  // Whether the latest throw went back into stock.
   pub readonly has_missed: Bool = false,
   ticks_left: Int = minute,
   // What the thrown mannequin can hit. It's worked out once for each throw.
@@ -156,10 +156,10 @@ pub fn Round.tick(edit self) -> ignorable F64 {
       }
   }
 
-  // A flight moves on by exactly one tick, and ends only when it's at rest.
+  // A flight moves on by exactly one tick, and ends only when it's at rest or out of time.
   claim if old @phase is :thrown(before) {
     next = before.ticked(old @solids)
-    if next.is_at_rest() {
+    if next.is_over() {
       @phase is :ready | :open
     } else {
       @phase is :thrown(after) and identical(after, next)
@@ -199,7 +199,9 @@ pub fn Round.tick(edit self) -> ignorable F64 {
   var knock = 0.0
   if edit @phase is :holding(held) { held.tick() }
   if edit @phase is :thrown(thrown) { knock = thrown.tick(@solids) }
-  if @phase is :thrown(thrown) and thrown.is_at_rest() { @settle(copy thrown.figure) }
+  if @phase is :thrown(thrown) and thrown.is_over() {
+    @settle(if thrown.is_at_rest() { copy thrown.figure } else { none })
+  }
 
   // A throw that beat the clock is allowed to land.
   if @ticks_left == 0 and @phase is not :thrown(_) { @phase = :open }
@@ -211,11 +213,16 @@ fn may_stay(landed: Figure, solids: [Solid]) -> Bool {
   landed.position.x >= room.glass_left and room.is_clear(landed, solids)
 }
 
-fn Round.settle(edit self, landed: Figure) {
+// `stopped` is none if the mannequin never kept still.
+fn Round.settle(edit self, stopped: Figure?) {
   require @phase is :thrown(_)
 
-  @has_missed = not may_stay(landed, @solids)
-  if not @has_missed { @window.push(Placed(landed, @solids)) }
+  @has_missed = true
+  if stopped is some(landed) and may_stay(landed, @solids) {
+    @window.push(Placed(landed, @solids))
+    @has_missed = false
+  }
+
   roles = @display.roles()
   is_complete =
     not @display.is_free_play() and casting.filled(review.cast(roles, @window)) == roles.size

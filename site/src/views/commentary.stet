@@ -15,7 +15,7 @@ fn message() -> Text {
 
   if @is_in_flight { return "There goes {names.of(count)}…" }
   if @has_missed {
-    return "{names.of(count)} fell back into the stockroom. Have another go."
+    return "{names.of(count)} didn't settle in the window, and is back in stock. Have another go."
   }
 
   if count == 0 {

@@ -1,5 +1,5 @@
 import test_tabs { css, wait }
-import ../playing { hand, head, let_go, open_game, pick_up, toss }
+import ../playing { foot, hand, head, let_go, open_game, pick_up, toss }
 
 with test_tabs
 
@@ -26,4 +26,16 @@ test "the clock starts at the first grab, and waits while the tab is hidden" {
   wait(200ms)
   expect tab.texts(css("#seconds")) == ["57"]
   expect tab.attribute(css(".remaining"), "stroke-dasharray") == "0 3 60"
+}
+
+test "a mannequin that slides off a pile into the stockroom is said to be back in stock" {
+  set_time_limit(120s)
+  tab = open_game()
+  toss(tab, head, 280.0, 440.0)
+  pick_up(tab, foot)
+  wait(2s)
+  let_go(tab, 280.0, 480.0)
+  wait(6s)
+  expect tab.is_visible("Hugo didn't settle in the window, and is back in stock. Have another go.")
+  expect tab.is_visible("7 left")
 }
