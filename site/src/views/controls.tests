@@ -20,6 +20,19 @@ test "the hostess can be seated with the keyboard alone" {
   expect tab.is_visible("Played by Margot")
 }
 
+test "the keyboard can hold a mannequin by the chest, and aim to the centimeter" {
+  tab = open_game()
+  for key in [
+    "3", "5", "shift+right", "shift+right", "shift+left", "shift+up", "shift+up", "shift+down",
+  ] {
+    tab.press(key)
+  }
+
+  expect tab.has_text(css("#commentary"), "You have Margot by the chest.")
+  expect tab.attribute(css("#target"), "cx") == "521"
+    and tab.attribute(css("#target"), "cy") == "439"
+}
+
 test "a button changes the grip, and turning around keeps it" {
   tab = open_game()
   tab.click("Head")
