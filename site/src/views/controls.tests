@@ -1,5 +1,6 @@
 import test_tabs { becomes_true, css, wait }
 import ../playing { drawn_at, head, let_go, open_game, pick_up, placed_count, toss }
+import ../rules/body { Part }
 
 with test_tabs
 
@@ -31,6 +32,14 @@ test "the keyboard can hold a mannequin by the chest, and aim to the centimeter"
   expect tab.has_text(css("#commentary"), "You have Margot by the chest.")
   expect tab.attribute(css("#target"), "cx") == "521"
     and tab.attribute(css("#target"), "cy") == "439"
+}
+
+test "every part can be held without a pointer" {
+  tab = open_game()
+  for part in Part.all[..] + [Part.hips] {
+    tab.press("5")
+    expect tab.has_text(css("#commentary"), "by the {part.bone.name.replace("_", " ")}.")
+  }
 }
 
 test "a button changes the grip, and turning around keeps it" {
