@@ -6,7 +6,7 @@ import ./game
 
 const aim_step = 15.0
 
-// The parts that can be grabbed without pointing at them.
+// The parts that have a button and a key of their own.
 pub table Handle | label: Str | part: Part {
   head           | "Head"     | :head
   hand           | "Hand"     | :near_hand
@@ -14,7 +14,7 @@ pub table Handle | label: Str | part: Part {
   foot           | "Foot"     | :near_foot
 }
 
-pub type Move = grab(Handle) | aim(x: F64, y: F64) | throw | put_down | turn_around | take_back
+pub type Move = grab(Handle) | grab_next | aim(x: F64, y: F64) | throw | put_down | turn_around | take_back
 
 fn command(id: Move, label: Str, keys: shortcuts.Keys) -> Command<Move> {
   Command { id, label, keys }
@@ -25,10 +25,15 @@ pub const all: List<Command<Move>> = [
   command(:grab(:hand), "Hold a hand", "2"),
   command(:grab(:hips), "Hold the hips", "3"),
   command(:grab(:foot), "Hold a foot", "4"),
+  command(:grab_next, "Hold each part in turn", "5"),
   command(:aim(-aim_step, 0.0), "Aim nearer", "left"),
   command(:aim(aim_step, 0.0), "Aim further", "right"),
   command(:aim(0.0, -aim_step), "Aim higher", "up"),
   command(:aim(0.0, aim_step), "Aim lower", "down"),
+  command(:aim(-1.0, 0.0), "Aim a little nearer", "shift+left"),
+  command(:aim(1.0, 0.0), "Aim a little further", "shift+right"),
+  command(:aim(0.0, -1.0), "Aim a little higher", "shift+up"),
+  command(:aim(0.0, 1.0), "Aim a little lower", "shift+down"),
   command(:throw, "Throw", "space"),
   command(:put_down, "Put it down", "escape"),
   command(:turn_around, "Turn it around", "t"),
@@ -37,7 +42,7 @@ pub const all: List<Command<Move>> = [
 
 pub fn is_allowed(move: Move) -> Bool {
   match move {
-    :grab(_) | :turn_around => game.can_grab
+    :grab(_) | :grab_next | :turn_around => game.can_grab
     :aim(_, _) | :throw | :put_down => game.grip is not none
     :take_back => game.can_take_back
   }
@@ -46,12 +51,17 @@ pub fn is_allowed(move: Move) -> Bool {
 pub fn run(move: Move) {
   match move {
     :grab(handle) => game.grab(handle.part)
+    :grab_next => game.grab(part_after(game.grip))
     :aim(x, y) => aiming.nudge(x, y)
     :throw => game.throw_at(aiming.target)
     :put_down => game.put_down()
     :turn_around => game.turn_around()
     :take_back => game.take_back()
   }
+}
+
+fn part_after(grip: Part?) -> Part {
+  if grip is some(part) { Part.all[(Int(part) + 1) % Part.all.size] } else { :hips }
 }
 
 var listener = shortcuts.Listener()
