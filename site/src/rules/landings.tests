@@ -8,6 +8,7 @@ import ./geometry { point, sampled_gap }
 import ./hold { Down }
 import ./measures { Placed }
 import ./poses { Pose }
+import ./review
 import ./room { Solid, floor_y, glass_left, glass_right }
 import ./round { Round, launch }
 
@@ -110,6 +111,16 @@ test "a wave or a kick counts, even if the other hand or foot is higher" {
   var game = Round(display)
   _ = land(edit game, grip, facing, ticks_held, x, y)
   expect poses.recognize(game.window[0]).has(pose)
+}
+
+test "a figure that a later one lands against isn't told that it touches no friend" {
+  var game = Round(:friends)
+  _ = land(edit game, :chest, :left, 360, 370, 240)
+  _ = land(edit game, :near_hand, :left, 360, 500, 250)
+  with_later = Placed(game.window[0].figure, room.solids([], [game.window[1].figure]))
+  expect poses.recognize(with_later).has(:leaning)
+  expect review.standings(game.display.roles(), game.window)[1] is :near_miss(0, missing)
+    and missing.wish == "head, chest or arm on an earlier figure"
 }
 
 type Middle = Int where 300 <= it <= 840
