@@ -121,6 +121,14 @@ test "a pose of one arm or leg is met, or nearly, if it is on either side" (
   }
 }
 
+test "a condition that only an earlier figure can meet says so" {
+  pose = each(Pose.all)
+  for it in pose.conditions(sketched(pose)) {
+    needs_friend = it.test is :touches(_, :friend) | :rests_on(_, :friend)
+    expect it.wish.ends_with("an earlier figure") == needs_friend
+  }
+}
+
 fn wishes(pose: Pose) -> Text { pose.needs().join("; ") }
 
 // meanings.stet proves what each of these conditions tests, in this order, but not its words.
