@@ -71,14 +71,14 @@ fn Pose.conditions_of(self, side: Side, on: Furniture?) -> List<Condition> {
       Condition("head downward", :at_least(:lean, 125)),
       Condition("a foot in the air", :at_least(:foot_height(side), 20)),
     ]
-    :lap => [Condition("seat on a friend", :rests_on(:seat, :friend)), upright, hips_bent]
+    :lap => [Condition("seat on an earlier figure", :rests_on(:seat, :friend)), upright, hips_bent]
     :waving => [
       Condition("an arm lifted", :at_least(:arm_lift(side), 60)),
       Condition("its hand held high", :at_least(:hand_height(side), 12)),
       right_way_up,
     ]
     :leaning => [
-      Condition("head, chest or arm on a friend", :touches(:upper_body, :friend)),
+      Condition("head, chest or arm on an earlier figure", :touches(:upper_body, :friend)),
       Condition("back at a slant", :between(:lean, 10, 70)),
       foot_down,
     ]

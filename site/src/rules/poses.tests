@@ -134,9 +134,9 @@ fn wishes(pose: Pose) -> Text { pose.needs().join("; ") }
 // meanings.stet proves what each of these conditions tests, in this order, but not its words.
 test wishes {
   :headstand  => "head downward; a foot in the air"
-  :lap        => "seat on a friend; back upright; hips bent"
+  :lap        => "seat on an earlier figure; back upright; hips bent"
   :waving     => "an arm lifted; its hand held high; not upside down"
-  :leaning    => "head, chest or arm on a friend; back at a slant; a foot on the floor"
+  :leaning    => "head, chest or arm on an earlier figure; back at a slant; a foot on the floor"
   :kicking    => "a foot kicked high; its leg nearly straight; not upside down"
   :kneeling   => "a knee down; that knee bent; hips lifted; back upright"
   :bowing     => "a foot on the floor; hips held high; chest to the floor"

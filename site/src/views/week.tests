@@ -51,7 +51,7 @@ test "Sunday's list and the tag name each figure's own pose, as figures come and
   toss(tab, head, 370.0, 440.0)
   expect tab.texts(css("li.extra")) == ["Margot is sitting.", "Hugo is almost sitting on a friend."]
   expect tab.count(css(".tag", text: "almost sitting on a friend")) == 1
-  expect tab.is_visible("Hugo is almost sitting on a friend. Missing: seat on a friend.")
+  expect tab.is_visible("Hugo is almost sitting on a friend. Missing: seat on an earlier figure.")
   tab.click("Take back")
   expect tab.texts(css("li.extra")) == ["Margot is sitting."]
   tab.click("Take back")
