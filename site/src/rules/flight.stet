@@ -102,6 +102,12 @@ data Step { figure: Figure, speeds: Column, knock: F64 }
 // A hand or a foot can't always fold as fast as a hard landing needs, and the body would drive it
 // into what it hit. The whole figure then takes that tick's blow in one piece, or else stops dead.
 fn Flight.safe_step(self, solids: [Solid]) -> Step {
+  // It never stops dead while it could move, whether loosely or in one piece.
+  spec moves = [@step(@joints(), solids), @step(:locked, solids)]
+  claim if any it in moves { room.is_clear(it.figure, solids) } {
+    any it in moves { identical(result, it) }
+  }
+
   usual = @step(@joints(), solids)
 
   // One that left the hand tangled in an earlier figure has to be free to come loose.

@@ -77,6 +77,15 @@ pub fn solids(props: [Prop], figures: [Figure]) -> List<Solid> {
     }
   }
 
+  // Nothing is counted as a figure but those limbs.
+  claim every it in result {
+    if it.owner is :figure(number, part) {
+      0 <= number < figures.size and any limb in figures[number].limbs() {
+        limb.part == part and identical(limb.rod, it.rod)
+      }
+    }
+  }
+
   // The stockroom's wall is out of sight, so a mannequin that's swinging doesn't start inside it.
   var all: List<Solid> = [floor, wall(-150.0 - thick), wall(glass_right + thick)]
   for prop in props {

@@ -84,6 +84,11 @@ spec fn takes_no_time(before: Round, after: Round) -> Bool {
 // Picks up the next mannequin, or changes the grip on it.
 pub fn Round.grab(edit self, part: Part) {
   claim identical(@window, old @window) and takes_no_time(old self, self)
+  claim if old @can_grab() {
+    @phase is :holding(held) and held.grip == part
+  } else {
+    identical(self, old self)
+  }
 
   if not @can_grab() { return }
   @phase = :holding(Hold(@current() else return, part))
@@ -92,12 +97,14 @@ pub fn Round.grab(edit self, part: Part) {
 
 pub fn Round.put_down(edit self) {
   claim identical(@window, old @window) and takes_no_time(old self, self)
+  claim if old @phase is :holding(_) { @phase is :ready } else { identical(self, old self) }
 
   if @phase is :holding(_) { @phase = :ready }
 }
 
 pub fn Round.turn_around(edit self) {
   claim identical(@window, old @window) and takes_no_time(old self, self)
+  claim (@facing != old @facing) == old @can_grab() and @can_grab() == old @can_grab()
 
   if not @can_grab() { return }
   @facing = if @facing == :left { :right } else { :left }
@@ -138,6 +145,7 @@ pub fn Round.can_open(self) -> Bool { @can_take_back() }
 
 pub fn Round.open_early(edit self) {
   claim identical(@window, old @window) and takes_no_time(old self, self)
+  claim if old @can_open() { @phase is :open } else { identical(self, old self) }
 
   if @can_open() { @phase = :open }
 }
@@ -189,6 +197,15 @@ pub fn Round.tick(edit self) -> ignorable F64 {
       and (if @ticks_left == 0 { @phase is :open | :thrown(_) })
   } else {
     @ticks_left == old @ticks_left
+  }
+
+  // Until then, it opens by itself only as a throw ends with every role filled.
+  claim if old @phase is not :open and @ticks_left > 0 {
+    (@phase is :open)
+      == (old @phase is :thrown(_)
+        and @phase is not :thrown(_)
+        and not @display.is_free_play()
+        and every player in review.cast(@display.roles(), @window) { player is not none })
   }
 
   claim if old @phase is :open { identical(self, old self) }

@@ -14,7 +14,14 @@ pub table Handle | label: Str | part: Part {
   foot           | "Foot"     | :near_foot
 }
 
-pub type Move = grab(Handle) | grab_next | aim(x: F64, y: F64) | throw | put_down | turn_around | take_back
+pub type Move =
+  | grab(Handle)
+  | grab_next
+  | aim(x: F64, y: F64)
+  | throw
+  | put_down
+  | turn_around
+  | take_back
 
 fn command(id: Move, label: Str, keys: shortcuts.Keys) -> Command<Move> {
   Command { id, label, keys }
