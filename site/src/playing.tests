@@ -6,6 +6,7 @@ pub const picture = role(:img, "The shop window")
 // Where the waiting mannequin's parts are, while it faces left.
 pub const head = (135.0, 340.0)
 pub const hand = (101.0, 409.0)
+pub const far_shin = (150.0, 476.0)
 pub const foot = (106.0, 495.0)
 
 pub fn open_game() -> BrowserTab {

@@ -15,9 +15,9 @@ const ticks_to_settle = ticks_per_second / 8
 // Most have toppled by this time, and one that's still moving is probably rocking.
 const ticks_to_steady = ticks_to_lock + ticks_per_second / 2
 
-// One that's wedged may tremble forever, so the wait has an end. It's long enough for a slow tumble
-// from one piece of furniture to the next.
-const longest_landing = 12 * ticks_per_second
+// One that's wedged may tremble forever, and a slow tumble would eat up the minute, so the wait has
+// an end.
+const longest_landing = 6 * ticks_per_second
 
 // `landed_for` counts the ticks since the first contact, and is none until then.
 pub type Flight {
@@ -51,9 +51,9 @@ pub fn Flight.is_at_rest(self) -> Bool {
 }
 
 pub fn Flight.is_over(self) -> Bool {
-  // Nobody waits more than ten seconds after the lock.
+  // Nobody waits more than four seconds after the lock.
   claim result
-    == (@is_at_rest() or (@landed_for is some(ticks) and ticks >= (2 + 10) * ticks_per_second))
+    == (@is_at_rest() or (@landed_for is some(ticks) and ticks >= (2 + 4) * ticks_per_second))
 
   @is_at_rest() or (@landed_for else 0) >= longest_landing
 }

@@ -65,9 +65,9 @@ test "an arm that lands hard on furniture doesn't go through it" {
   expect latest_overlap(game).abs() < 0.5
 }
 
-// The wait for a figure to keep still ends twelve seconds after its first contact.
+// The wait for a figure to keep still ends six seconds after its first contact.
 fn beat_the_limit(last: Flight) -> Bool {
-  last.landed_for is some(ticks) and ticks + 1 < 12 * ticks_per_second
+  last.landed_for is some(ticks) and ticks + 1 < 6 * ticks_per_second
 }
 
 // Lets the only figure's flight run on for a second after it was fixed in place.
@@ -84,14 +84,15 @@ fn expect_stopped(game: Round, take last: Flight) {
 test "a figure that rocks on its hips really stops, within four seconds of the lock" {
   var game = Round(:proposal)
   last = land(edit game, :near_hand, :right, 360, 710, 170)
-  expect last.landed_for is some(ticks) and ticks + 1 < 6 * ticks_per_second
+  expect beat_the_limit(last)
   expect_stopped(game, last)
 }
 
 test "a figure that tips slowly off the moon, and then off the chair, isn't frozen as it falls" {
   var game = Round(:circus)
   last = land(edit game, :far_shin, :left, 360, 559, 198)
-  expect_stopped(game, last)
+  expect last.landed_for == 6 * ticks_per_second - 1
+  expect game.phase is :ready and game.has_missed and game.window.is_empty()
 }
 
 test "a figure that's propped on one hand isn't sitting on the floor" {

@@ -82,11 +82,11 @@ test "so does one that never came loose from something" {
   expect round.has_missed and round.window.is_empty() and round.can_grab()
 }
 
-test "so does one that's still moving ten seconds after the lock" {
+test "so does one that's still moving four seconds after the lock" {
   var round = Round(:tea)
   round.grab(:head)
   round.throw_at(point(400.0, 400.0))
-  round.phase = :thrown(flight.falling_after(12 * ticks_per_second - 2))
+  round.phase = :thrown(flight.falling_after(6 * ticks_per_second - 2))
   round.tick()
   expect round.phase is :thrown(_)
   round.tick()

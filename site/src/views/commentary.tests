@@ -1,5 +1,5 @@
-import test_tabs { css, wait }
-import ../playing { foot, hand, head, let_go, open_game, pick_up, toss }
+import test_tabs { becomes_true, css, wait }
+import ../playing { far_shin, foot, hand, head, let_go, open_game, pick_up, placed_count, toss }
 
 with test_tabs
 
@@ -38,4 +38,22 @@ test "a mannequin that slides off a pile into the stockroom is said to be back i
   wait(6s)
   expect tab.is_visible("Hugo didn't settle in the window, and is back in stock. Have another go.")
   expect tab.is_visible("7 left")
+}
+
+test "so is one that's still tumbling four seconds after the lock" {
+  set_time_limit(120s)
+  tab = open_game()
+  tab.click(css("#circus"))
+  pick_up(tab, far_shin)
+  expect tab.count(css("#target")) == 1
+  wait(2s)
+  let_go(tab, 559.0, 198.0)
+  expect becomes_true(5s, () => tab.count(css("#stage .locked")) == 1)
+  wait(3800ms)
+  expect tab.is_visible("There goes Margot…")
+  wait(300ms)
+  expect tab.is_visible(
+    "Margot didn't settle in the window, and is back in stock. Have another go."
+  )
+  expect placed_count(tab) == 0 and tab.is_visible("8 left")
 }
