@@ -57,3 +57,16 @@ test "so is one that's still tumbling four seconds after the lock" {
   )
   expect placed_count(tab) == 0 and tab.is_visible("8 left")
 }
+
+test "a figure that's flat on its back isn't leaning, though its head touches a friend" {
+  set_time_limit(120s)
+  tab = open_game()
+  toss(tab, head, 610.0, 440.0)
+  toss(tab, head, 420.0, 460.0)
+  expect tab.texts(css("#commentary")) == ["Hugo is fainting, and has no role."]
+
+  tab.click(css("#friends"))
+  toss(tab, head, 520.0, 310.0)
+  toss(tab, head, 400.0, 310.0)
+  expect tab.texts(css("#commentary")) == ["Hugo is leaning on a friend, and plays the old flame."]
+}
