@@ -180,6 +180,7 @@ pub proof fn names_never_clash(placed: Placed, one: Pose, other: Pose) {
     not (one is :headstand
         and other is :sitting | :lap | :picnicking | :kneeling | :leaning | :waving | :kicking)
       and not (one is :fainted | :lounging and other is :face_down | :draped | :crawling | :bowing)
+      and not (one is :fainted and other is :leaning)
       and not (one is :picnicking and other is :kneeling | :crawling | :bowing)
   }
 

@@ -121,6 +121,18 @@ test "a pose of one arm or leg is met, or nearly, if it is on either side" (
   }
 }
 
+test "a back is at a slant from 10 to 59°, and never while it's flat" {
+  (facing, tenths) = (each(Facing.all), each(-1800..=1800))
+  touches = Part.all.flat_map(part => [
+    measures.Touch { part, owner: :floor, is_beneath: true },
+    measures.Touch { part, owner: :figure(0, :near_shin), is_beneath: false },
+  ])
+  subject = Figure { position: point(500.0, 480.0), tilt: F64(tenths) / 10.0 + 0.05, facing }
+  found = recognize(Placed { figure: subject, touches })
+  expect not (found.has(:leaning) and found.has(:fainted))
+  expect found.has(:leaning) == (9.5 <= subject.tilt.abs() < 59.5)
+}
+
 test "a condition that only an earlier figure can meet says so" {
   pose = each(Pose.all)
   for it in pose.conditions(sketched(pose)) {
