@@ -79,7 +79,7 @@ spec fn checklist(placed: Placed, pose: Pose, side: Side, on: Furniture?) -> [Bo
       placed.measure(:hand_height(side)) >= 12,
       lean < 125,
     ]
-    :leaning => [is_against_friend(placed), 10 <= lean <= 70, has_foot_down(placed)]
+    :leaning => [is_against_friend(placed), 10 <= lean <= 59, has_foot_down(placed)]
     :kicking => [foot_height >= 45, placed.measure(:knee_bend(side)) <= 50, lean < 125]
     :kneeling => [has_knee_down(placed, side), is_knee_bent, hip_height >= 20, lean <= 50]
     :bowing => [has_foot_down(placed), hip_height >= 55, chest >= 140]
@@ -185,4 +185,5 @@ pub proof fn names_never_clash(placed: Placed, one: Pose, other: Pose) {
   }
 
   names_are_earned(placed, one)
+  measures.flat_is_far_from_upright(placed)
 }

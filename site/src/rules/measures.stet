@@ -1,6 +1,6 @@
 // What can be seen of a mannequin that has come to rest: its angles, and what it's touching.
 import ./body { Part, Side }
-import ./figure { Figure, Limb }
+import ./figure { Facing, Figure, Limb }
 import ./geometry { Point }
 import ./room { Owner, Solid }
 
@@ -87,6 +87,43 @@ pub fn Placed.measure(self, measure: Measure) -> Int {
   exact.round().to_int_clamped()
 }
 
+// Both angles come from the spine's one heading, and rounding them leaves no overlap.
+pub proof fn flat_is_far_from_upright(placed: Placed) {
+  claim if 0 <= placed.measure(:lean) < 60 { placed.measure(:chest_to_ceiling) > 30 }
+
+  heading = spine_heading(placed.figure)
+  quarter_turn_apart(heading, placed.figure.facing)
+  rounds_at_halves(from_upright(heading))
+  rounds_at_halves(from_upright(heading + 90.0 * placed.figure.facing.sign))
+}
+
+proof fn quarter_turn_apart(heading: F64, facing: Facing) {
+  claim if from_upright(heading) < 59.5 { from_upright(heading + 90.0 * facing.sign) >= 30.5 }
+
+  if from_upright(heading) < 59.5 {
+    prove -420.0 <= heading <= 420.0
+    prove from_upright(heading + 90.0) >= 30.5
+    if heading > 180.0 {
+      prove 300.0 < heading < 419.5
+      prove 210.0 <= heading + -90.0 <= 329.5
+      prove from_upright(heading + -90.0) >= 30.5
+    } else if heading < -180.0 {
+      prove heading <= -300.5
+      prove heading + -90.0 <= -390.5
+      prove from_upright(heading + -90.0) >= 30.5
+    } else {
+      prove -59.5 < heading < 59.5
+      prove -150.0 <= heading + -90.0 <= -30.5
+      prove from_upright(heading + -90.0) >= 30.5
+    }
+  }
+}
+
+proof fn rounds_at_halves(degrees: F64) {
+  claim if 0 <= degrees.round().to_int_clamped() < 60 { degrees < 59.5 }
+  claim if degrees >= 30.5 { degrees.round().to_int_clamped() > 30 }
+}
+
 // A spot of the body that a pose can want on the floor.
 pub type Spot = hips | knee(Side)
 
@@ -107,4 +144,5 @@ fn spine_heading(figure: Figure) -> F64 {
   spine.x.atan2(-spine.y).to_degrees()
 }
 
-fn from_upright(heading: F64) -> F64 { ((heading + 180.0).floor_mod(360.0) - 180.0).abs() }
+// The shorter way round to upright, from a heading of less than a full turn either way.
+fn from_upright(heading: F64) -> F64 { min(heading.abs(), (360.0 - heading.abs()).abs()) }

@@ -79,7 +79,7 @@ fn Pose.conditions_of(self, side: Side, on: Furniture?) -> List<Condition> {
     ]
     :leaning => [
       Condition("head, chest or arm on an earlier figure", :touches(:upper_body, :friend)),
-      Condition("back at a slant", :between(:lean, 10, 70)),
+      Condition("back at a slant", :between(:lean, 10, 59)),
       foot_down,
     ]
     :kicking => [
