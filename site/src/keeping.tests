@@ -82,3 +82,45 @@ test "a mannequin that's in the air when its day is left goes back into stock" {
   wait(8s)
   expect tab.texts(css("li.extra")) == ["Margot is sitting."] and tab.is_visible("7 left")
 }
+
+// All that the page shows of the window, and of how it's judged.
+fn appearance(tab: BrowserTab) -> (List<List<F64>>, List<Text>) {
+  limbs = List
+    .filled_by(placed_count(tab), number => number)
+    .flat_map(
+      number => Part.all.map(part => drawn_at(tab, "#placed .outfit-{number} .{part.name}"))
+    )
+  (limbs, tab.texts(css(".memo, #seconds, #caption, #verdict, .group > span")))
+}
+
+type Doing = waiting | holding | throwing | taking_back | opening
+type Absence = other_day | reload | reload_on_other_day
+
+test "however a window is left, and whatever was going on, it comes back the same" {
+  set_time_limit(120s)
+  (doing, absence) = (each(Doing.all), each(Absence.all))
+  tab = open_game()
+  tab.click(css("#friends"))
+  toss(tab, head, 520.0, 310.0)
+  toss(tab, head, 400.0, 310.0)
+  match doing {
+    :waiting => wait(1500ms)
+    :holding => tab.press("1")
+    :throwing => {
+      tab.press("1")
+      tab.press("space")
+      wait(1500ms)
+    }
+    :taking_back => tab.click("Take back")
+    :opening => tab.click("Open the shop")
+  }
+
+  before = appearance(tab)
+  if absence != :reload { tab.click(css("#spa")) }
+  if absence != :other_day { tab.reload() }
+  wait(3s)
+  tab.click(css("#friends"))
+  wait(3s)
+  expect appearance(tab) == before
+  expect tab.count(css("#target, .timer")) == 0
+}
