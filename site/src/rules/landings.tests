@@ -116,8 +116,8 @@ test "a wave or a kick counts, even if the other hand or foot is higher" {
 
 test "a figure that a later one lands against isn't told that it touches no friend" {
   var game = Round(:friends)
-  _ = land(edit game, :chest, :left, 360, 370, 240)
-  _ = land(edit game, :near_hand, :left, 360, 500, 250)
+  _ = land(edit game, :chest, :left, 360, 440, 240)
+  _ = land(edit game, :near_hand, :left, 360, 550, 250)
   with_later = Placed(game.window[0].figure, room.solids([], [game.window[1].figure]))
   expect poses.recognize(with_later).has(:leaning)
   expect review.standings(game.display.roles(), game.window)[1] is :near_miss(0, missing)
