@@ -1,5 +1,6 @@
 // How a mannequin is built, and how far each of its joints bends.
 // Lengths are in centimeters, masses in kilograms and angles in degrees.
+import json { Json }
 
 // A bone turns about a pivot that's `mount` along its parent. It's solid from `start` to `end`,
 // measured from that pivot.
@@ -72,7 +73,11 @@ pub fn Part.for_each_link(self, visit: fn(Part)) {
 // The bend of each part's joint. This is all that the page knows of a mannequin's shape, so the
 // claim holds for whatever is simulated, drawn or judged.
 pub type Posture { bends: [F64; part_count] }
-  claim every part: Part { part.joint().low <= @bends[Int(part)] <= part.joint().high }
+  claim every part in Part.all { part.joint().low <= @bends[Int(part)] <= part.joint().high }
+
+// The bends are saved in the order of Part's table. The reader tests the claim, which it couldn't
+// if that went over the type and not over `Part.all`.
+pub Posture is Json
 
 pub fn Posture.new() -> Posture { Posture { bends: [0.0; part_count] } }
 
@@ -88,6 +93,7 @@ pub fn Posture.bend(self, part: Part) -> F64 {
   // No knee or elbow ever bends backward, or folds flat.
   claim if part.bone is :shin | :forearm { 0.0 <= result < 180.0 }
 
+  prove Part.all[Int(part)] == part
   @bends[Int(part)]
 }
 

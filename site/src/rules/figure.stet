@@ -1,5 +1,6 @@
 // A mannequin at some place in the shop. Its limbs' positions are worked out from its joints, so
 // they can't come apart or disagree with them.
+import json { Json }
 import ./body { Part, Posture }
 import ./geometry { Point, Rod, direction, point }
 
@@ -8,6 +9,8 @@ pub table Facing | sign: F64 {
   right          | 1.0
 }
 
+pub Facing is Json
+
 // `position` is that of the hip joints, and `tilt` is how far clockwise the hips have turned.
 pub data Figure {
   position: Point,
@@ -15,6 +18,8 @@ pub data Figure {
   facing: Facing = :left,
   posture: Posture = Posture(),
 }
+
+pub Figure is Json
 
 // Where one part is. Its `heading` is in degrees clockwise from straight up.
 pub data Limb { key part: Part, pivot: Point, heading: F64, rod: Rod }

@@ -143,6 +143,28 @@ fn is_still(speeds: Column) -> Bool {
   speeds[across].hypot(speeds[down]) < 4.0 and speeds[turn(:hips)].abs() < 0.05
 }
 
+// Whether a locked figure that's let go here would stay about where it is. One that was fixed on
+// the point of tipping gets to twice the speed that counts as still, and a falling one to over
+// twenty.
+pub fn is_held_up(figure: Figure, solids: [Solid]) -> Bool {
+  // No throw spins anywhere near this far, and a much greater tilt would round the bends away.
+  if not (figure.tilt.abs() < 1e9) { return false }
+
+  var released = Flight {
+    figure,
+    landed_for: ticks_to_steady,
+    speeds: zeros,
+    slack: figure.posture,
+  }
+
+  for _ in 0..ticks_to_settle {
+    released.tick(solids)
+    if not is_still(linear.scaled(released.speeds, 1.0 / 6.0)) { return false }
+  }
+
+  true
+}
+
 // Moves and turns the whole figure, by one tick's worth.
 pub fn carry(edit figure: Figure, speeds: Column) {
   figure.position += point(speeds[across], speeds[down]) * tick_seconds

@@ -10,7 +10,7 @@ import ./measures { Placed }
 import ./poses { Pose }
 import ./review
 import ./room { Solid, floor_y, glass_left, glass_right }
-import ./round { Round, launch }
+import ./round { Round, brought_back, launch }
 
 // Plays a throw to its end, and returns the flight as it was a tick before that.
 fn land(edit game: Round, grip: Part, facing: Facing, ticks_held: Int, x: Int, y: Int) -> Flight {
@@ -136,14 +136,22 @@ test "each figure in a pile stops on something, and is at most 4 cm into anythin
   set_time_limit(240s)
   var game = Round(display)
   for it in throws {
-    if not game.can_grab() { return }
+    if not game.can_grab() { break }
     last = land(edit game, it.grip, it.facing, it.ticks_held, x + it.wide_by, it.y)
     expect beat_the_limit(last)
-    if game.has_missed { continue }
+    if game.has_missed {
+      // Being held up is asked of saved figures, and shouldn't cost a real one its place.
+      among = room.solids(display.props(), game.window.map(placed => placed.figure))
+      expect flight.is_held_up(last.figure, among) or not room.is_clear(last.figure, among)
+      continue
+    }
+
     (placed, solids) = latest(game)
     expect placed == Placed(placed.figure, solids)
     hips = placed.figure.position
     expect glass_left <= hips.x < glass_right and hips.y < floor_y
     expect -1.0 <= latest_overlap(game) <= 4.0
   }
+
+  expect brought_back(game)?.window == game.window
 }

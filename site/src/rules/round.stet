@@ -11,6 +11,8 @@ import ./measures { Placed }
 import ./review
 import ./room { Solid }
 
+part kept
+
 pub const stock = 8
 
 const minute = 60 * ticks_per_second
@@ -23,8 +25,9 @@ pub type Round {
   // The figures that have come to rest, in the order that they were thrown.
   pub readonly window: List<Placed> = [],
   pub readonly facing: Facing = :left,
-  // The clock waits for the first grab, so that there's time to read the request.
   pub readonly has_begun: Bool = false,
+  // The clock waits for the first grab of each visit, so that there's time to read the request.
+  pub readonly is_running: Bool = false,
   // Whether the latest throw went back into stock.
   pub readonly has_missed: Bool = false,
   ticks_left: Int = minute,
@@ -34,20 +37,34 @@ pub type Round {
   // There's never a mannequin more than the shop owns.
   claim @window.size + (if @phase is :holding(_) | :thrown(_) { 1 } else { 0 }) <= stock
   // Nothing hangs in the air, waiting for the clock to start.
-  claim if @phase is :holding(_) | :thrown(_) { @has_begun }
+  claim if @phase is :holding(_) | :thrown(_) { @is_running }
+  claim if @is_running { @has_begun }
   claim 0 <= @ticks_left <= 60 * ticks_per_second
+  // Nothing happens before the first grab, and Sunday has no clock.
+  claim if not @has_begun { @window.is_empty() and @ticks_left == minute }
+  claim if @display.is_free_play() { @ticks_left == minute }
+  // The shop is open if it has to be, and opens early only with something to show.
+  claim if is_complete(@display, @window) { @phase is :open }
+  claim if @ticks_left == 0 { @phase is :open | :thrown(_) }
+  claim if @phase is :open { @ticks_left == 0 or not @window.is_empty() }
   // A throw can hit the furniture and the figures that are there now, and none that was taken back.
   claim if @phase is :thrown(_) { identical(@solids, obstacles(@display, @window)) }
-  // Each figure's touches were measured against what came before it, and it's stuck in none of
-  // that.
+  // Each figure's touches were measured against what came before it, and it may stay among that.
   claim every i, placed in @window { belongs(placed, obstacles(@display, @window[..i])) }
+  // Nobody joined a window that was already complete.
+  claim every i in 0..@window.size { not is_complete(@display, @window[..i]) }
 
 fn obstacles(display: Display, window: [Placed]) -> List<Solid> {
   room.solids(display.props(), window.map(placed => placed.figure))
 }
 
 spec fn belongs(placed: Placed, solids: [Solid]) -> Bool {
-  identical(placed, Placed(placed.figure, solids)) and room.is_clear(placed.figure, solids)
+  identical(placed, Placed(placed.figure, solids)) and may_stay(placed.figure, solids)
+}
+
+fn is_complete(display: Display, window: [Placed]) -> Bool {
+  roles = display.roles()
+  not display.is_free_play() and casting.filled(review.cast(roles, window)) == roles.size
 }
 
 pub fn Round.new(display: Display) -> Round {
@@ -74,10 +91,12 @@ pub fn Round.current(self) -> Figure? {
   }
 }
 
-// Nothing that the player does winds the clock, or disturbs a mannequin that has been thrown.
+// Nothing that the player does winds the clock, or disturbs a mannequin that has been thrown. Only
+// taking hold of one starts the clock.
 spec fn takes_no_time(before: Round, after: Round) -> Bool {
   after.ticks_left == before.ticks_left
     and (if before.has_begun { after.has_begun })
+    and after.is_running == (before.is_running or after.phase is :holding(_))
     and (if before.phase is :thrown(_) | :open { identical(after, before) })
 }
 
@@ -93,6 +112,7 @@ pub fn Round.grab(edit self, part: Part) {
   if not @can_grab() { return }
   @phase = :holding(Hold(@current() else return, part))
   @has_begun = true
+  @is_running = true
 }
 
 pub fn Round.put_down(edit self) {
@@ -182,17 +202,18 @@ pub fn Round.tick(edit self) -> ignorable F64 {
       and identical(@window[old @window.size].figure, before.ticked(old @solids).figure)
   }
 
-  // It joins as soon as it's at rest, unless it's in the stockroom or stuck in something.
+  // It joins as soon as it's at rest, unless it's outside the window, stuck or held up by nothing.
   claim if old @phase is :thrown(before) {
     next = before.ticked(old @solids)
     (@window.size > old @window.size)
       == (next.is_at_rest()
-        and next.figure.position.x >= room.glass_left
-        and room.is_clear(next.figure, old @solids))
+        and room.glass_left <= next.figure.position.x < room.glass_right
+        and room.is_clear(next.figure, old @solids)
+        and flight.is_held_up(next.figure, old @solids))
   }
 
   // The minute runs from the first grab, and the shop opens at its end, once any throw has landed.
-  claim if old @phase is not :open and old @has_begun and not @display.is_free_play() {
+  claim if old @phase is not :open and old @is_running and not @display.is_free_play() {
     @ticks_left == max(old @ticks_left - 1, 0)
       and (if @ticks_left == 0 { @phase is :open | :thrown(_) })
   } else {
@@ -210,7 +231,7 @@ pub fn Round.tick(edit self) -> ignorable F64 {
 
   claim if old @phase is :open { identical(self, old self) }
 
-  if @phase is :open or not @has_begun { return 0.0 }
+  if @phase is :open or not @is_running { return 0.0 }
   if @ticks_left > 0 and not @display.is_free_play() { @ticks_left -= 1 }
 
   var knock = 0.0
@@ -225,9 +246,13 @@ pub fn Round.tick(edit self) -> ignorable F64 {
   knock
 }
 
-// One can be stuck only if it left the hand tangled in a limb that reached into the stockroom.
+// A thrown figure and a saved one pass this same test, so whatever is placed can come back. A
+// thrown one can be stuck only if it left the hand tangled in a limb that reached into the
+// stockroom.
 fn may_stay(landed: Figure, solids: [Solid]) -> Bool {
-  landed.position.x >= room.glass_left and room.is_clear(landed, solids)
+  room.glass_left <= landed.position.x < room.glass_right
+    and room.is_clear(landed, solids)
+    and flight.is_held_up(landed, solids)
 }
 
 // `stopped` is none if the mannequin never kept still.
@@ -240,8 +265,5 @@ fn Round.settle(edit self, stopped: Figure?) {
     @has_missed = false
   }
 
-  roles = @display.roles()
-  is_complete =
-    not @display.is_free_play() and casting.filled(review.cast(roles, @window)) == roles.size
-  @phase = if is_complete { :open } else { :ready }
+  @phase = if @ticks_left == 0 or is_complete(@display, @window) { :open } else { :ready }
 }

@@ -1,3 +1,4 @@
+import json
 import ./geometry { point }
 import ./poses { Pose }
 
@@ -30,7 +31,7 @@ test "the shop opens a minute after the first grab, even if a mannequin is still
 }
 
 test "a throw in the last second still lands and counts" {
-  var round = Round { ..Round(:tea), ticks_left: 2 * ticks_per_second + 1 }
+  var round = Round { ..Round(:tea), has_begun: true, ticks_left: 2 * ticks_per_second + 1 }
   toss(edit round, :head, :left, 600, 440)
   expect round.phase is :open and round.window.size == 1
 }
@@ -149,4 +150,111 @@ test "every pose can be struck by following its tip" {
   if pose is :lap | :leaning { toss(edit round, :head, :left, 610, 440) }
   toss(edit round, grip, facing, x, 440)
   expect round.window.last() is some(placed) and poses.recognize(placed).has(pose)
+}
+
+// By way of text, as it is on the page.
+pub fn brought_back(left: Round) -> Round? {
+  Round.restore(left.display, try json.try_decode<Kept>(json.encode(left.kept())))
+}
+
+fn with_hostess() -> Round {
+  var round = Round(:tea)
+  toss(edit round, :head, :left, 610, 440)
+  round
+}
+
+test "a round that comes back waits for a grab, and can be taken apart meanwhile" {
+  left = with_hostess()
+  var back = brought_back(left) else panic("it was dropped")
+  expect back.window == left.window
+  back.take_back()
+  pass(edit back, 2)
+  expect back.window.is_empty() and back.has_begun and back.ticks_left == left.ticks_left
+  back.grab(:head)
+  pass(edit back, 2)
+  expect back.seconds_left() == left.seconds_left() - 2
+}
+
+test "a shop that was only waiting for a throw to land is open when it comes back" {
+  var left = Round { ..with_hostess(), ticks_left: 2 }
+  launch(edit left, :near_hand, :left, 1, point(380.0, 440.0))
+  left.tick()
+  expect left.phase is :thrown(_)
+  expect brought_back(left) is some(back) and back.phase is :open and back.window == left.window
+}
+
+test "a figure can't come back where no throw could have left it" {
+  var round = Round(:tea)
+  toss(edit round, :hips, :left, 350, 440)
+  var kept = round.kept()
+  expect Round.restore(:tea, kept) is not none
+
+  (x, y, tilt) = each(
+    (0.0, -2.0, 0.0),  // It hovers within touching distance.
+    (0.0, -200.0, 0.0),
+    (0.0, 6.0, 0.0),
+    (0.0, 2000.0, 0.0),
+    (-250.0, 0.0, 0.0),
+    (2000.0, 0.0, 0.0),
+    (0.0, -1e300, 0.0),
+    (0.0, 1e300, 0.0),
+    (0.0, 0.0, 360e15),
+  )
+  kept.figures[0].position += point(x, y)
+  kept.figures[0].tilt += tilt
+  expect Round.restore(:tea, kept) is none
+}
+
+test "nor in the middle of toppling, though it's on the floor" {
+  var toppling = Figure { position: point(400.0, 0.0), tilt: 30.0 }
+  lowest = toppling.limbs().map(it => max(it.rod.from.y, it.rod.to.y) + it.rod.radius).max()
+  toppling.position.y = room.floor_y - (lowest else panic("it has no limbs"))
+  expect Placed(toppling, [room.floor]).touches.any(it => it.is_beneath)
+  expect Round.restore(:tea, Kept { ..with_hostess().kept(), figures: [toppling] }) is none
+}
+
+test "nor inside another, or without what it sat on" {
+  kept = with_hostess().kept()
+  expect Round.restore(:tea, Kept { ..kept, figures: kept.figures + kept.figures }) is none
+  expect Round.restore(:proposal, kept) is none
+}
+
+test "eight figures come back, and a ninth doesn't" {
+  var round = Round(:after_hours)
+  for i in 0..stock { toss(edit round, :head, :left, 850.0 - 60.0 * F64(i), 300) }
+  expect round.window.size == stock and brought_back(round)?.window == round.window
+
+  solids = obstacles(:after_hours, round.window)
+  ninth = hold.landing(hold.steadied(:head, :left), point(330.0, 300.0), solids)
+  expect may_stay(ninth, solids)
+  var kept = round.kept()
+  kept.figures.push(ninth)
+  expect Round.restore(:after_hours, kept) is none
+}
+
+test "a clock or a shop door that can't be right is refused" {
+  (seated, fresh) = (with_hostess().kept(), Round(:tea).kept())
+  var complete = with_hostess()
+  toss(edit complete, :near_hand, :left, 380, 440)
+  expect [seated, fresh, complete.kept()].all(it => Round.restore(:tea, it) is not none)
+
+  for broken in [
+    Kept { ..seated, ticks_left: minute + 1 },
+    Kept { ..seated, ticks_left: -1 },
+    Kept { ..seated, ticks_left: 0 },
+    Kept { ..seated, ticks_left: minute, has_begun: false },
+    Kept { ..fresh, ticks_left: 1 },
+    Kept { ..fresh, has_begun: true, is_open: true },
+    Kept { ..complete.kept(), is_open: false },
+  ] {
+    expect Round.restore(:tea, broken) is none
+  }
+
+  expect Round.restore(:after_hours, Kept { ..fresh, has_begun: true, ticks_left: 1 }) is none
+}
+
+test "a joint past its limit can't even be read" {
+  posture = `{"bends":[0,0,0,0,0,0,0,0,0,0,KNEE,0,0,0,0]}`
+  expect json.try_decode<body.Posture>(posture.replace("KNEE", "145"))?.bend(:near_shin) == 145.0
+  expect json.try_decode<body.Posture>(posture.replace("KNEE", each("145.1", "-0.1"))) is none
 }

@@ -1,0 +1,72 @@
+// What's kept of a round while the player is away, and how it comes back.
+part of round
+
+import json { Json }
+
+// Names, touches, roles and stars all follow from the figures, so none of them is saved.
+pub data Kept { figures: List<Figure>, ticks_left: Int, has_begun: Bool, is_open: Bool }
+pub Kept is Json
+
+// A mannequin that's held or still landing is left out, so the shop doesn't wait for it.
+pub fn Round.kept(self) -> Kept {
+  Kept {
+    figures: @window.map(placed => placed.figure),
+    ticks_left: @ticks_left,
+    has_begun: @has_begun,
+    is_open: @phase is :open or @ticks_left == 0,
+  }
+}
+
+// Gives none if what was kept breaks a rule. Round's own claims see to it that none is skipped.
+pub fn Round.restore(display: Display, kept: Kept) -> Round? {
+  // Nothing is mended or made up, and the clock waits for a grab.
+  claim if result is some(back) {
+    back.display == display and identical(back.kept(), kept) and not back.is_running
+  }
+
+  // Any round that's left comes back, with the same figures, touches and time.
+  claim every left: Round {
+    if left.display == display and identical(left.kept(), kept) {
+      result is some(back)
+        and identical(back.window, left.window)
+        and back.ticks_left == left.ticks_left
+        and (back.phase is :open) == (left.phase is :open or left.ticks_left == 0)
+    }
+  }
+
+  Kept { figures, ticks_left, has_begun, is_open } = kept
+  window = try rebuild(display, figures)
+  if not (0 <= ticks_left <= minute) { return none }
+  if ticks_left < minute and (display.is_free_play() or not has_begun) { return none }
+  if not window.is_empty() and not has_begun { return none }
+
+  must_be_open = ticks_left == 0 or is_complete(display, window)
+  if is_open != must_be_open and (must_be_open or window.is_empty()) { return none }
+  Round { display, phase: if is_open { :open } else { :ready }, window, has_begun, ticks_left }
+}
+
+// Places the figures in their order, as if each had just come to rest.
+fn rebuild(display: Display, figures: [Figure]) -> List<Placed>? {
+  claim every left: Round {
+    if left.display == display and identical(left.kept().figures, figures) {
+      result is some(window) and identical(window, left.window)
+    }
+  }
+
+  if figures.size > stock { return none }
+
+  var window = List<Placed>()
+  for count, landed in figures {
+    invariant every left: Round {
+      if left.display == display and identical(left.kept().figures, figures) {
+        identical(window, left.window[..count])
+      }
+    }
+
+    solids = obstacles(display, window)
+    if is_complete(display, window) or not may_stay(landed, solids) { return none }
+    window.push(Placed(landed, solids))
+  }
+
+  window
+}
