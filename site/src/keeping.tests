@@ -1,5 +1,5 @@
 // Each day keeps its own window.
-import test_tabs { BrowserTab, css, wait }
+import test_tabs { BrowserTab, becomes_true, css, open_blank_tab, wait }
 import ./playing { drawn_at, hand, head, let_go, open_game, pick_up, placed_count, toss }
 import ./rules/body { Part }
 
@@ -123,4 +123,90 @@ test "however a window is left, and whatever was going on, it comes back the sam
   wait(3s)
   expect appearance(tab) == before
   expect tab.count(css("#target, .timer")) == 0
+}
+
+test "if the minute runs out on a throw and the day is left, its shop opens without that throw" {
+  set_time_limit(180s)
+  tab = open_game()
+  toss(tab, head, 610.0, 440.0)
+  pick_up(tab, hand)
+  expect becomes_true(1m, () => seconds(tab) == 1)
+  let_go(tab, 380.0, 440.0)
+  wait(1500ms)
+  expect seconds(tab) == 0 and tab.is_visible("There goes Hugo…")
+
+  if each(true, false) { tab.reload() } else { tab.click(css("#spa")) }
+  expect tab.texts(css("#tea .rating")) == ["★☆☆"]
+  tab.click(css("#tea"))
+  expect placed_count(tab) == 1 and seconds(tab) == 0
+  expect tab.has_text(css("#caption"), "We regret that the late guest could not attend.")
+}
+
+test "no reload winds the clock back" {
+  set_time_limit(120s)
+  tab = open_game()
+  for tenths in [3, 9, 14, 25] {
+    tab.press("1")
+    wait(100ms * tenths)
+    noted = seconds(tab)
+    tab.reload()
+    expect seconds(tab) == noted
+  }
+
+  expect seconds(tab) < 58
+}
+
+fn with_knee_at_170(saved: Str) -> Text {
+  (before, some(rest)) = saved.cut_text(`"bends":[`) else panic("no bends were saved")
+  var bends = rest.split(',').list().map(it => "{it}")
+  bends[Int(Part.near_shin)] = "170"
+  before + `"bends":[` + bends.join(",")
+}
+
+test "a saved window that's unreadable or breaks a rule is dropped, and nothing else is" {
+  set_time_limit(120s)
+  tab = open_game()
+  toss(tab, head, 610.0, 440.0)
+  toss(tab, hand, 380.0, 440.0)
+  tab.click(css("#after_hours"))
+  toss(tab, head, 360.0, 440.0)
+
+  saved = tab.stored(:local, "window/tea") else panic("Monday wasn't saved")
+  for damaged in [
+    with_knee_at_170(saved),
+    saved.first_bytes(100),
+    "null",
+    saved.replace(`"is_open":true`, `"is_open":false`),
+  ] {
+    tab.store(:local, "window/tea", damaged)
+    tab.reload()
+    tab.click(css("#tea"))
+    expect placed_count(tab) == 0 and seconds(tab) == 60 and tab.is_visible("8 left")
+    expect tab.texts(css("#tea .rating")) == ["★★★"]
+    tab.click("Handbook")
+    expect tab.texts(css(".struck h4")).has("sitting ✓")
+    tab.click("Close")
+    tab.click(css("#after_hours"))
+    expect tab.texts(css("li.extra")) == ["Margot is sitting."]
+  }
+}
+
+test "stars and poses that were saved before windows were are still there" {
+  tab = open_blank_tab()
+  tab.store(:local, "progress", `{"best_stars":{"tea":2},"struck":["bowing"]}`)
+  tab.store(:local, "day", each(none, some("someday")))
+  tab.visit("/")
+  expect shown_day(tab) == "tea" and tab.texts(css("#tea .rating")) == ["★★☆"]
+  tab.click("Handbook")
+  expect tab.texts(css(".struck h4")) == ["bowing ✓"]
+}
+
+test "if the browser won't save, the days are kept until a reload" {
+  tab = open_game()
+  tab.set_storage_full(true)
+  toss(tab, head, 610.0, 440.0)
+  before = appearance(tab)
+  tab.click(css("#friends"))
+  tab.click(css("#tea"))
+  expect appearance(tab) == before and tab.stored(:local, "window/tea") is none
 }

@@ -5,9 +5,11 @@ import ../rules/displays { Display }
 import ../rules/geometry { Point }
 import ../rules/review
 import ../rules/round { Round }
+import ./progress
+import ./shelf
 import ./sound
 
-pub var now = Round(:tea)
+pub var now = shelf.load(shelf.last_day())
 pub var is_paused = false
 
 // `now` changes in every frame and these seldom do, so most views read these.
@@ -25,18 +27,41 @@ pub live can_grab = @now.can_grab()
 pub live can_take_back = @now.can_take_back()
 pub live can_open = @now.can_open()
 
-pub fn start(next: Display) { @now = Round(next) }
+pub fn visit(next: Display) {
+  if next == @display { return }
+  if @now.is_running { shelf.save(@now) }
+
+  // Leaving opens a shop that was only waiting for a throw to land.
+  if @now.kept().is_open { progress.keep_best(@display, @stars) }
+  @now = shelf.load(next)
+  shelf.set_last_day(next)
+}
+
+pub fn dress_again() { change(it => it = Round(it.display)) }
 pub fn set_paused(should_pause: Bool) { @is_paused = should_pause }
-pub fn grab(part: Part) { @now.grab(part) }
-pub fn put_down() { @now.put_down() }
-pub fn turn_around() { @now.turn_around() }
-pub fn take_back() { @now.take_back() }
-pub fn open_early() { @now.open_early() }
-pub fn throw_at(target: Point) { @now.throw_at(target) }
+pub fn grab(part: Part) { change(it => it.grab(part)) }
+pub fn put_down() { change(it => it.put_down()) }
+pub fn turn_around() { change(it => it.turn_around()) }
+pub fn take_back() { change(it => it.take_back()) }
+pub fn open_early() { change(it => it.open_early()) }
+pub fn throw_at(target: Point) { change(it => it.throw_at(target)) }
+
+// Every move and tick comes through here, so that whatever the page shows has been saved.
+fn change(make: fn(edit Round)) {
+  (before, was_open) = (outline(@now), @is_open)
+  make(edit @now)
+  if outline(@now) != before { shelf.save(@now) }
+  if @is_open and not was_open { ring_the_doorbell() }
+}
+
+// What's kept of a round changes only when this does, apart from a fraction of a second.
+fn outline(it: Round) -> (Int, Int, Bool, Bool, Bool) {
+  (it.window.size, it.seconds_left(), it.has_begun, it.is_running, it.phase is :open)
+}
 
 // Ticks have a fixed length, so a throw lands the same way at any frame rate.
 task play {
-  run while @now.has_begun and not @is_open and not @is_paused
+  run while @now.is_running and not @is_open and not @is_paused
 
   var last_frame = await Window.next_frame(), owed = 0.0
   loop {
@@ -48,7 +73,7 @@ task play {
     var knock = 0.0
     while owed >= tick_seconds {
       owed -= tick_seconds
-      knock = max(knock, @now.tick())
+      change(it => knock = max(knock, it.tick()))
     }
 
     sound.knock(knock)
@@ -62,14 +87,12 @@ task sound_the_lock {
 }
 
 task sound_the_last_seconds {
-  run while 0 < @seconds_left <= 10
+  run while @now.is_running and 0 < @seconds_left <= 10
   restart on @seconds_left
 
   sound.tick()
 }
 
-task sound_the_doorbell {
-  run while @is_open
-
+fn ring_the_doorbell() {
   if @stars >= 2 { sound.chime([523.0, 659.0, 784.0, 1047.0]) } else { sound.chime([392.0, 311.0]) }
 }

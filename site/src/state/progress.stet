@@ -26,8 +26,14 @@ task keep_poses {
 }
 
 task keep_stars {
-  run while game.is_open and not game.display.is_free_play()
+  run while game.is_open
+  restart on game.display, game.stars
 
-  (name, stars) = (game.display.name, game.stars)
+  keep_best(game.display, game.stars)
+}
+
+pub fn keep_best(display: Display, stars: Stars) {
+  if display.is_free_play() or stars <= best_stars(display) { return }
+  name = display.name
   @saved.change(it => it.best_stars[name] = max(it.best_stars.get(name) else 0, stars))
 }

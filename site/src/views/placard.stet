@@ -19,11 +19,11 @@ pub view Placard() {
       if not game.display.is_free_play() {
         <p id="verdict"><Rating stars={game.stars}/><q>{caption.verdict(game.stars)}</q></p>
       }
-      <button class="brass" class.lit={not @is_passed} on.click={game.start(game.display)}>
+      <button class="brass" class.lit={not @is_passed} on.click={game.dress_again()}>
         "Dress it again"
       </button>
       if Display.all.get(Int(game.display) + 1) is some(next) {
-        <button class="brass" class.lit={@is_passed} on.click={game.start(next)}>
+        <button class="brass" class.lit={@is_passed} on.click={game.visit(next)}>
           "On to {next.day}"
         </button>
       }

@@ -11,7 +11,7 @@ pub view Week() {
         class="brass"
         id={display.name}
         aria-current={if game.display == display { "true" } else { "false" }}
-        on.click={game.start(display)}
+        on.click={game.visit(display)}
       >
         {display.day.first_bytes(3)}
         <small>
