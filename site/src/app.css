@@ -1,6 +1,6 @@
 main {
   /* The page narrows on a short screen, so that the window and its buttons fit without scrolling. */
-  max-width: max(68rem, (100dvh - 12.5rem) * 1.62 + 25rem);
+  max-width: max(68rem, (100dvh - 13.5rem) * 1.62 + 25rem);
   margin: 0 auto;
   padding: 0.8rem 1.2rem;
   background: none;

@@ -1,5 +1,6 @@
 // A game in which mannequins are thrown into a shop window, and judged on how they land.
 import icons { Icon }
+import widgets/dialog
 import ./state/commands
 import ./state/game
 import ./state/sound
@@ -40,5 +41,6 @@ view Page() {
       <Request/>
     </div>
     if game.is_paused { <Handbook on.close={game.set_paused(false)}/> }
+    <dialog.ConfirmDialog/>
   </main>
 }

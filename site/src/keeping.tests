@@ -210,3 +210,41 @@ test "if the browser won't save, the days are kept until a reload" {
   tab.click(css("#tea"))
   expect appearance(tab) == before and tab.stored(:local, "window/tea") is none
 }
+
+test "dressing an unfinished window again asks first, while the clock waits, and empties only it" {
+  set_time_limit(120s)
+  tab = open_game()
+  tab.click(css("#after_hours"))
+  toss(tab, head, 360.0, 440.0)
+  tab.click(css("#tea"))
+  toss(tab, head, 610.0, 440.0)
+  before = appearance(tab)
+  tab.click("Dress it again")
+  expect tab.is_visible("Dress Monday's window again?")
+  wait(5s)
+  if each(true, false) { tab.click("Keep it") } else { tab.press("escape") }
+  expect appearance(tab) == before
+  noted = seconds(tab)
+  wait(2500ms)
+  expect seconds(tab) < noted
+
+  tab.click("Dress it again")
+  tab.click("Empty the window")
+  wait(2s)
+  expect placed_count(tab) == 0 and seconds(tab) == 60
+  tab.reload()
+  expect placed_count(tab) == 0 and seconds(tab) == 60
+  tab.click(css("#after_hours"))
+  expect tab.texts(css("li.extra")) == ["Margot is sitting."]
+}
+
+test "an empty window can be dressed again once it's begun, and doesn't ask" {
+  tab = open_game()
+  expect not tab.is_visible("Dress it again")
+  tab.press("1")
+  wait(3s)
+  tab.reload()
+  expect seconds(tab) < 60
+  tab.click("Dress it again")
+  expect seconds(tab) == 60 and not tab.is_visible("Dress it again")
+}

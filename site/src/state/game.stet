@@ -1,4 +1,5 @@
 // The round that's being played, and the loop that moves it on.
+import widgets/dialog
 import ../physics/motion { tick_seconds }
 import ../rules/body { Part }
 import ../rules/displays { Display }
@@ -20,6 +21,7 @@ pub live standings = review.standings(@roles, @window)
 pub live filled = @standings.count(standing => standing is :filled(_))
 pub live stars = review.stars(@filled, @roles.size, @window.size)
 pub live seconds_left = @now.seconds_left()
+pub live has_begun = @now.has_begun
 pub live is_open = @now.phase is :open
 pub live grip: Part? = if @now.phase is :holding(held) { held.grip } else { none }
 pub live is_locked = @now.phase is :thrown(thrown) and thrown.is_locked()
@@ -37,7 +39,24 @@ pub fn visit(next: Display) {
   shelf.set_last_day(next)
 }
 
-pub fn dress_again() { change(it => it = Round(it.display)) }
+// The clock waits while this is running, which is as long as the question is up.
+pub action dress_again() {
+  skip if running
+
+  if not @is_open and not @window.is_empty() {
+    is_agreed = await dialog.confirm(
+      "Dress {@display.day}'s window again?",
+      detail: "Everyone in it goes back into stock.",
+      accept: "Empty the window",
+      decline: "Keep it",
+      is_destructive: true,
+    )
+    if not is_agreed { return }
+  }
+
+  change(it => it = Round(it.display))
+}
+
 pub fn set_paused(should_pause: Bool) { @is_paused = should_pause }
 pub fn grab(part: Part) { change(it => it.grab(part)) }
 pub fn put_down() { change(it => it.put_down()) }
@@ -61,7 +80,7 @@ fn outline(it: Round) -> (Int, Int, Bool, Bool, Bool) {
 
 // Ticks have a fixed length, so a throw lands the same way at any frame rate.
 task play {
-  run while @now.is_running and not @is_open and not @is_paused
+  run while @now.is_running and not @is_open and not @is_paused and not dress_again.running
 
   var last_frame = await Window.next_frame(), owed = 0.0
   loop {

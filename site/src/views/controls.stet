@@ -27,6 +27,11 @@ pub view Controls() {
       </button>
     </div>
   </div>
+
+  // It has a row of its own, so that no other button moves when it appears.
+  if game.has_begun {
+    <button class="brass again" on.click={game.dress_again()}>"Dress it again"</button>
+  }
 }
 
 view MoveButton(move: Move, children: view(), ...button) {

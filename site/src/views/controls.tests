@@ -118,7 +118,9 @@ test "whichever button had the focus, the Space that throws does nothing else" {
   tab = open_game()
   tab.click(css("#after_hours"))
   toss(tab, head, 360.0, 440.0)
-  for label in ["Mon", "Sun", "Handbook", "Head", "Turn around", "Take back", "Open the shop"] {
+  for label in [
+    "Mon", "Sun", "Handbook", "Head", "Turn around", "Take back", "Open the shop", "Dress it again",
+  ] {
     tab.focus(css("button", showing: label))
     tab.press("3")
     tab.key_down("space")
