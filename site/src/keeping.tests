@@ -238,6 +238,57 @@ test "dressing an unfinished window again asks first, while the clock waits, and
   expect tab.texts(css("li.extra")) == ["Margot is sitting."]
 }
 
+test "of two tabs, the one that changed a day last is kept, whatever the other does then" {
+  set_time_limit(120s)
+  (first, second) = (open_game(), open_game())
+  toss(first, head, 610.0, 440.0)
+
+  // The first tab's clock is still running when the second takes over.
+  toss(second, head, 420.0, 460.0)
+  second.click(css("#after_hours"))
+  wait(3s)
+  expect placed_count(first) == 2
+  before = appearance(first)
+  first.click(css("#spa"))
+  second.click(css("#tea"))
+  expect appearance(second) == before
+
+  second.click("Take back")
+  first.click(css("#tea"))
+  expect placed_count(first) == 1
+  second.reload()
+  expect appearance(second) == appearance(first)
+}
+
+test "two tabs can dress different days at once" {
+  set_time_limit(120s)
+  (first, second) = (open_game(), open_game())
+  second.click(css("#after_hours"))
+  pick_up(first, head)
+  pick_up(second, head)
+  wait(2s)
+  let_go(first, 610.0, 440.0)
+  let_go(second, 360.0, 440.0)
+  wait(6s)
+  expect shown_day(first) == "tea"
+
+  third = open_game()
+  expect third.texts(css("li.extra")) == ["Margot is sitting."]
+  first.reload()
+  expect shown_day(first) == "tea" and first.is_visible("Played by Margot")
+}
+
+test "a tab that missed a change doesn't undo it, by its clock or by leaving" {
+  set_time_limit(120s)
+  tab = open_game()
+  toss(tab, head, 610.0, 440.0)
+  seated = tab.stored(:local, "window/tea")
+  tab.click("Take back")
+  tab.store(:local, "window/tea", seated, is_heard: false)
+  if each(true, false) { wait(3s) } else { tab.click(css("#spa")) }
+  expect tab.stored(:local, "window/tea") == seated
+}
+
 test "an empty window can be dressed again once it's begun, and doesn't ask" {
   tab = open_game()
   expect not tab.is_visible("Dress it again")

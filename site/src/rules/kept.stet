@@ -5,7 +5,7 @@ import json { Json }
 
 // Names, touches, roles and stars all follow from the figures, so none of them is saved.
 pub data Kept { figures: List<Figure>, ticks_left: Int, has_begun: Bool, is_open: Bool }
-pub Kept is Json { is_saved = true }
+pub Kept is Json
 
 // A mannequin that's held or still landing is left out, so the shop doesn't wait for it.
 pub fn Round.kept(self) -> Kept {

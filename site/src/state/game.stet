@@ -1,4 +1,5 @@
 // The round that's being played, and the loop that moves it on.
+import storage
 import widgets/dialog
 import ../physics/motion { tick_seconds }
 import ../rules/body { Part }
@@ -29,20 +30,35 @@ pub live can_grab = @now.can_grab()
 pub live can_take_back = @now.can_take_back()
 pub live can_open = @now.can_open()
 
+live other_tabs = storage.watch(shelf.key_prefix, on.outside_change: catch_up())
+
+// When another tab changes this day, this one gives way, as if the player had left and come back.
+fn catch_up() {
+  if shelf.catch_up(@display) { @now = shelf.load(@display) }
+}
+
 pub fn visit(next: Display) {
   if next == @display { return }
+  catch_up()
   if @now.is_running { shelf.save(@now) }
 
   // Leaving opens a shop that was only waiting for a throw to land.
   if @now.kept().is_open { progress.keep_best(@display, @stars) }
+  shelf.catch_up(next)
   @now = shelf.load(next)
-  shelf.set_last_day(next)
+}
+
+task remember_the_day {
+  restart on @display
+
+  shelf.set_last_day(@display)
 }
 
 // The clock waits while this is running, which is as long as the question is up.
 pub action dress_again() {
   skip if running
 
+  catch_up()
   if not @is_open and not @window.is_empty() {
     is_agreed = await dialog.confirm(
       "Dress {@display.day}'s window again?",
@@ -67,6 +83,7 @@ pub fn throw_at(target: Point) { change(it => it.throw_at(target)) }
 
 // Every move and tick comes through here, so that whatever the page shows has been saved.
 fn change(make: fn(edit Round)) {
+  catch_up()
   (before, was_open) = (outline(@now), @is_open)
   make(edit @now)
   if outline(@now) != before { shelf.save(@now) }
@@ -90,10 +107,12 @@ task play {
     owed += min(frame - last_frame, 100.0) / 1000.0
     last_frame = frame
     var knock = 0.0
-    while owed >= tick_seconds {
-      owed -= tick_seconds
-      change(it => knock = max(knock, it.tick()))
-    }
+    change(it => {
+      while owed >= tick_seconds {
+        owed -= tick_seconds
+        knock = max(knock, it.tick())
+      }
+    })
 
     sound.knock(knock)
   }

@@ -1,29 +1,62 @@
-// Where the week's windows are kept between visits. Each day has a key of its own, so that damage to
-// one costs no other.
-import json
+// Where the week's windows are kept between visits. Each day has a key of its own, so that damage
+// to one costs no other, and tabs on different days don't overwrite each other.
+import json { Json }
+import page
 import ../rules/displays { Display }
 import ../rules/round { Kept, Round }
 
+pub const key_prefix = "window/"
 const last_day_key = "day"
 
-fn key(display: Display) -> Text { "window/{display.name}" }
+// Naming the tab makes a grab a change that the other tabs hear, even if the window is the same.
+data Saved { window: Kept, tab: Text }
+Saved is Json { is_saved = true }
 
-// Each day's latest text, whether or not the browser would save it.
-var texts: List<Text?> = Display.all.map(display => Storage.get(:local, key(display)))
+var this_tab = page.uuid()
+
+// `stored` is what the browser held when this tab last looked. `latest` differs if it wouldn't
+// save.
+data Day { stored: Text?, latest: Text? }
+
+var days = Display.all.map(display => read(display))
+
+fn key(display: Display) -> Text { key_prefix + display.name }
+
+fn read(display: Display) -> Day {
+  stored = Storage.get(:local, key(display))
+  Day { stored, latest: stored }
+}
+
+// Takes in another tab's change to this day, and returns whether there was one.
+pub fn catch_up(display: Display) -> ignorable Bool {
+  found = read(display)
+  if found.stored == @days[Int(display)].stored { return false }
+  @days[Int(display)] = found
+  true
+}
 
 // A day starts empty if what's kept of it can't be read, or breaks a rule.
 pub fn load(display: Display) -> Round { restored(display) else Round(display) }
 
 fn restored(display: Display) -> Round? {
-  Round.restore(display, try json.try_decode<Kept>(try @texts[Int(display)]))
+  saved = try json.try_decode<Saved>(try @days[Int(display)].latest)
+  Round.restore(display, saved.window)
 }
 
 pub fn save(left: Round) {
-  text = json.encode(left.kept())
-  _ = Storage.set(:local, key(left.display), text)
-  @texts[Int(left.display)] = text
+  text = json.encode(Saved { window: left.kept(), tab: @this_tab })
+  edit day = @days[Int(left.display)]
+  if Storage.set(:local, key(left.display), text) { day.stored = text }
+  day.latest = text
 }
 
-pub fn last_day() -> Display { Display.from_name(Storage.get(:local, last_day_key) else "") else :tea }
+// A tab that's reloaded has a last day of its own, and a new one goes by the others.
+pub fn last_day() -> Display {
+  name = Storage.get(:session, last_day_key) else Storage.get(:local, last_day_key)
+  Display.from_name(name else "") else :tea
+}
 
-pub fn set_last_day(display: Display) { _ = Storage.set(:local, last_day_key, display.name) }
+pub fn set_last_day(display: Display) {
+  _ = Storage.set(:session, last_day_key, display.name)
+  _ = Storage.set(:local, last_day_key, display.name)
+}
