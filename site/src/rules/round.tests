@@ -83,6 +83,23 @@ test "so does one that never came loose from something" {
   expect round.has_missed and round.window.is_empty() and round.can_grab()
 }
 
+// About 1 throw in 26,000 ends like this. If it were placed, a reload would drop its whole window.
+test "so does one that kept still, but is an instant from sliding off its perch" {
+  bends = [
+    0.0, -25.0, -40.0, 15.171, 73.060, -8.025, -44.963, 46.871, -47.867, 87.976, 87.255, -3.043,
+    -25.0, 144.392, 54.413,
+  ]
+  posture = body.Posture.of(Part.all.map(part => (part, bends[Int(part)])))
+  var round = Round(:after_hours)
+  round.grab(:head)
+  round.throw_at(point(400.0, 400.0))
+  perched = Figure { position: point(729.3076, 380.7228), tilt: -72.3092, posture }
+  expect room.is_clear(perched, round.solids)
+    and not Placed(perched, round.solids).touches.is_empty()
+  round.settle(perched)
+  expect round.has_missed and round.window.is_empty() and round.can_grab()
+}
+
 test "so does one that's still moving four seconds after the lock" {
   var round = Round(:tea)
   round.grab(:head)
@@ -217,6 +234,27 @@ test "nor inside another, or without what it sat on" {
   kept = with_hostess().kept()
   expect Round.restore(:tea, Kept { ..kept, figures: kept.figures + kept.figures }) is none
   expect Round.restore(:proposal, kept) is none
+}
+
+// A figure that's flat on its back on Monday's floor, and then moved by this much.
+fn shifted(x: F64, y: F64, tilt: F64) -> Round? {
+  lying = Figure { position: point(400.0 + x, 489.0 + y), tilt: 88.5 + tilt }
+  Round.restore(:tea, Kept { figures: [lying], ticks_left: 1, has_begun: true, is_open: false })
+}
+
+expect shifted(0.0, 0.0, 0.0) is not none
+
+test "however a saved figure is shifted, it comes back only in the window, and on something" (
+  x: F64,
+  y: F64,
+  tilt: F64,
+) {
+  for tried in [shifted(x, y, tilt), shifted(x, 0.0, 0.0), shifted(0.0, y, 0.0)] {
+    back = tried else continue
+    hips = back.window[0].figure.position
+    expect room.glass_left <= hips.x < room.glass_right and 0.0 < hips.y < room.floor_y
+    expect back.window[0].touches.any(it => it.is_beneath)
+  }
 }
 
 test "eight figures come back, and a ninth doesn't" {

@@ -97,6 +97,9 @@ test "when the stock runs out, the page says what can still be done" {
 
   expect tab.is_visible("0 left") and tab.is_disabled("Head") and tab.count(css("#current")) == 0
   expect tab.has_text(css("#commentary"), "That was the last one")
+  full = tab.screen()
+  tab.reload()
+  expect tab.screen() == full
   tab.click("Take back")
   expect tab.is_enabled("Head")
 }
