@@ -143,8 +143,9 @@ fn is_still(speeds: Column) -> Bool {
   speeds[across].hypot(speeds[down]) < 4.0 and speeds[turn(:hips)].abs() < 0.05
 }
 
-// Whether a locked figure that's let go here would stay about where it is. One that's slowly starting
-// to tip gets to twice the speed that counts as still, and a falling one to over twenty times.
+// Whether a locked figure that's let go here would stay about where it is. One that's slowly
+// starting to tip gets to twice the speed that counts as still, and a falling one to over twenty
+// times.
 pub fn is_held_up(figure: Figure, solids: [Solid]) -> Bool {
   // No throw spins anywhere near this far, and a much greater tilt would round the bends away.
   if not (figure.tilt.abs() < 1e9) { return false }

@@ -39,9 +39,8 @@ pub fn Round.restore(display: Display, kept: Kept) -> Round? {
   if not (0 <= ticks_left <= minute) { return none }
   if ticks_left < minute and (display.is_free_play() or not has_begun) { return none }
   if not window.is_empty() and not has_begun { return none }
-
-  must_be_open = ticks_left == 0 or is_complete(display, window)
-  if is_open != must_be_open and (must_be_open or window.is_empty()) { return none }
+  if not is_open and (ticks_left == 0 or is_complete(display, window)) { return none }
+  if is_open and ticks_left > 0 and window.is_empty() { return none }
   Round { display, phase: if is_open { :open } else { :ready }, window, has_begun, ticks_left }
 }
 

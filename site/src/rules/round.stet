@@ -212,7 +212,11 @@ pub fn Round.tick(edit self) -> ignorable F64 {
         and flight.is_held_up(next.figure, old @solids))
   }
 
-  // The minute runs from the first grab, and the shop opens at its end, once any throw has landed.
+  // No tick starts or stops the clock.
+  claim @is_running == old @is_running
+
+  // The minute runs from a visit's first grab, and the shop opens at its end, once any throw has
+  // landed.
   claim if old @phase is not :open and old @is_running and not @display.is_free_play() {
     @ticks_left == max(old @ticks_left - 1, 0)
       and (if @ticks_left == 0 { @phase is :open | :thrown(_) })
