@@ -72,7 +72,7 @@ pub fn Display.roles(self) -> List<Role> {
   }
 }
 
-fn prop(kind: Furniture, x: F64) -> Prop { Prop { kind, x } }
+fn prop(kind: Furniture, x: Int) -> Prop { Prop { kind, x } }
 
 pub fn Display.props(self) -> List<Prop> {
   match self {

@@ -36,7 +36,7 @@ test "a figure that locks in the air falls to the floor in the same posture" {
 }
 
 test "furniture holds a figure up" {
-  solids = room.solids([Prop { kind: :chaise, x: 500.0 }], [])
+  solids = room.solids([Prop { kind: :chaise, x: 500 }], [])
   var flight = dropped(250.0, 90.0)
   while not flight.is_at_rest() { flight.tick(solids) }
   expect flight.figure.position.y < floor_y - 50.0

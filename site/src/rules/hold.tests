@@ -41,7 +41,7 @@ test "any throw, however hasty, comes to rest in the shop and not inside anythin
   y: Down,
   kind: Furniture,
 ) {
-  solids = room.solids([Prop { kind, x: 600.0 }], [])
+  solids = room.solids([Prop { kind, x: 600 }], [])
   landed = landing(steadied(grip, facing, ticks: patience), point(F64(x), F64(y)), solids)
   expect 0.0 < landed.position.x < glass_right and landed.position.y < floor_y
   expect not room.contacts(landed.limbs(), solids, 1.0).is_empty()

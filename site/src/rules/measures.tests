@@ -82,7 +82,7 @@ test "a figure's touches agree with sampling its limbs" (
 ) {
   posture = Posture.of(bends.map(((part, degrees)) => (part, F64(degrees))))
   figure = Figure { position: point(500.3 + F64(x), 480.3 - F64(height)), tilt: F64(tilt), posture }
-  solids = room.solids([Prop { kind, x: 500.0 }], [Figure { position: point(470.0, 410.0) }])
+  solids = room.solids([Prop { kind, x: 500 }], [Figure { position: point(470.0, 410.0) }])
   touches = Placed(figure, solids).touches
   for limb in figure.limbs() {
     var gaps = Map<Owner, F64>()

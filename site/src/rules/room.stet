@@ -8,17 +8,18 @@ pub const glass_left = 220.0
 pub const glass_right = 880.0
 pub const floor_y = 500.0
 
-pub table Furniture | place: Str {
-  chair             | "on the chair"
-  tea_table         | "on the table"
-  chaise            | "on the chaise"
-  ladder            | "on the ladder"
-  plinth            | "on the plinth"
-  bath              | "in the bath"
-  moon              | "on the moon"
+// `left` and `right` are how far a piece's solid parts reach from its place.
+pub table Furniture | noun: Str | place: Str      | left: Int | right: Int {
+  chair             | "chair"   | "on the chair"  | 29        | 50
+  tea_table         | "table"   | "on the table"  | 46        | 46
+  chaise            | "chaise"  | "on the chaise" | 87        | 110
+  ladder            | "ladder"  | "on the ladder" | 66        | 49
+  plinth            | "plinth"  | "on the plinth" | 36        | 36
+  bath              | "bath"    | "in the bath"   | 77        | 83
+  moon              | "moon"    | "on the moon"   | 63        | 69
 }
 
-pub data Prop { kind: Furniture, x: F64 }
+pub data Prop { kind: Furniture, x: Int }
 
 fn bar(x1: F64, y1: F64, x2: F64, y2: F64, radius: F64) -> Rod {
   Rod { from: point(x1, y1), to: point(x2, y2), radius }
@@ -89,7 +90,7 @@ pub fn solids(props: [Prop], figures: [Figure]) -> List<Solid> {
   // The stockroom's wall is out of sight, so a mannequin that's swinging doesn't start inside it.
   var all: List<Solid> = [floor, wall(-150.0 - thick), wall(glass_right + thick)]
   for prop in props {
-    base = point(prop.x, floor_y)
+    base = point(F64(prop.x), floor_y)
     for rod in prop.kind.rods() {
       moved = Rod { ..rod, from: rod.from + base, to: rod.to + base }
       all.push(Solid { rod: moved, owner: :prop(prop.kind) })

@@ -18,8 +18,8 @@ test "a figure in the air touches nothing" {
 test "a figure on a chair touches it where the chair stands" {
   posture = Posture.of([(:near_thigh, 90.0), (:far_thigh, 90.0)])
   seated = Figure { position: point(500.0, floor_y - 56.0), posture }
-  expect touches(seated, solids([Prop { kind: :chair, x: 500.0 }], [])).has((:hips, :prop(:chair)))
-  expect touches(seated, solids([Prop { kind: :chair, x: 700.0 }], [])).size == 0
+  expect touches(seated, solids([Prop { kind: :chair, x: 500 }], [])).has((:hips, :prop(:chair)))
+  expect touches(seated, solids([Prop { kind: :chair, x: 700 }], [])).size == 0
 }
 
 test "a contact says which earlier figure it's with" {
@@ -35,5 +35,5 @@ test "a figure is clear until any one limb is over 4 cm into any one solid" {
 
   // The table's top passes through the middle of both thighs.
   standing = Figure { position: point(400.0, floor_y - 95.0) }
-  expect not is_clear(standing, solids([Prop { kind: :tea_table, x: 400.0 }], []))
+  expect not is_clear(standing, solids([Prop { kind: :tea_table, x: 400 }], []))
 }

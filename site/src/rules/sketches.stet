@@ -6,7 +6,7 @@ import ./poses { Pose }
 import ./room { Prop, floor_y }
 
 // Sketches are drawn around this line.
-pub const middle = 500.0
+pub const middle = 500
 
 pub data Sketch { figure: Figure, props: List<Prop> = [], friends: List<Figure> = [] }
 
@@ -22,7 +22,7 @@ fn drawn(x: F64, height: F64, tilt: F64, arms: [F64; 4], legs: [F64; 4]) -> Figu
     posture.bend_to(part, legs[i])
   }
 
-  Figure { position: point(middle + x, floor_y - height), tilt, posture }
+  Figure { position: point(F64(middle) + x, floor_y - height), tilt, posture }
 }
 
 table model(pose: Pose) -> Figure {
