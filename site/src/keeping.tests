@@ -1,6 +1,8 @@
 // Each day keeps its own window.
 import test_tabs { BrowserTab, becomes_true, css, open_blank_tab, wait }
-import ./playing { drawn_at, hand, head, let_go, open_game, pick_up, placed_count, toss }
+import ./playing {
+  drawn_at, furniture, hand, head, let_go, open_game, pick_up, placed_count, toss, usual_furniture,
+}
 import ./rules/body { Part }
 
 with test_tabs
@@ -298,4 +300,54 @@ test "an empty window can be dressed again once it's begun, and doesn't ask" {
   expect seconds(tab) < 60
   tab.click("Dress it again")
   expect seconds(tab) == 60 and not tab.is_visible("Dress it again")
+}
+
+// The page saved this before furniture could be arranged, after a throw by the head to 360,440.
+const old_sunday = `{"window":{"figures":[{"position":{"x":384.74517369240243,`
+  + `"y":443.99252293145923},"tilt":6.8232868576882995,"facing":"left","posture":{"bends":[0,`
+  + `-11.12106882708123,0.465585120059113,-12.313111057988719,30.516214413085148,`
+  + `43.48894891077099,-18.10327239374207,33.91464906830033,49.168883298201635,80.39180890799385,`
+  + `57.84184743546151,17.638998833147525,79.51149258678403,53.03433045346079,`
+  + `11.197376214133277]}}],"ticks_left":10800,"has_begun":true,"is_open":false},"tab":"old"}`
+
+fn open_sunday_from(saved: Str) -> BrowserTab {
+  tab = open_blank_tab()
+  tab.store(:local, "window/after_hours", saved)
+  tab.visit("/")
+  tab.click(css("#after_hours"))
+  tab
+}
+
+// The old Sunday, with Margot's chair and one more piece.
+fn furnished_with(piece: Str) -> Text {
+  old_sunday.replace(`"tab"`, `"furniture":[{"kind":"chair","x":370},` + piece + `],"tab"`)
+}
+
+test "a Sunday that was saved before furniture could be arranged has the usual furniture" {
+  tab = open_sunday_from(old_sunday)
+  expect furniture(tab) == usual_furniture and tab.texts(css("li.extra")) == ["Margot is sitting."]
+}
+
+test "Sunday's arrangement is kept with its window, and survives dressing it again" {
+  tab = open_sunday_from(furnished_with(`{"kind":"plinth","x":844}`))
+  expect furniture(tab) == "chair 370, plinth 844" and placed_count(tab) == 1
+  tab.click("Dress it again")
+  tab.click("Empty the window")
+  tab.reload()
+  expect furniture(tab) == "chair 370, plinth 844" and placed_count(tab) == 0
+}
+
+test "a saved arrangement that breaks a rule leaves Sunday empty, with the usual furniture" {
+  tab = open_sunday_from(
+    furnished_with(
+      each(
+        `{"kind":"plinth","x":845}`,
+        `{"kind":"plinth","x":455}`,
+        `{"kind":"plinth","x":700.5}`,
+        `{"kind":"chair","x":700}`,
+        `{"kind":"piano","x":700}`,
+      )
+    )
+  )
+  expect furniture(tab) == usual_furniture and placed_count(tab) == 0
 }

@@ -1,5 +1,6 @@
 // Steps that the page tests share.
 import test_tabs { BrowserTab, css, open_tab, role, wait }
+import ./rules/room { Furniture }
 
 pub const picture = role(:img, "The shop window")
 
@@ -45,3 +46,15 @@ pub fn drawn_at(tab: BrowserTab, selector: Str) -> List<F64> {
   transform = tab.attribute(css(selector), "transform") else panic("a part has no transform")
   transform.replace("(", " ").replace(")", " ").split(' ').list().filter_map(it => it.to_float())
 }
+
+// The window's furniture as it's drawn, such as "chair 620, table 770".
+pub fn furniture(tab: BrowserTab) -> Text {
+  Furniture.all
+    .filter_map(kind => {
+      piece = "#stage [data-kind={kind.name}]"
+      if tab.count(css(piece)) == 0 { none } else { "{kind.noun} {drawn_at(tab, piece)[0]}" }
+    })
+    .join(", ")
+}
+
+pub const usual_furniture = "chair 370, ladder 810, bath 590, moon 620"

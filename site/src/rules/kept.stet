@@ -18,15 +18,15 @@ pub fn Round.kept(self) -> Kept {
 }
 
 // Gives none if what was kept breaks a rule. Round's own claims see to it that none is skipped.
-pub fn Round.restore(display: Display, kept: Kept) -> Round? {
+pub fn Round.restore(scene: Scene, kept: Kept) -> Round? {
   // Nothing is mended or made up, and the clock waits for a grab.
   claim if result is some(back) {
-    back.display == display and identical(back.kept(), kept) and not back.is_running
+    identical(back.scene, scene) and identical(back.kept(), kept) and not back.is_running
   }
 
   // Any round that's left comes back, with the same figures, touches and time.
   claim every left: Round {
-    if left.display == display and identical(left.kept(), kept) {
+    if identical(left.scene, scene) and identical(left.kept(), kept) {
       result is some(back)
         and identical(back.window, left.window)
         and back.ticks_left == left.ticks_left
@@ -35,19 +35,19 @@ pub fn Round.restore(display: Display, kept: Kept) -> Round? {
   }
 
   Kept { figures, ticks_left, has_begun, is_open } = kept
-  window = try rebuild(display, figures)
+  window = try rebuild(scene, figures)
   if not (0 <= ticks_left <= minute) { return none }
-  if ticks_left < minute and (display.is_free_play() or not has_begun) { return none }
+  if ticks_left < minute and (scene.is_free_play() or not has_begun) { return none }
   if not window.is_empty() and not has_begun { return none }
-  if not is_open and (ticks_left == 0 or is_complete(display, window)) { return none }
+  if not is_open and (ticks_left == 0 or is_complete(scene, window)) { return none }
   if is_open and ticks_left > 0 and window.is_empty() { return none }
-  Round { display, phase: if is_open { :open } else { :ready }, window, has_begun, ticks_left }
+  Round { scene, phase: if is_open { :open } else { :ready }, window, has_begun, ticks_left }
 }
 
 // Places the figures in their order, as if each had just come to rest.
-fn rebuild(display: Display, figures: [Figure]) -> List<Placed>? {
+fn rebuild(scene: Scene, figures: [Figure]) -> List<Placed>? {
   claim every left: Round {
-    if left.display == display and identical(left.kept().figures, figures) {
+    if identical(left.scene, scene) and identical(left.kept().figures, figures) {
       result is some(window) and identical(window, left.window)
     }
   }
@@ -57,13 +57,13 @@ fn rebuild(display: Display, figures: [Figure]) -> List<Placed>? {
   var window = List<Placed>()
   for count, landed in figures {
     invariant every left: Round {
-      if left.display == display and identical(left.kept().figures, figures) {
+      if identical(left.scene, scene) and identical(left.kept().figures, figures) {
         identical(window, left.window[..count])
       }
     }
 
-    solids = obstacles(display, window)
-    if is_complete(display, window) or not may_stay(landed, solids) { return none }
+    solids = obstacles(scene, window)
+    if is_complete(scene, window) or not may_stay(landed, solids) { return none }
     window.push(Placed(landed, solids))
   }
 

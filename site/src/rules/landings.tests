@@ -40,7 +40,7 @@ fn deepest_overlap(landed: Figure, solids: [Solid]) -> F64 {
 fn latest(game: Round) -> (Placed, List<Solid>) {
   last = game.window.size - 1
   earlier = game.window[..last].map(placed => placed.figure)
-  (game.window[last], room.solids(game.display.props(), earlier))
+  (game.window[last], room.solids(game.scene.props(), earlier))
 }
 
 fn latest_overlap(game: Round) -> F64 {
@@ -72,7 +72,7 @@ fn beat_the_limit(last: Flight) -> Bool {
 
 // Lets the only figure's flight run on for a second after it was fixed in place.
 fn expect_stopped(game: Round, take last: Flight) {
-  solids = room.solids(game.display.props(), [])
+  solids = room.solids(game.scene.props(), [])
   fixed = game.window[0].figure
   for _ in 0..ticks_per_second {
     last.tick(solids)
@@ -120,7 +120,7 @@ test "a figure that a later one lands against isn't told that it touches no frie
   _ = land(edit game, :near_hand, :left, 360, 550, 250)
   with_later = Placed(game.window[0].figure, room.solids([], [game.window[1].figure]))
   expect poses.recognize(with_later).has(:leaning)
-  expect review.standings(game.display.roles(), game.window)[1] is :near_miss(0, missing)
+  expect review.standings(game.scene.roles(), game.window)[1] is :near_miss(0, missing)
     and missing.wish == "head, chest or arm on an earlier figure"
 }
 

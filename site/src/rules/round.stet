@@ -1,5 +1,6 @@
 // One window, from the first grab until the shop opens.
 import ../physics/motion { ticks_per_second }
+import ./arrangement { Arrangement }
 import ./body { Part }
 import ./casting
 import ./displays { Display }
@@ -10,6 +11,7 @@ import ./hold { Hold }
 import ./measures { Placed }
 import ./review
 import ./room { Solid }
+import ./scene { Scene }
 
 part kept
 
@@ -20,7 +22,7 @@ const minute = 60 * ticks_per_second
 pub type Phase = ready | holding(Hold) | thrown(Flight) | open
 
 pub type Round {
-  pub readonly display: Display,
+  pub readonly scene: Scene,
   pub readonly phase: Phase = :ready,
   // The figures that have come to rest, in the order that they were thrown.
   pub readonly window: List<Placed> = [],
@@ -42,35 +44,37 @@ pub type Round {
   claim 0 <= @ticks_left <= 60 * ticks_per_second
   // Nothing happens before the first grab, and Sunday has no clock.
   claim if not @has_begun { @window.is_empty() and @ticks_left == minute }
-  claim if @display.is_free_play() { @ticks_left == minute }
+  claim if @scene.is_free_play() { @ticks_left == minute }
   // The shop is open if it has to be, and opens early only with something to show.
-  claim if is_complete(@display, @window) { @phase is :open }
+  claim if is_complete(@scene, @window) { @phase is :open }
   claim if @ticks_left == 0 { @phase is :open | :thrown(_) }
   claim if @phase is :open { @ticks_left == 0 or not @window.is_empty() }
   // A throw can hit the furniture and the figures that are there now, and none that was taken back.
-  claim if @phase is :thrown(_) { identical(@solids, obstacles(@display, @window)) }
+  claim if @phase is :thrown(_) { identical(@solids, obstacles(@scene, @window)) }
   // Each figure's touches were measured against what came before it, and it may stay among that.
-  claim every i, placed in @window { belongs(placed, obstacles(@display, @window[..i])) }
+  claim every i, placed in @window { belongs(placed, obstacles(@scene, @window[..i])) }
   // Nobody joined a window that was already complete.
-  claim every i in 0..@window.size { not is_complete(@display, @window[..i]) }
+  claim every i in 0..@window.size { not is_complete(@scene, @window[..i]) }
 
-fn obstacles(display: Display, window: [Placed]) -> List<Solid> {
-  room.solids(display.props(), window.map(placed => placed.figure))
+fn obstacles(scene: Scene, window: [Placed]) -> List<Solid> {
+  room.solids(scene.props(), window.map(placed => placed.figure))
 }
 
 spec fn belongs(placed: Placed, solids: [Solid]) -> Bool {
   identical(placed, Placed(placed.figure, solids)) and may_stay(placed.figure, solids)
 }
 
-fn is_complete(display: Display, window: [Placed]) -> Bool {
-  roles = display.roles()
-  not display.is_free_play() and casting.filled(review.cast(roles, window)) == roles.size
+fn is_complete(scene: Scene, window: [Placed]) -> Bool {
+  roles = scene.roles()
+  not scene.is_free_play() and casting.filled(review.cast(roles, window)) == roles.size
 }
 
-pub fn Round.new(display: Display) -> Round {
-  claim result.seconds_left() == 60 and not result.has_begun
+pub fn Round.new(display: Display) -> Round { Round.fresh(Scene.usual(display)) }
 
-  Round { display }
+pub fn Round.fresh(take scene: Scene) -> Round {
+  claim result.seconds_left() == 60 and not result.has_begun and identical(result.scene, scene)
+
+  Round { scene }
 }
 
 pub fn Round.seconds_left(self) -> Int { @ticks_left.ceil_div(ticks_per_second) }
@@ -92,9 +96,10 @@ pub fn Round.current(self) -> Figure? {
 }
 
 // Nothing that the player does winds the clock, or disturbs a mannequin that has been thrown. Only
-// taking hold of one starts the clock.
+// taking hold of one starts the clock. No such move changes the furniture or the request either.
 spec fn takes_no_time(before: Round, after: Round) -> Bool {
   after.ticks_left == before.ticks_left
+    and identical(after.scene, before.scene)
     and (if before.has_begun { after.has_begun })
     and after.is_running == (before.is_running or after.phase is :holding(_))
     and (if before.phase is :thrown(_) | :open { identical(after, before) })
@@ -142,7 +147,7 @@ pub fn Round.throw_at(edit self, target: Point) {
   }
 
   :holding(held) = @phase else return
-  @solids = obstacles(@display, @window)
+  @solids = obstacles(@scene, @window)
   @phase = :thrown(held.throw_at(target))
 
   // The tips say when to turn a mannequin around, so each one has to start out the same way.
@@ -168,6 +173,22 @@ pub fn Round.open_early(edit self) {
   claim if old @can_open() { @phase is :open } else { identical(self, old self) }
 
   if @can_open() { @phase = :open }
+}
+
+pub fn Round.can_arrange(self) -> Bool {
+  @scene.is_free_play() and @phase is :ready and @window.is_empty()
+}
+
+pub fn Round.arrange(edit self, furniture: Arrangement) {
+  claim identical(self, Round { ..old self, scene: @scene })
+  claim if old @can_arrange() { identical(@scene, Scene.sunday(furniture)) }
+
+  // Furniture never changes under a figure, around one that's held or landing, or on a weekday.
+  claim if not identical(@scene, old @scene) {
+    @window.is_empty() and @phase is :ready and old @scene.display == :after_hours
+  }
+
+  if @can_arrange() { @scene = Scene.sunday(furniture) }
 }
 
 // Moves on by one tick, and returns how hard the thrown mannequin was knocked.
@@ -212,12 +233,13 @@ pub fn Round.tick(edit self) -> ignorable F64 {
         and flight.is_held_up(next.figure, old @solids))
   }
 
-  // No tick starts or stops the clock.
+  // No tick starts or stops the clock, or moves the furniture.
   claim @is_running == old @is_running
+  claim identical(@scene, old @scene)
 
   // The minute runs from a visit's first grab, and the shop opens at its end, once any throw has
   // landed.
-  claim if old @phase is not :open and old @is_running and not @display.is_free_play() {
+  claim if old @phase is not :open and old @is_running and not @scene.is_free_play() {
     @ticks_left == max(old @ticks_left - 1, 0)
       and (if @ticks_left == 0 { @phase is :open | :thrown(_) })
   } else {
@@ -229,14 +251,14 @@ pub fn Round.tick(edit self) -> ignorable F64 {
     (@phase is :open)
       == (old @phase is :thrown(_)
         and @phase is not :thrown(_)
-        and not @display.is_free_play()
-        and every player in review.cast(@display.roles(), @window) { player is not none })
+        and not @scene.is_free_play()
+        and every player in review.cast(@scene.roles(), @window) { player is not none })
   }
 
   claim if old @phase is :open { identical(self, old self) }
 
   if @phase is :open or not @is_running { return 0.0 }
-  if @ticks_left > 0 and not @display.is_free_play() { @ticks_left -= 1 }
+  if @ticks_left > 0 and not @scene.is_free_play() { @ticks_left -= 1 }
 
   var knock = 0.0
   if edit @phase is :holding(held) { held.tick() }
@@ -269,5 +291,5 @@ fn Round.settle(edit self, stopped: Figure?) {
     @has_missed = false
   }
 
-  @phase = if @ticks_left == 0 or is_complete(@display, @window) { :open } else { :ready }
+  @phase = if @ticks_left == 0 or is_complete(@scene, @window) { :open } else { :ready }
 }

@@ -171,7 +171,7 @@ test "every pose can be struck by following its tip" {
 
 // By way of text, as it is on the page.
 pub fn brought_back(left: Round) -> Round? {
-  Round.restore(left.display, try json.try_decode<Kept>(json.encode(left.kept())))
+  Round.restore(left.scene, try json.try_decode<Kept>(json.encode(left.kept())))
 }
 
 fn with_hostess() -> Round {
@@ -204,7 +204,7 @@ test "a figure can't come back where no throw could have left it" {
   var round = Round(:tea)
   toss(edit round, :hips, :left, 350, 440)
   var kept = round.kept()
-  expect Round.restore(:tea, kept) is not none
+  expect Round.restore(Scene.usual(:tea), kept) is not none
 
   (x, y, tilt) = each(
     (0.0, -2.0, 0.0),  // It hovers within touching distance.
@@ -219,7 +219,7 @@ test "a figure can't come back where no throw could have left it" {
   )
   kept.figures[0].position += point(x, y)
   kept.figures[0].tilt += tilt
-  expect Round.restore(:tea, kept) is none
+  expect Round.restore(Scene.usual(:tea), kept) is none
 }
 
 test "nor in the middle of toppling, though it's on the floor" {
@@ -227,19 +227,26 @@ test "nor in the middle of toppling, though it's on the floor" {
   lowest = toppling.limbs().map(it => max(it.rod.from.y, it.rod.to.y) + it.rod.radius).max()
   toppling.position.y = room.floor_y - (lowest else panic("it has no limbs"))
   expect Placed(toppling, [room.floor]).touches.any(it => it.is_beneath)
-  expect Round.restore(:tea, Kept { ..with_hostess().kept(), figures: [toppling] }) is none
+  expect Round.restore(Scene.usual(:tea), Kept { ..with_hostess().kept(), figures: [toppling] })
+    is none
 }
 
 test "nor inside another, or without what it sat on" {
   kept = with_hostess().kept()
-  expect Round.restore(:tea, Kept { ..kept, figures: kept.figures + kept.figures }) is none
-  expect Round.restore(:proposal, kept) is none
+  expect Round.restore(Scene.usual(:tea), Kept { ..kept, figures: kept.figures + kept.figures })
+    is none
+  expect Round.restore(Scene.usual(:proposal), kept) is none
 }
 
 // A figure that's flat on its back on Monday's floor, and then moved by this much.
 fn shifted(x: F64, y: F64, tilt: F64) -> Round? {
   lying = Figure { position: point(400.0 + x, 489.0 + y), tilt: 88.5 + tilt }
-  Round.restore(:tea, Kept { figures: [lying], ticks_left: 1, has_begun: true, is_open: false })
+  Round.restore(Scene.usual(:tea), Kept {
+    figures: [lying],
+    ticks_left: 1,
+    has_begun: true,
+    is_open: false,
+  })
 }
 
 expect shifted(0.0, 0.0, 0.0) is not none
@@ -262,19 +269,21 @@ test "eight figures come back, and a ninth doesn't" {
   for i in 0..stock { toss(edit round, :head, :left, 850.0 - 60.0 * F64(i), 300) }
   expect round.window.size == stock and brought_back(round)?.window == round.window
 
-  solids = obstacles(:after_hours, round.window)
+  solids = obstacles(round.scene, round.window)
   ninth = hold.landing(hold.steadied(:head, :left), point(330.0, 300.0), solids)
   expect may_stay(ninth, solids)
   var kept = round.kept()
   kept.figures.push(ninth)
-  expect Round.restore(:after_hours, kept) is none
+  expect Round.restore(Scene.usual(:after_hours), kept) is none
 }
 
 test "a clock or a shop door that can't be right is refused" {
   (seated, fresh) = (with_hostess().kept(), Round(:tea).kept())
   var complete = with_hostess()
   toss(edit complete, :near_hand, :left, 380, 440)
-  expect [seated, fresh, complete.kept()].all(it => Round.restore(:tea, it) is not none)
+  expect [seated, fresh, complete.kept()].all(
+    it => Round.restore(Scene.usual(:tea), it) is not none
+  )
 
   for broken in [
     Kept { ..seated, ticks_left: minute + 1 },
@@ -285,14 +294,38 @@ test "a clock or a shop door that can't be right is refused" {
     Kept { ..fresh, has_begun: true, is_open: true },
     Kept { ..complete.kept(), is_open: false },
   ] {
-    expect Round.restore(:tea, broken) is none
+    expect Round.restore(Scene.usual(:tea), broken) is none
   }
 
-  expect Round.restore(:after_hours, Kept { ..fresh, has_begun: true, ticks_left: 1 }) is none
+  expect Round.restore(Scene.usual(:after_hours), Kept { ..fresh, has_begun: true, ticks_left: 1 })
+    is none
 }
 
 test "a joint past its limit can't even be read" {
   posture = `{"bends":[0,0,0,0,0,0,0,0,0,0,KNEE,0,0,0,0]}`
   expect json.try_decode<body.Posture>(posture.replace("KNEE", "145"))?.bend(:near_shin) == 145.0
   expect json.try_decode<body.Posture>(posture.replace("KNEE", each("145.1", "-0.1"))) is none
+}
+
+test "furniture is arranged only on an empty, unfinished Sunday, with nobody held or landing" {
+  var chair_only = Arrangement.usual(:tea)
+  chair_only.remove(:tea_table)
+  var monday = Round(:tea), sunday = Round(:after_hours)
+  monday.arrange(chair_only)
+  expect monday == Round(:tea)
+
+  sunday.grab(:head)
+  expect not sunday.can_arrange()
+  sunday.put_down()
+  sunday.arrange(chair_only)
+  launch(edit sunday, :head, :left, 2 * ticks_per_second, point(610.0, 440.0))
+  while sunday.window.is_empty() {
+    sunday.arrange(Arrangement.usual(:spa))
+    sunday.tick()
+  }
+
+  expect poses.recognize(sunday.window[0]) == [:sitting] and not sunday.can_arrange()
+  expect sunday.scene.furniture == chair_only and brought_back(sunday)?.window == sunday.window
+  sunday.take_back()
+  expect sunday.can_arrange()
 }

@@ -15,9 +15,10 @@ pub var now = shelf.load(shelf.last_day())
 pub var is_paused = false
 
 // `now` changes in every frame and these seldom do, so most views read these.
-pub live display = @now.display
+pub live scene = @now.scene
+pub live display = @scene.display
 pub live window = @now.window
-pub live roles = @display.roles()
+pub live roles = @scene.roles()
 pub live standings = review.standings(@roles, @window)
 pub live filled = @standings.count(standing => standing is :filled(_))
 pub live stars = review.stars(@filled, @roles.size, @window.size)
@@ -70,7 +71,7 @@ pub action dress_again() {
     if not is_agreed { return }
   }
 
-  change(it => it = Round(it.display))
+  change(it => it = Round.fresh(it.scene))
 }
 
 pub fn set_paused(should_pause: Bool) { @is_paused = should_pause }

@@ -2,14 +2,18 @@
 // to one costs no other, and tabs on different days don't overwrite each other.
 import json { Json }
 import page
+import ../rules/arrangement { Arrangement }
 import ../rules/displays { Display }
+import ../rules/room { Prop }
 import ../rules/round { Kept, Round }
+import ../rules/scene { Scene }
 
 pub const key_prefix = "window/"
 const last_day_key = "day"
 
 // Naming the tab makes a grab a change that the other tabs hear, even if the window is the same.
-data Saved { window: Kept, tab: Text }
+// Only Sunday saves its furniture.
+data Saved { window: Kept, tab: Text, furniture: List<Prop>? = none }
 Saved is Json { is_saved = true }
 
 var this_tab = page.uuid()
@@ -40,13 +44,19 @@ pub fn load(display: Display) -> Round { restored(display) else Round(display) }
 
 fn restored(display: Display) -> Round? {
   saved = try json.try_decode<Saved>(try @days[Int(display)].latest)
-  Round.restore(display, saved.window)
+  scene = match saved.furniture {
+    some(props) if display.is_free_play() => Scene.sunday(try Arrangement.of(props))
+    else => Scene.usual(display)
+  }
+
+  Round.restore(scene, saved.window)
 }
 
 pub fn save(left: Round) {
-  text = json.encode(Saved { window: left.kept(), tab: @this_tab })
-  edit day = @days[Int(left.display)]
-  if Storage.set(:local, key(left.display), text) { day.stored = text }
+  furniture = if left.scene.is_free_play() { left.scene.props() } else { none }
+  text = json.encode(Saved { window: left.kept(), tab: @this_tab, furniture })
+  edit day = @days[Int(left.scene.display)]
+  if Storage.set(:local, key(left.scene.display), text) { day.stored = text }
   day.latest = text
 }
 

@@ -41,7 +41,7 @@ pub view Stage() {
     <Backdrop display={game.display}/>
     <shop.Stockroom/>
     if not game.display.is_free_play() { <WallClock seconds_left={game.seconds_left}/> }
-    for prop in game.display.props() key prop.kind { <Piece prop={prop}/> }
+    for prop in game.scene.props() key prop.kind { <Piece prop={prop}/> }
     <shop.Dresser hand={@hand}/>
     <g id="placed">
       for number, placed in game.window key number {
