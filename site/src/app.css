@@ -18,3 +18,11 @@ h1 i { font-weight: 400; color: var(--paper) }
   h1 { font-size: 1.2rem }
   .shop { grid-template-columns: minmax(0, min(100%, 155svh)); justify-content: center }
 }
+
+/* On a phone, Sunday's window stays in sight while its card is scrolled to the furniture. */
+@media (max-width: 600px) and (orientation: portrait) {
+  .sunday { display: block }
+  .sunday section { display: contents }
+  .sunday :global(#stage) { position: sticky; top: 0; z-index: 1 }
+  .sunday :global(.memo) { margin-top: 1.2rem }
+}

@@ -28,7 +28,7 @@ view Page() {
         <Icon name={if sound.is_muted { icons.volume_x } else { icons.volume_2 }}/>
       </button>
     </header>
-    <div class="shop">
+    <div class="shop" class.sunday={game.scene.is_free_play()}>
       <section>
         <Stage/>
         if game.is_open {

@@ -58,3 +58,15 @@ pub fn furniture(tab: BrowserTab) -> Text {
 }
 
 pub const usual_furniture = "chair 370, ladder 810, bath 590, moon 620"
+
+pub fn open_sunday() -> BrowserTab {
+  tab = open_game()
+  tab.click(css("#after_hours"))
+  tab
+}
+
+// Moves a piece by its slider.
+pub fn slide(tab: BrowserTab, noun: Str, x: Int) {
+  tab.type("Slide the {noun}", "{x}")
+  tab.press("enter")
+}

@@ -1,6 +1,7 @@
 // Where a window's furniture stands.
 import ./displays { Display }
-import ./room { Furniture, Prop }
+import ./geometry { Point, point }
+import ./room { Furniture, Prop, floor_y }
 
 const left_edge = 220
 const right_edge = 880
@@ -132,4 +133,19 @@ pub fn Arrangement.remove(edit self, kind: Furniture) {
   claim @props == (old @props).filter(prop => prop.kind != kind)
 
   @props.retain(prop => prop.kind != kind)
+}
+
+// The piece that a press takes hold of. Legs count too, and it's generous, for fingers.
+pub fn Arrangement.piece_at(self, at: Point) -> Prop? {
+  nearest = try @props.min_by(prop => distance_to(prop, at))
+  if distance_to(nearest, at) <= 20.0 { nearest } else { none }
+}
+
+// How far a point is from the box around a piece.
+fn distance_to(prop: Prop, at: Point) -> F64 {
+  rods = geometry.bounds(prop.kind.rods())
+  bottom = if prop.kind == :moon { rods.to.y } else { 0.0 }
+  corner = point(F64(prop.x - prop.kind.left), floor_y + rods.from.y)
+  opposite = point(F64(prop.x + prop.kind.right), floor_y + bottom)
+  (at - at.max(corner).min(opposite)).length()
 }

@@ -40,6 +40,14 @@ test "widths may meet but not overlap, and stop at the glass's edges" {
   expect places(it) == "chair 249, table 834"
 }
 
+test "a press takes the piece that it's on, and tells the moon from what's under it" {
+  it = Arrangement.usual(:after_hours)
+  expect it.piece_at(point(620.0, 300.0))?.kind == :moon
+  expect it.piece_at(point(620.0, 470.0))?.kind == :bath
+  expect it.piece_at(point(330.0, 495.0))?.kind == :chair
+  expect it.piece_at(point(620.0, 385.0)) is none and it.piece_at(point(370.0, 300.0)) is none
+}
+
 test "pieces that break a rule make no arrangement" {
   (chair, table_at) = (Prop { kind: :chair, x: 620 }, Prop { kind: :tea_table, x: 716 })
   expect Arrangement.of([]) is not none and Arrangement.of([chair, table_at]) is not none

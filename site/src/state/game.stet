@@ -2,11 +2,13 @@
 import storage
 import widgets/dialog
 import ../physics/motion { tick_seconds }
+import ../rules/arrangement { Arrangement }
 import ../rules/body { Part }
 import ../rules/displays { Display }
 import ../rules/geometry { Point }
 import ../rules/review
 import ../rules/round { Round }
+import ../rules/room { Prop }
 import ./progress
 import ./shelf
 import ./sound
@@ -30,6 +32,7 @@ pub live is_locked = @now.phase is :thrown(thrown) and thrown.is_locked()
 pub live can_grab = @now.can_grab()
 pub live can_take_back = @now.can_take_back()
 pub live can_open = @now.can_open()
+pub live can_arrange = @now.can_arrange()
 
 live other_tabs = storage.watch(shelf.key_prefix, on.outside_change: catch_up())
 
@@ -82,6 +85,14 @@ pub fn take_back() { change(it => it.take_back()) }
 pub fn open_early() { change(it => it.open_early()) }
 pub fn throw_at(target: Point) { change(it => it.throw_at(target)) }
 
+pub fn rearrange(make: fn(edit Arrangement)) {
+  change(it => {
+    var furniture = copy it.scene.furniture
+    make(edit furniture)
+    it.arrange(furniture)
+  })
+}
+
 // Every move and tick comes through here, so that whatever the page shows has been saved.
 fn change(make: fn(edit Round)) {
   catch_up()
@@ -92,8 +103,8 @@ fn change(make: fn(edit Round)) {
 }
 
 // What's kept of a round changes only when this does, apart from a fraction of a second.
-fn outline(it: Round) -> (Int, Int, Bool, Bool, Bool) {
-  (it.window.size, it.seconds_left(), it.has_begun, it.is_running, it.phase is :open)
+fn outline(it: Round) -> (Int, Int, Bool, Bool, Bool, List<Prop>) {
+  (it.window.size, it.seconds_left(), it.has_begun, it.is_running, it.phase is :open, it.scene.props())
 }
 
 // Ticks have a fixed length, so a throw lands the same way at any frame rate.

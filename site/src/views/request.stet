@@ -6,6 +6,7 @@ import ../rules/names
 import ../rules/remarks
 import ../rules/review { Standing }
 import ../state/game
+import ./furnishing { Furnishing }
 
 pub view Request() {
   <aside class="memo" aria-label="The manager's request">
@@ -21,6 +22,7 @@ pub view Request() {
           </li>
         }
       </ul>
+      <Furnishing/>
     } else {
       <ul>
         for i, role in game.roles { <RoleCard role={role} standing={game.standings[i]}/> }

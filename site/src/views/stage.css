@@ -3,6 +3,7 @@
 #stage:focus-visible { outline: 2px solid var(--gold); outline-offset: 2px }
 .holding { cursor: crosshair }
 .can-grab { cursor: grab }
+.can-slide { cursor: ew-resize }
 text { text-anchor: middle; fill: var(--ink) }
 
 #current { animation: arrive 0.3s ease-out }
@@ -27,6 +28,9 @@ text { text-anchor: middle; fill: var(--ink) }
 
 .invitation path { fill: #fff; stroke: var(--ink); stroke-width: 1.5; stroke-linejoin: round }
 .invitation text { font: italic 700 19px var(--font-heading) }
+
+.width { fill: #ffffff26; stroke: #fff; stroke-width: 2; stroke-dasharray: 6 5 }
+.width.misfit { fill: #d9483b55; stroke: var(--bad) }
 
 .aim circle { fill: #fff; stroke: var(--ink); stroke-width: 1.2 }
 .aim #target { fill: #ffffff99; stroke: #d9483b; stroke-width: 4 }

@@ -9,7 +9,9 @@ import ../rules/geometry { Point, point }
 import ../rules/hold { Hold }
 import ../rules/measures { Placed }
 import ../rules/remarks
+import ../rules/room { Prop, floor_y }
 import ../state/aiming
+import ../state/arranging
 import ../state/game
 
 const arc_dots = 22
@@ -26,22 +28,37 @@ pub view Stage() {
   <svg
     id="stage"
     class.can-grab={aiming.hovered is not none}
+    class.can-slide={arranging.is_over_a_piece or arranging.carried is not none}
     class.holding={game.grip is not none}
     viewBox="0 0 {shop.width} {shop.height}"
     role="img"
     aria-label="The shop window"
     tabindex="-1"
     on.keydown.space.prevent={}
-    on.pointerdown={if event.button == 0 { aiming.press(event.id, position(event)) }}
-    on.pointermove={aiming.move(event.id, position(event))}
-    on.pointerup={aiming.release(event.id, position(event))}
-    on.pointercancel={aiming.cancel(event.id)}
+    on.keydown.escape={arranging.put_back()}
+    on.pointerdown={
+      if event.button != 0 { return }
+      aiming.press(event.id, position(event))
+      arranging.press(event.id, position(event))
+    }
+    on.pointermove={
+      aiming.move(event.id, position(event))
+      arranging.move(event.id, position(event))
+    }
+    on.pointerup={
+      aiming.release(event.id, position(event))
+      arranging.release(event.id)
+    }
+    on.pointercancel={
+      aiming.cancel(event.id)
+      arranging.cancel(event.id)
+    }
     on.pointerleave={aiming.leave()}
   >
     <Backdrop display={game.display}/>
     <shop.Stockroom/>
     if not game.display.is_free_play() { <WallClock seconds_left={game.seconds_left}/> }
-    for prop in game.scene.props() key prop.kind { <Piece prop={prop}/> }
+    for prop in arranging.props key prop.kind { <Piece prop={prop}/> }
     <shop.Dresser hand={@hand}/>
     <g id="placed">
       for number, placed in game.window key number {
@@ -50,6 +67,7 @@ pub view Stage() {
     </g>
     <Current/>
     <shop.Shopfront/>
+    if arranging.carried is some(prop) { <Width prop={prop}/> }
     if not game.is_open and game.window.last() is some(latest) {
       <Tag
         placed={latest}
@@ -61,7 +79,7 @@ pub view Stage() {
       :holding(held) => <Aim held={held}/>
       :thrown(thrown) if thrown.landed_for is not none => <LockTimer thrown={thrown}/>
       :open => <Street crowd={if game.display.is_free_play() { 3 } else { game.stars }}/>
-      :ready if not game.now.has_begun => <Invitation/>
+      :ready if not game.now.has_begun and arranging.carried is none => <Invitation/>
       else => {}
     }
   </svg>
@@ -78,6 +96,18 @@ view Current() {
       />
     </g>
   }
+}
+
+// Marks the room that a carried piece takes up, in red where it doesn't fit.
+view Width(prop: Prop) {
+  <rect
+    class="width"
+    class.misfit={arranging.is_misfit}
+    x={prop.x - prop.kind.left}
+    y="200"
+    width={prop.kind.left + prop.kind.right}
+    height={floor_y - 200.0}
+  />
 }
 
 view WallClock(seconds_left: Int) {
