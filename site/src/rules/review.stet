@@ -31,7 +31,7 @@ pub fn cast(roles: [Role], window: [Placed]) -> List<Int?> {
   casting.cast(roles.map(role => fitting(role, window)))
 }
 
-spec fn could_play(players: [Int?], roles: [Role], window: [Placed]) -> Bool {
+pub spec fn could_play(players: [Int?], roles: [Role], window: [Placed]) -> Bool {
   players.size == roles.size and every i, player in players {
     if player is some(number) {
       0 <= number < window.size

@@ -52,12 +52,16 @@ pub type Round {
   // A throw can hit the furniture and the figures that are there now, and none that was taken back.
   claim if @phase is :thrown(_) { identical(@solids, obstacles(@scene, @window)) }
   // Each figure's touches were measured against what came before it, and it may stay among that.
-  claim every i, placed in @window { belongs(placed, obstacles(@scene, @window[..i])) }
+  claim all_belong(@scene, @window)
   // Nobody joined a window that was already complete.
   claim every i in 0..@window.size { not is_complete(@scene, @window[..i]) }
 
 fn obstacles(scene: Scene, window: [Placed]) -> List<Solid> {
   room.solids(scene.props(), window.map(placed => placed.figure))
+}
+
+pub spec fn all_belong(scene: Scene, window: [Placed]) -> Bool {
+  every i, placed in window { belongs(placed, obstacles(scene, window[..i])) }
 }
 
 spec fn belongs(placed: Placed, solids: [Solid]) -> Bool {
