@@ -1,5 +1,6 @@
 // How a mannequin is built, and how far each of its joints bends.
 // Lengths are in centimeters, masses in kilograms and angles in degrees.
+import bytes { Bytes }
 import json { Json }
 
 // A bone turns about a pivot that's `mount` along its parent. It's solid from `start` to `end`,
@@ -77,7 +78,7 @@ pub type Posture { bends: [F64; part_count] }
 
 // The bends are saved in the order of Part's table. The reader tests the claim, which it couldn't
 // if that went over the type and not over `Part.all`.
-pub Posture is Json
+pub Posture is Json, Bytes
 
 pub fn Posture.new() -> Posture { Posture { bends: [0.0; part_count] } }
 

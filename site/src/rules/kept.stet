@@ -44,6 +44,24 @@ pub fn Round.restore(scene: Scene, kept: Kept) -> Round? {
   Round { scene, phase: if is_open { :open } else { :ready }, window, has_begun, ticks_left }
 }
 
+// A Sunday with these figures, which are checked as a saved window's are.
+pub fn Round.staged(furniture: Arrangement, figures: [Figure]) -> Round? {
+  claim if result is some(back) {
+    identical(back.scene, Scene.sunday(furniture))
+      and identical(back.kept().figures, figures)
+      and back.phase is :ready
+  }
+
+  claim every left: Round {
+    if identical(left.scene, Scene.sunday(furniture)) and identical(left.kept().figures, figures) {
+      result is some(back) and identical(back.window, left.window)
+    }
+  }
+
+  staging = Scene.sunday(furniture)
+  Round { scene: staging, window: try rebuild(staging, figures), has_begun: true }
+}
+
 // Places the figures in their order, as if each had just come to rest.
 fn rebuild(scene: Scene, figures: [Figure]) -> List<Placed>? {
   claim every left: Round {

@@ -1,0 +1,44 @@
+// A request as the text that follows a link's `#`.
+import bytes { Bytes }
+import codec
+import ./arrangement { Arrangement }
+import ./challenge { Challenge }
+import ./displays { Role }
+import ./figure { Figure }
+import ./room { Prop }
+import ./round { Round }
+
+const prefix = "request="
+
+// The figures keep every bit, since a rounded one could lose its pose or its footing. As JSON, five
+// of them would make the link too long.
+pub data Letter { title: Text, roles: List<Role>, furniture: List<Prop>, figures: List<Figure> }
+Letter is Bytes
+
+pub fn write(it: Challenge) -> Text { seal(letter(it)) }
+
+// Gives none if the link is cut short or breaks a rule. Challenge's own claims see to it that none
+// is skipped.
+pub fn read(text: Str) -> Challenge? {
+  Letter { title, roles, furniture, figures } = try unseal(text)
+  Challenge.of(try Round.staged(try Arrangement.of(furniture), figures), title, roles)
+}
+
+fn letter(it: Challenge) -> Letter {
+  figures = it.answer.map(placed => placed.figure)
+  Letter { title: it.title, roles: it.roles, furniture: it.furniture.props, figures }
+}
+
+fn seal(contents: Letter) -> Text { prefix + codec.base64_url(bytes.encode(contents)) }
+
+fn unseal(text: Str) -> Letter? {
+  sealed = try codec.from_base64_exact(try text.strip_prefix(prefix), codec.base64_url_safe)
+  bytes.try_decode<Letter>(sealed)
+}
+
+// Every link that the page makes opens, with the same titles, roles, furniture and figures.
+pub proof fn every_link_opens(sunday: Round, title: Str, roles: [Role]) {
+  claim if Challenge.of(sunday, title, roles) is some(made) {
+    read(write(made)) is some(back) and identical(back, made)
+  }
+}
