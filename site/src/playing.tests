@@ -70,3 +70,15 @@ pub fn slide(tab: BrowserTab, noun: Str, x: Int) {
   tab.type("Slide the {noun}", "{x}")
   tab.press("enter")
 }
+
+// Sunday, with Margot sitting on the chair, and Hugo waving and fainting.
+pub fn open_tea_for_two() -> BrowserTab {
+  tab = open_sunday()
+  for noun in ["bath", "moon", "ladder"] { tab.click("Remove the {noun}") }
+  slide(tab, "chair", 620)
+  tab.click("Add the table")
+  slide(tab, "table", 770)
+  toss(tab, head, 610.0, 440.0)
+  toss(tab, hand, 380.0, 440.0)
+  tab
+}

@@ -1,4 +1,3 @@
-import ./body { Part }
 import ./geometry { point }
 import ./round { launch, toss }
 

@@ -51,7 +51,9 @@ fn let_go() {
   moved = copy @carried else return
   var fits = true
   rearrange(it => fits = it.slide(moved))
-  if not fits { @notice = "The {moved.kind.noun} doesn't fit there, and has gone back." }
+  if not fits {
+    @notice = "The {moved.kind.noun} doesn't fit there, and has gone back."
+  }
 }
 
 pub fn put_back() {

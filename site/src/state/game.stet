@@ -104,7 +104,14 @@ fn change(make: fn(edit Round)) {
 
 // What's kept of a round changes only when this does, apart from a fraction of a second.
 fn outline(it: Round) -> (Int, Int, Bool, Bool, Bool, List<Prop>) {
-  (it.window.size, it.seconds_left(), it.has_begun, it.is_running, it.phase is :open, it.scene.props())
+  (
+    it.window.size,
+    it.seconds_left(),
+    it.has_begun,
+    it.is_running,
+    it.phase is :open,
+    it.scene.props(),
+  )
 }
 
 // Ticks have a fixed length, so a throw lands the same way at any frame rate.

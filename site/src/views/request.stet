@@ -7,6 +7,7 @@ import ../rules/remarks
 import ../rules/review { Standing }
 import ../state/game
 import ./furnishing { Furnishing }
+import ./making { Making }
 
 pub view Request() {
   <aside class="memo" aria-label="The manager's request">
@@ -22,6 +23,7 @@ pub view Request() {
           </li>
         }
       </ul>
+      <Making/>
       <Furnishing/>
     } else {
       <ul>
