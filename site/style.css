@@ -21,3 +21,6 @@ html, body { background: var(--night) }
 .brass:disabled { opacity: 0.4 }
 .brass:focus-visible { outline: 2px solid var(--gold); outline-offset: 2px }
 .brass:is(.lit, [aria-pressed="true"], [aria-current="true"]):enabled { background: var(--gold); color: var(--ink) }
+
+/* Wherever a player's own titles can appear, they keep their spaces and stay inside their box. */
+.memo :is(h2, h3, .standing), #caption, #commentary, dialog.confirm p { white-space: pre-wrap; overflow-wrap: anywhere }

@@ -3,6 +3,7 @@ import icons { Icon }
 import widgets/dialog
 import ./state/commands
 import ./state/game
+import ./state/links
 import ./state/sound
 import ./views/commentary { Commentary }
 import ./views/controls { Controls }
@@ -41,6 +42,17 @@ view Page() {
       <Request/>
     </div>
     if game.is_paused { <Handbook on.close={game.set_paused(false)}/> }
+    if links.is_refused { <Refusal/> }
     <dialog.ConfirmDialog/>
   </main>
+}
+
+view Refusal() {
+  <dialog.AlertDialog class="confirm" aria-labelledby="refusal" on.close={links.dismiss()}>
+    <h2 id="refusal">"This link can't be used"</h2>
+    <p>"It may have been cut short or altered, so ask for it again. Nothing here has changed."</p>
+    <div class="confirm-buttons">
+      <button class="primary" on.click={links.dismiss()}>"Back to the shop"</button>
+    </div>
+  </dialog.AlertDialog>
 }

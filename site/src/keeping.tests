@@ -1,7 +1,8 @@
 // Each day keeps its own window.
 import test_tabs { BrowserTab, becomes_true, css, open_blank_tab, wait }
 import ./playing {
-  drawn_at, furniture, hand, head, let_go, open_game, pick_up, placed_count, toss, usual_furniture,
+  drawn_at, furniture, hand, head, let_go, open_game, pick_up, placed_count, seconds, shown_day,
+  toss, usual_furniture,
 }
 import ./rules/body { Part }
 
@@ -9,12 +10,6 @@ with test_tabs
 
 const tea_caption = "Margot, the hostess, sits beautifully on the chair. "
   + "Hugo, the late guest, waves bravely at the passers-by."
-
-fn seconds(tab: BrowserTab) -> Int {
-  tab.texts(css("#seconds"))[0].to_int() else panic("the clock shows no number")
-}
-
-fn shown_day(tab: BrowserTab) -> Text? { tab.attribute(css("nav [aria-current=true]"), "id") }
 
 fn margot(tab: BrowserTab) -> List<List<F64>> {
   Part.all.map(part => drawn_at(tab, "#placed .outfit-0 .{part.name}"))

@@ -82,3 +82,9 @@ pub fn open_tea_for_two() -> BrowserTab {
   toss(tab, hand, 380.0, 440.0)
   tab
 }
+
+pub fn seconds(tab: BrowserTab) -> Int {
+  tab.texts(css("#seconds"))[0].to_int() else panic("the clock shows no number")
+}
+
+pub fn shown_day(tab: BrowserTab) -> Text? { tab.attribute(css("nav [aria-current=true]"), "id") }

@@ -117,7 +117,7 @@ pub fn Challenge.of(sunday: Round, title: Str, roles: [Role]) -> Challenge? {
   claim if result is some(made) {
     made.title == title
       and identical(made.roles, roles)
-      and identical(made.furniture, sunday.scene.furniture)
+      and identical(made.furniture, sunday.scene.furniture())
       and identical(made.answer, sunday.window)
   }
 
@@ -127,7 +127,7 @@ pub fn Challenge.of(sunday: Round, title: Str, roles: [Role]) -> Challenge? {
     if not can_ask(role.pose, role.on, sunday.window[i]) { return none }
   }
 
-  Challenge { title, roles, furniture: sunday.scene.furniture, answer: sunday.window }
+  Challenge { title, roles, furniture: sunday.scene.furniture(), answer: sunday.window }
 }
 
 // Who plays each role in the maker's window.

@@ -6,7 +6,7 @@ import ./room { Furniture }
 import ./round { toss }
 import ./scene { Scene }
 
-fn tea_link(title: Str = "Tea for Two") -> Text {
+pub fn tea_link(title: Str = "Tea for Two") -> Text {
   write(Challenge.of(tea_for_two(), title, [duchess, butler]) else panic("it was refused"))
 }
 

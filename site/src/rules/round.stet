@@ -189,7 +189,7 @@ pub fn Round.arrange(edit self, furniture: Arrangement) {
 
   // Furniture never changes under a figure, around one that's held or landing, or on a weekday.
   claim if not identical(@scene, old @scene) {
-    @window.is_empty() and @phase is :ready and old @scene.display == :after_hours
+    @window.is_empty() and @phase is :ready and old @scene is :weekly(:after_hours, _)
   }
 
   if @can_arrange() { @scene = Scene.sunday(furniture) }

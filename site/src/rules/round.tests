@@ -325,7 +325,7 @@ test "furniture is arranged only on an empty, unfinished Sunday, with nobody hel
   }
 
   expect poses.recognize(sunday.window[0]) == [:sitting] and not sunday.can_arrange()
-  expect sunday.scene.furniture == chair_only and brought_back(sunday)?.window == sunday.window
+  expect sunday.scene.furniture() == chair_only and brought_back(sunday)?.window == sunday.window
   sunday.take_back()
   expect sunday.can_arrange()
 }

@@ -18,7 +18,7 @@ pub live props = game.scene.props().map(prop => {
   if @carried is some(moved) and moved.kind == prop.kind { moved } else { prop }
 })
 
-pub live is_misfit = @carried is some(moved) and not game.scene.furniture.has_room(moved)
+pub live is_misfit = @carried is some(moved) and not game.scene.furniture().has_room(moved)
 pub live is_over_a_piece = @hovering_at is some(at) and piece_at(at) is not none
 
 task stop_arranging {
@@ -83,7 +83,7 @@ pub fn press_key(kind: Furniture, event: KeyEvent) {
 }
 
 fn piece_at(at: Point) -> Prop? {
-  if game.can_arrange { game.scene.furniture.piece_at(at) } else { none }
+  if game.can_arrange { game.scene.furniture().piece_at(at) } else { none }
 }
 
 pub fn press(pointer: Int, at: Point) {

@@ -4,11 +4,14 @@ import widgets/dialog
 import ../physics/motion { tick_seconds }
 import ../rules/arrangement { Arrangement }
 import ../rules/body { Part }
-import ../rules/displays { Display }
+import ../rules/challenge { Challenge }
 import ../rules/geometry { Point }
 import ../rules/review
 import ../rules/round { Round }
 import ../rules/room { Prop }
+import ../rules/scene { Day }
+import ./guest
+import ./links
 import ./progress
 import ./shelf
 import ./sound
@@ -18,7 +21,7 @@ pub var is_paused = false
 
 // `now` changes in every frame and these seldom do, so most views read these.
 pub live scene = @now.scene
-pub live display = @scene.display
+pub live day = @scene.day()
 pub live window = @now.window
 pub live roles = @scene.roles()
 pub live standings = review.standings(@roles, @window)
@@ -38,24 +41,44 @@ live other_tabs = storage.watch(shelf.key_prefix, on.outside_change: catch_up())
 
 // When another tab changes this day, this one gives way, as if the player had left and come back.
 fn catch_up() {
-  if shelf.catch_up(@display) { @now = shelf.load(@display) }
+  if shelf.catch_up(@day) or @is_replaced { @now = shelf.load(@day) }
 }
 
-pub fn visit(next: Display) {
-  if next == @display { return }
+live is_replaced = @scene is :guest(request) and guest.request != request
+
+task follow_the_guest {
+  run while @is_replaced
+
+  catch_up()
+}
+
+pub fn visit(next: Day) {
+  if next == @day { return }
   catch_up()
   if @now.is_running { shelf.save(@now) }
 
   // Leaving opens a shop that was only waiting for a throw to land.
-  if @now.kept().is_open { progress.keep_best(@display, @stars) }
+  if @now.kept().is_open { progress.keep_best(@scene, @stars) }
   shelf.catch_up(next)
   @now = shelf.load(next)
 }
 
-task remember_the_day {
-  restart on @display
+// Shows a friend's request. Unless it's the guest already, it starts with no figures or stars.
+pub fn welcome(request: Challenge) {
+  shelf.catch_up(:guest)
+  if guest.request != request {
+    guest.replace(request)
+    shelf.save(Round.fresh(:guest(request)))
+  }
 
-  shelf.set_last_day(@display)
+  catch_up()
+  visit(:guest)
+}
+
+task remember_the_day {
+  restart on @day
+
+  shelf.set_last_day(@day)
 }
 
 // The clock waits while this is running, which is as long as the question is up.
@@ -65,7 +88,7 @@ pub action dress_again() {
   catch_up()
   if not @is_open and not @window.is_empty() {
     is_agreed = await dialog.confirm(
-      "Dress {@display.day}'s window again?",
+      "Dress {@day.label()}'s window again?",
       detail: "Everyone in it goes back into stock.",
       accept: "Empty the window",
       decline: "Keep it",
@@ -87,7 +110,7 @@ pub fn throw_at(target: Point) { change(it => it.throw_at(target)) }
 
 pub fn rearrange(make: fn(edit Arrangement)) {
   change(it => {
-    var furniture = copy it.scene.furniture
+    var furniture = copy it.scene.furniture()
     make(edit furniture)
     it.arrange(furniture)
   })
@@ -116,7 +139,11 @@ fn outline(it: Round) -> (Int, Int, Bool, Bool, Bool, List<Prop>) {
 
 // Ticks have a fixed length, so a throw lands the same way at any frame rate.
 task play {
-  run while @now.is_running and not @is_open and not @is_paused and not dress_again.running
+  run while @now.is_running
+    and not @is_open
+    and not @is_paused
+    and not dress_again.running
+    and not links.is_asking
 
   var last_frame = await Window.next_frame(), owed = 0.0
   loop {

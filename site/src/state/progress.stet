@@ -4,7 +4,9 @@ import storage
 import ../rules/displays { Display }
 import ../rules/poses { Pose }
 import ../rules/review { Stars }
+import ../rules/scene { Day, Scene }
 import ./game
+import ./guest
 
 // Displays and poses are kept by name, so that one can be added or dropped later.
 data Progress { best_stars: Map<Text, Stars> = Map(), struck: List<Text> = [] }
@@ -12,7 +14,13 @@ Progress is Json
 
 live saved = storage.slot("progress", Progress {})
 
-pub fn best_stars(display: Display) -> Stars { @saved.value.best_stars.get(display.name) else 0 }
+pub fn best_stars(day: Day) -> Stars {
+  if day is :weekly(display) {
+    @saved.value.best_stars.get(display.name) else 0
+  } else {
+    guest.best_stars
+  }
+}
 
 pub fn has_struck(pose: Pose) -> Bool { @saved.value.struck.has(pose.name) }
 
@@ -27,13 +35,20 @@ task keep_poses {
 
 task keep_stars {
   run while game.is_open
-  restart on game.display, game.stars
+  restart on game.scene, game.stars
 
-  keep_best(game.display, game.stars)
+  keep_best(game.scene, game.stars)
 }
 
-pub fn keep_best(display: Display, stars: Stars) {
-  if display.is_free_play() or stars <= best_stars(display) { return }
+pub fn keep_best(played: Scene, stars: Stars) {
+  match played {
+    :weekly(display, _) => keep_weeks_best(display, stars)
+    :guest(request) => guest.keep_best(request, stars)
+  }
+}
+
+fn keep_weeks_best(display: Display, stars: Stars) {
+  if display.is_free_play() or stars <= best_stars(:weekly(display)) { return }
   name = display.name
   @saved.change(it => it.best_stars[name] = max(it.best_stars.get(name) else 0, stars))
 }

@@ -3,70 +3,85 @@
 import json { Json }
 import page
 import ../rules/arrangement { Arrangement }
-import ../rules/displays { Display }
+import ../rules/link
 import ../rules/room { Prop }
 import ../rules/round { Kept, Round }
-import ../rules/scene { Scene }
+import ../rules/scene { Day, Scene }
+import ./guest
 
 pub const key_prefix = "window/"
 const last_day_key = "day"
 
 // Naming the tab makes a grab a change that the other tabs hear, even if the window is the same.
-// Only Sunday saves its furniture.
-data Saved { window: Kept, tab: Text, furniture: List<Prop>? = none }
+// Only Sunday saves its furniture, and only Guest the link that its window was thrown for.
+data Saved { window: Kept, tab: Text, furniture: List<Prop>? = none, link: Text? = none }
 Saved is Json { is_saved = true }
 
 var this_tab = page.uuid()
 
 // `stored` is what the browser held when this tab last looked. `latest` differs if it wouldn't
 // save.
-data Day { stored: Text?, latest: Text? }
+data Entry { stored: Text?, latest: Text? }
 
-var days = Display.all.map(display => read(display))
+var entries = Map.of(scene.days, day => (day, read(day)))
 
-fn key(display: Display) -> Text { key_prefix + display.name }
+fn key(day: Day) -> Text { key_prefix + day.id() }
 
-fn read(display: Display) -> Day {
-  stored = Storage.get(:local, key(display))
-  Day { stored, latest: stored }
+fn read(day: Day) -> Entry {
+  stored = Storage.get(:local, key(day))
+  Entry { stored, latest: stored }
 }
 
 // Takes in another tab's change to this day, and returns whether there was one.
-pub fn catch_up(display: Display) -> ignorable Bool {
-  found = read(display)
-  if found.stored == @days[Int(display)].stored { return false }
-  @days[Int(display)] = found
+pub fn catch_up(day: Day) -> ignorable Bool {
+  found = read(day)
+  if found.stored == @entries[day].stored { return false }
+  @entries[day] = found
+  if day is :guest { guest.catch_up() }
   true
 }
 
-// A day starts empty if what's kept of it can't be read, or breaks a rule.
-pub fn load(display: Display) -> Round { restored(display) else Round(display) }
-
-fn restored(display: Display) -> Round? {
-  saved = try json.try_decode<Saved>(try @days[Int(display)].latest)
-  scene = match saved.furniture {
-    some(props) if display.is_free_play() => Scene.sunday(try Arrangement.of(props))
-    else => Scene.usual(display)
+// A day starts empty if what's kept of it can't be read, or breaks a rule. With no guest, Monday
+// stands in for it.
+pub fn load(day: Day) -> Round {
+  usual = match day {
+    :weekly(display) => Scene.usual(display)
+    :guest => Scene.guest(guest.request else return load(:weekly(:tea)))
   }
 
-  Round.restore(scene, saved.window)
+  restored(usual) else Round.fresh(usual)
+}
+
+fn restored(usual: Scene) -> Round? {
+  saved = try json.try_decode<Saved>(try @entries[usual.day()].latest)
+  if saved.link != link_of(usual) { return none }
+  if saved.furniture is some(props) and usual.is_free_play() {
+    return Round.restore(Scene.sunday(try Arrangement.of(props)), saved.window)
+  }
+
+  Round.restore(usual, saved.window)
+}
+
+fn link_of(played: Scene) -> Text? {
+  if played is :guest(request) { link.write(request) } else { none }
 }
 
 pub fn save(left: Round) {
   furniture = if left.scene.is_free_play() { left.scene.props() } else { none }
-  text = json.encode(Saved { window: left.kept(), tab: @this_tab, furniture })
-  edit day = @days[Int(left.scene.display)]
-  if Storage.set(:local, key(left.scene.display), text) { day.stored = text }
-  day.latest = text
+  text =
+    json.encode(Saved { window: left.kept(), tab: @this_tab, furniture, link: link_of(left.scene) })
+  edit entry = @entries[left.scene.day()]
+  if Storage.set(:local, key(left.scene.day()), text) { entry.stored = text }
+  entry.latest = text
 }
 
 // A tab that's reloaded has a last day of its own, and a new one goes by the others.
-pub fn last_day() -> Display {
-  name = Storage.get(:session, last_day_key) else Storage.get(:local, last_day_key)
-  Display.from_name(name else "") else :tea
+pub fn last_day() -> Day {
+  id = Storage.get(:session, last_day_key) else Storage.get(:local, last_day_key)
+  scene.days.first_where(day => day.id() == id) else :weekly(:tea)
 }
 
-pub fn set_last_day(display: Display) {
-  _ = Storage.set(:session, last_day_key, display.name)
-  _ = Storage.set(:local, last_day_key, display.name)
+pub fn set_last_day(day: Day) {
+  _ = Storage.set(:session, last_day_key, day.id())
+  _ = Storage.set(:local, last_day_key, day.id())
 }

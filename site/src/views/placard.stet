@@ -16,14 +16,14 @@ pub view Placard() {
   <div class="placard" role="group" aria-label="The finished window" tabindex="-1" autofocus>
     <p id="caption">{caption.write(game.roles, game.window)}</p>
     <div class="ending">
-      if not game.display.is_free_play() {
+      if not game.scene.is_free_play() {
         <p id="verdict"><Rating stars={game.stars}/><q>{caption.verdict(game.stars)}</q></p>
       }
       <button class="brass" class.lit={not @is_passed} on.click={game.dress_again()}>
         "Dress it again"
       </button>
-      if Display.all.get(Int(game.display) + 1) is some(next) {
-        <button class="brass" class.lit={@is_passed} on.click={game.visit(next)}>
+      if game.day is :weekly(display) and Display.all.get(Int(display) + 1) is some(next) {
+        <button class="brass" class.lit={@is_passed} on.click={game.visit(:weekly(next))}>
           "On to {next.day}"
         </button>
       }

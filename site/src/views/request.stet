@@ -11,10 +11,10 @@ import ./making { Making }
 
 pub view Request() {
   <aside class="memo" aria-label="The manager's request">
-    <p class="from">"From the manager · {game.display.day}"</p>
-    <h2>{game.display.title}</h2>
-    <p class="message">"“{displays.memo(game.display)}”"</p>
-    if game.display.is_free_play() {
+    <p class="from">"From the manager · {game.day.label()}"</p>
+    <h2 dir="auto">{game.scene.title()}</h2>
+    <p class="message">"“{game.scene.memo()}”"</p>
+    if game.scene.is_free_play() {
       <p class="extra">"There's no clock today. The handbook has poses to collect."</p>
       <ul>
         for number in 0..game.window.size {
@@ -40,7 +40,7 @@ view RoleCard(role: Role, standing: Standing) {
   <li class="role" class.filled={standing is :filled(_)}>
     <Sketch class="sketch" pose={role.pose} outfit={standing.player() else 3}/>
     <div>
-      <h3>"The {role.title}, "<i>{role.wish()}</i></h3>
+      <h3>"The "<bdi>{role.title}</bdi>", "<i>{role.wish()}</i></h3>
       <p class="needs">{role.pose.needs(on: role.on).join(" · ")}</p>
       match standing {
         :filled(number) => <p class="standing">

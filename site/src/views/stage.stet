@@ -55,9 +55,9 @@ pub view Stage() {
     }
     on.pointerleave={aiming.leave()}
   >
-    <Backdrop display={game.display}/>
+    <Backdrop display={game.scene.backdrop()}/>
     <shop.Stockroom/>
-    if not game.display.is_free_play() { <WallClock seconds_left={game.seconds_left}/> }
+    if not game.scene.is_free_play() { <WallClock seconds_left={game.seconds_left}/> }
     for prop in arranging.props key prop.kind { <Piece prop={prop}/> }
     <shop.Dresser hand={@hand}/>
     <g id="placed">
@@ -78,7 +78,7 @@ pub view Stage() {
     match game.now.phase {
       :holding(held) => <Aim held={held}/>
       :thrown(thrown) if thrown.landed_for is not none => <LockTimer thrown={thrown}/>
-      :open => <Street crowd={if game.display.is_free_play() { 3 } else { game.stars }}/>
+      :open => <Street crowd={if game.scene.is_free_play() { 3 } else { game.stars }}/>
       :ready if not game.now.has_begun and arranging.carried is none => <Invitation/>
       else => {}
     }

@@ -1,0 +1,221 @@
+// Playing a friend's request.
+import test_tabs { BrowserTab, css, open_blank_tab, open_tab, wait }
+import ./playing {
+  furniture, hand, head, open_game, open_tea_for_two, placed_count, seconds, shown_day, toss,
+  usual_furniture,
+}
+import ./rules/link { spoiled, tea_link }
+
+with test_tabs
+
+const full_caption = "Margot, the duchess, sits beautifully on the chair. "
+  + "Hugo, the butler, waves bravely at the passers-by."
+
+const odd_title = "<b>Thé & 茶</b> 100%"
+const question = "Replace your guest's request?"
+const refusal = "This link can't be used"
+
+fn follow(tab: BrowserTab, text: Str) {
+  tab.visit("/#{text}")
+  tab.set_frame_rate(10)
+}
+
+fn open_link(text: Str) -> BrowserTab {
+  tab = open_blank_tab()
+  follow(tab, text)
+  tab
+}
+
+fn title(tab: BrowserTab) -> Text { tab.texts(css(".memo h2"))[0] }
+fn best(tab: BrowserTab, id: Str) -> Text { tab.texts(css("#{id} .rating"))[0] }
+
+fn is_fresh(tab: BrowserTab) -> Bool {
+  placed_count(tab) == 0 and tab.is_visible("8 left") and seconds(tab) == 60
+}
+
+fn all_saved(tab: BrowserTab) -> List<(Text, Text?)> {
+  tab.stored_keys(:local).map(key => (key, tab.stored(:local, key)))
+}
+
+test "a link that one player makes is played by another, for stars of its own" {
+  set_time_limit(240s)
+  maker = open_tea_for_two()
+  expect maker.count(css("#guest")) == 0
+  maker.click("Make it a request")
+  maker.type("Title", "Tea for Two")
+  maker.type("Margot is the", "duchess")
+  maker.type("Hugo is the", "butler")
+  maker.click("sitting on the chair")
+  maker.click("Make the link")
+  (_, some(text)) = copy maker.value("Your link").cut('#') else panic("the link carries nothing")
+  maker.click("Close")
+  maker.click("Dress it again")
+  maker.click("Empty the window")
+
+  tab = open_tab("/#{text}", browser: "friend")
+  tab.set_frame_rate(10)
+  expect shown_day(tab) == "guest" and title(tab) == "Tea for Two" and is_fresh(tab)
+  expect furniture(tab) == "chair 620, table 770"
+  expect tab.texts(css(".role h3")) == ["The duchess, sitting on the chair", "The butler, waving"]
+  expect tab.count(css(".role .tip")) == 2 and not tab.is_visible("Usual furniture")
+  toss(tab, head, 610.0, 440.0)
+  toss(tab, hand, 380.0, 440.0)
+  expect tab.texts(css("#caption")) == [full_caption]
+  expect best(tab, "verdict") == "★★★" and best(tab, "guest") == "★★★" and best(tab, "tea") == "☆☆☆"
+  tab.click(css("#after_hours"))
+  expect furniture(tab) == usual_furniture and placed_count(tab) == 0
+}
+
+test "the same link resumes, and a different one asks before it replaces a figure" {
+  set_time_limit(180s)
+  tab = open_link(tea_link())
+  toss(tab, head, 610.0, 440.0)
+  noted = seconds(tab)
+  tab.click(css("#tea"))
+  tab.reload()
+  expect shown_day(tab) == "tea"
+  follow(tab, tea_link())
+  expect shown_day(tab) == "guest" and tab.is_visible("Played by Margot") and seconds(tab) == noted
+
+  follow(tab, tea_link(odd_title))
+  expect tab.is_visible(question)
+  tab.click("Keep it")
+  tab.reload()
+  expect title(tab) == "Tea for Two" and placed_count(tab) == 1 and not tab.is_visible(question)
+  follow(tab, tea_link(odd_title))
+  tab.click("Replace it")
+  expect title(tab) == odd_title and is_fresh(tab)
+
+  // There's nothing to lose now, and the first request's window doesn't come back with it.
+  follow(tab, tea_link())
+  expect title(tab) == "Tea for Two" and is_fresh(tab)
+}
+
+test "a star is asked about too, and goes with its request" {
+  set_time_limit(180s)
+  tab = open_link(tea_link())
+  toss(tab, head, 610.0, 440.0)
+  tab.click("Open the shop")
+  tab.click("Dress it again")
+  tab.reload()
+  expect title(tab) == "Tea for Two" and is_fresh(tab) and best(tab, "guest") == "★☆☆"
+
+  // The clock waits for the answer.
+  tab.press("1")
+  wait(1500ms)
+  noted = seconds(tab)
+  follow(tab, tea_link(odd_title))
+  wait(3s)
+  expect seconds(tab) == noted
+  tab.click("Keep it")
+  wait(2s)
+  expect seconds(tab) < noted
+  follow(tab, tea_link(odd_title))
+  tab.click("Replace it")
+  expect is_fresh(tab) and best(tab, "guest") == "☆☆☆"
+  tab.reload()
+  expect title(tab) == odd_title and best(tab, "guest") == "☆☆☆"
+}
+
+test "a link that's cut short or breaks a rule can't be used, and changes nothing" {
+  set_time_limit(180s)
+  tab = open_link(tea_link())
+  toss(tab, head, 610.0, 440.0)
+  toss(tab, hand, 380.0, 440.0)
+  before = all_saved(tab)
+  for broken in spoiled(tea_link()) + ["req", "request=%ff%"] {
+    follow(tab, broken)
+    expect tab.is_visible(refusal)
+    tab.click("Back to the shop")
+    expect tab.texts(css("#caption")) == [full_caption] and best(tab, "guest") == "★★★"
+    expect all_saved(tab) == before
+  }
+
+  tab.reload()
+  expect not tab.is_visible(refusal) and placed_count(tab) == 2
+}
+
+test "there's no Guest button until a link has been used" {
+  tab = open_link("request=")
+  tab.click("Back to the shop")
+  expect tab.count(css("nav button")) == 7 and shown_day(tab) == "tea"
+  follow(tab, tea_link())
+  expect tab.count(css("nav button")) == 8 and tab.address() == "/"
+}
+
+test "opening, playing and replacing a link leaves the week as it was" {
+  set_time_limit(240s)
+  tab = open_game()
+  toss(tab, head, 610.0, 440.0)
+  tab.click("Open the shop")
+  tab.click(css("#after_hours"))
+  tab.click("Add the plinth")
+  toss(tab, head, 360.0, 440.0)
+  tab.click(css("#spa"))
+  week = all_saved(tab).filter(((key, _)) => key.starts_with("window/"))
+  expect week.size == 2
+
+  follow(tab, tea_link())
+  toss(tab, head, 610.0, 440.0)
+  toss(tab, hand, 380.0, 440.0)
+  follow(tab, tea_link(odd_title))
+  tab.click("Replace it")
+  expect all_saved(tab).filter(((key, _)) => key.starts_with("window/") and key != "window/guest")
+    == week
+  expect tab.texts(css("nav .rating")).join("") == "★" + "☆".repeat(20)
+}
+
+test "a damaged guest window is dropped alone, and a damaged request takes its button away" {
+  set_time_limit(120s)
+  tab = open_link(tea_link())
+  toss(tab, head, 610.0, 440.0)
+  tab.click("Open the shop")
+  saved = tab.stored(:local, "window/guest") else panic("Guest wasn't saved")
+  for damaged in [saved.first_bytes(100), saved.replace("request=", "another=")] {
+    tab.store(:local, "window/guest", damaged)
+    tab.reload()
+    expect title(tab) == "Tea for Two" and is_fresh(tab) and best(tab, "guest") == "★☆☆"
+  }
+
+  tab.store(:local, "guest", tab.stored(:local, "guest")?.replace("request=", "request=A"))
+  expect shown_day(tab) == "tea"
+  tab.store(:local, "day", "guest")
+  expect open_game().count(css("nav button")) == 7
+}
+
+test "a tab that's playing the guest gives way when another replaces it" {
+  set_time_limit(120s)
+  first = open_link(tea_link())
+  toss(first, head, 610.0, 440.0)
+  first.press("1")
+  second = open_link(tea_link(odd_title))
+  second.click("Replace it")
+  wait(3s)
+  expect title(first) == odd_title and is_fresh(first) and is_fresh(second)
+  toss(first, head, 610.0, 440.0)
+  first.click("Open the shop")
+  expect placed_count(second) == 1 and best(second, "guest") == "★☆☆"
+}
+
+test "if the browser won't save, the guest is kept until a reload" {
+  set_time_limit(120s)
+  tab = open_game()
+  tab.set_storage_full(true)
+  follow(tab, tea_link())
+  toss(tab, head, 610.0, 440.0)
+  tab.click("Open the shop")
+  tab.click(css("#tea"))
+  tab.click(css("#guest"))
+  expect placed_count(tab) == 1 and best(tab, "guest") == "★☆☆"
+}
+
+test "the longest titles fit a phone, and so do eight buttons" {
+  set_time_limit(120s)
+  tab = open_link(link.forged(tea_link("W".repeat(40)), it => it.roles[0].title = "W".repeat(24)))
+  toss(tab, head, 610.0, 440.0)
+  tab.resize(320, 700)
+  expect not tab.overflows_horizontally(css("html"))
+    and not tab.overflows_horizontally(css("#guest"))
+  tab.click("Open the shop")
+  expect not tab.overflows_horizontally(css("html"))
+}

@@ -1,0 +1,27 @@
+// The friend's request that was opened last. Its stars are kept with it, and so go when it does.
+import json { Json }
+import storage
+import ../rules/challenge { Challenge }
+import ../rules/link
+import ../rules/review { Stars }
+
+data Guest { link: Text = "", best_stars: Stars = 0 }
+Guest is Json
+
+live saved = storage.slot("guest", Guest {})
+
+// Checking a link takes a while, and needn't be done again for each new star.
+live saved_link = @saved.value.link
+pub live request = link.read(@saved_link)
+pub live best_stars = @saved.value.best_stars
+
+// Takes in a change by another tab that this one hasn't heard of.
+pub fn catch_up() { @saved.read_again() }
+
+pub fn replace(next: Challenge) { @saved.set(Guest { link: link.write(next) }) }
+
+pub fn keep_best(played: Challenge, stars: Stars) {
+  if stars <= @best_stars { return }
+  played_link = link.write(played)
+  @saved.change(it => if it.link == played_link { it.best_stars = max(it.best_stars, stars) })
+}
