@@ -24,3 +24,6 @@ html, body { background: var(--night) }
 
 /* Wherever a player's own titles can appear, they keep their spaces and stay inside their box. */
 .memo :is(h2, h3, .standing), #caption, #commentary, dialog.confirm p { white-space: pre-wrap; overflow-wrap: anywhere }
+
+dialog.confirm { background: var(--paper); color: var(--ink) }
+dialog.confirm h2 { font: 700 1.3rem var(--font-heading) }

@@ -1,10 +1,16 @@
 // Playing a friend's request.
 import test_tabs { BrowserTab, css, open_blank_tab, open_tab, wait }
 import ./playing {
-  furniture, hand, head, open_game, open_tea_for_two, placed_count, seconds, shown_day, toss,
-  usual_furniture,
+  drawn_at, furniture, hand, head, open_game, open_tea_for_two, placed_count, seconds, shown_day,
+  toss, usual_furniture,
 }
+import ./rules/arrangement { Arrangement }
+import ./rules/body { Part }
+import ./rules/challenge { Challenge, butler }
+import ./rules/displays { Role }
 import ./rules/link { spoiled, tea_link }
+import ./rules/round { Round }
+import ./rules/scene { Scene }
 
 with test_tabs
 
@@ -64,6 +70,63 @@ test "a link that one player makes is played by another, for stars of its own" {
   expect best(tab, "verdict") == "★★★" and best(tab, "guest") == "★★★" and best(tab, "tea") == "☆☆☆"
   tab.click(css("#after_hours"))
   expect furniture(tab) == usual_furniture and placed_count(tab) == 0
+}
+
+fn limbs(tab: BrowserTab) -> List<List<F64>> {
+  List.filled_by(placed_count(tab), number => number).flat_map(number => {
+    Part.all.map(part => drawn_at(tab, "#placed .outfit-{number} .{part.name}"))
+  })
+}
+
+test "once the shop is open, the maker's window can be seen, which earns nothing" {
+  set_time_limit(240s)
+  maker = open_tea_for_two()
+  maker.click("Make it a request")
+  maker.type("Margot is the", "duchess")
+  maker.type("Hugo is the", "butler")
+  maker.click("Make the link")
+  tab = open_blank_tab(browser: "friend")
+  follow(tab, maker.value("Your link").cut('#').1 else "")
+  toss(tab, head, 610.0, 440.0)
+  expect not tab.is_visible("See how it was done")
+  tab.click("Open the shop")
+  mine: List<Text> = [
+    "Margot, the duchess, sits beautifully on the chair. We regret that the butler could not attend.",
+  ]
+  expect tab.texts(css("#caption")) == mine and best(tab, "verdict") == "★☆☆"
+
+  before = (all_saved(tab), limbs(tab), tab.screen())
+  tab.click("See how it was done")
+  expect placed_count(tab) == 2 and limbs(tab) == limbs(maker)
+  expect tab.texts(css("#caption")) == [full_caption] and tab.is_visible("Played by Hugo")
+  wait(2s)
+  tab.click("Back to my window")
+  expect (all_saved(tab), limbs(tab), tab.screen()) == before and best(tab, "guest") == "★☆☆"
+  tab.click("Handbook")
+  expect tab.texts(css(".struck h4")) == ["sitting ✓"]
+  tab.click("Close")
+
+  tab.click("See how it was done")
+  tab.click(css("#tea"))
+  expect placed_count(tab) == 0
+  tab.click(css("#guest"))
+  expect tab.texts(css("#caption")) == mine
+}
+
+test "the maker's figures keep their own roles, even if they could swap" {
+  set_time_limit(120s)
+  var sunday = Round.fresh(Scene.sunday(Arrangement.usual(:tea)))
+  round.toss(edit sunday, :near_hand, :left, 330, 440)
+  round.toss(edit sunday, :near_hand, :left, 500, 440)
+  roles = [Role { ..butler, title: "aunt" }, Role { ..butler, title: "uncle" }]
+  tab = open_link(link.write(Challenge.of(sunday, "Farewell", roles) else panic("it was refused")))
+  toss(tab, head, 360.0, 440.0)
+  tab.click("Open the shop")
+  tab.click("See how it was done")
+  expect tab.texts(css("#caption")) == [
+    "Margot, the aunt, waves bravely at the passers-by. "
+      + "Hugo, the uncle, waves bravely at the passers-by.",
+  ]
 }
 
 test "the same link resumes, and a different one asks before it replaces a figure" {

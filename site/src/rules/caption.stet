@@ -9,9 +9,13 @@ import ./remarks { and_list }
 import ./review { Stars }
 
 pub fn write(roles: [Role], window: [Placed]) -> Text {
+  write_cast(roles, window, review.cast(roles, window))
+}
+
+// `players` has the number of the figure that plays each role.
+pub fn write_cast(roles: [Role], window: [Placed], players: [Int?]) -> Text {
   if window.is_empty() { return "A daring study of furniture." }
 
-  players = review.cast(roles, window)
   var sentences = List<Text>(), absent = List<Text>()
   for number, placed in window {
     role = players.find(some(number)).map(i => roles[i])

@@ -13,11 +13,11 @@
 }
 
 .ending { display: flex; flex-wrap: wrap; align-items: center; justify-content: center; gap: 0.5rem }
-#verdict { display: flex; flex: 1 1 16rem; align-items: center; gap: 0.7rem; margin: 0 }
+#verdict, #makers { display: flex; flex: 1 1 16rem; align-items: center; gap: 0.7rem; margin: 0 }
 #verdict .rating { font-size: 1.7rem; line-height: 1; color: var(--gold); white-space: nowrap }
-q { font: italic 1.05rem/1.25 var(--font-heading) }
+q, #makers { font: italic 1.05rem/1.25 var(--font-heading) }
 
 @media (max-width: 960px) {
   #caption { margin: 0.6rem 0; font-size: 1rem }
-  #verdict { flex-basis: 100%; justify-content: center }
+  #verdict, #makers { flex-basis: 100%; justify-content: center }
 }

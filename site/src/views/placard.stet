@@ -2,6 +2,7 @@
 import ../rules/caption
 import ../rules/displays { Display }
 import ../state/game
+import ../state/showing
 
 pub view Rating(stars: Int) {
   <span class="rating" role="img" aria-label="{stars} of 3 stars">
@@ -14,14 +15,23 @@ pub view Placard() {
 
   // The card takes the focus, and not a button, so that a Space meant for a throw doesn't skip it.
   <div class="placard" role="group" aria-label="The finished window" tabindex="-1" autofocus>
-    <p id="caption">{caption.write(game.roles, game.window)}</p>
+    <p id="caption">{showing.words}</p>
     <div class="ending">
-      if not game.scene.is_free_play() {
+      if showing.is_makers {
+        <p id="makers" role="status">"This is the maker's window."</p>
+      } else if not game.scene.is_free_play() {
         <p id="verdict"><Rating stars={game.stars}/><q>{caption.verdict(game.stars)}</q></p>
       }
-      <button class="brass" class.lit={not @is_passed} on.click={game.dress_again()}>
-        "Dress it again"
-      </button>
+      if not showing.is_makers {
+        <button class="brass" class.lit={not @is_passed} on.click={game.dress_again()}>
+          "Dress it again"
+        </button>
+      }
+      if showing.answered is not none {
+        <button class="brass" class.lit={showing.is_makers} on.click={showing.toggle()}>
+          if showing.is_makers { "Back to my window" } else { "See how it was done" }
+        </button>
+      }
       if game.day is :weekly(display) and Display.all.get(Int(display) + 1) is some(next) {
         <button class="brass" class.lit={@is_passed} on.click={game.visit(:weekly(next))}>
           "On to {next.day}"

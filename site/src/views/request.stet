@@ -6,6 +6,7 @@ import ../rules/names
 import ../rules/remarks
 import ../rules/review { Standing }
 import ../state/game
+import ../state/showing
 import ./furnishing { Furnishing }
 import ./making { Making }
 
@@ -27,10 +28,10 @@ pub view Request() {
       <Furnishing/>
     } else {
       <ul>
-        for i, role in game.roles { <RoleCard role={role} standing={game.standings[i]}/> }
+        for i, role in game.roles { <RoleCard role={role} standing={showing.standings[i]}/> }
       </ul>
       <p class="tally">
-        <b>"{game.filled} of {game.roles.size} roles filled."</b>" One role per mannequin."
+        <b>"{showing.filled} of {game.roles.size} roles filled."</b>" One role per mannequin."
       </p>
     }
   </aside>

@@ -13,6 +13,7 @@ import ../rules/room { Prop, floor_y }
 import ../state/aiming
 import ../state/arranging
 import ../state/game
+import ../state/showing
 
 const arc_dots = 22
 
@@ -61,7 +62,7 @@ pub view Stage() {
     for prop in arranging.props key prop.kind { <Piece prop={prop}/> }
     <shop.Dresser hand={@hand}/>
     <g id="placed">
-      for number, placed in game.window key number {
+      for number, placed in showing.window key number {
         <Mannequin figure={placed.figure} number={number}/>
       }
     </g>
