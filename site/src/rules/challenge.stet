@@ -24,6 +24,7 @@ pub type Challenge {
   claim 1 <= @roles.size <= 5 and @answer.size == @roles.size
   claim is_well_titled(@title, @roles)
   claim every i, role in @roles { can_ask(role.pose, role.on, @answer[i]) }
+  claim every placed in @answer { not poses.recognize(placed).is_empty() }
   // The answer keeps the rules of a thrown window, in this furniture.
   claim round.all_belong(Scene.sunday(@furniture), @answer)
 
@@ -60,15 +61,15 @@ pub fn choices(placed: Placed) -> List<Role> {
     result.has(role) == (role.title == "" and can_ask(role.pose, role.on, placed))
   }
 
-  var found = List<Role>()
-  for pose in Pose.all {
-    if can_ask(pose, none, placed) { found.push(Role { title: "", pose }) }
-    for kind in Furniture.all {
-      if can_ask(pose, kind, placed) { found.push(Role { title: "", pose, on: kind }) }
-    }
-  }
+  Pose.all.flat_map(pose => variations(pose)).filter(it => can_ask(it.pose, it.on, placed))
+}
 
-  found
+fn variations(pose: Pose) -> List<Role> {
+  claim every role: Role { result.has(role) == (role.title == "" and role.pose == pose) }
+
+  var roles = Furniture.all.map(kind => Role { title: "", pose, on: kind })
+  roles.insert(0, Role { title: "", pose })
+  roles
 }
 
 // A character is what a reader sees as one. A letter can be heaped with marks without end, so 64

@@ -52,9 +52,9 @@ pub fn Round.staged(furniture: Arrangement, figures: [Figure]) -> Round? {
       and back.phase is :ready
   }
 
-  claim every left: Round {
-    if identical(left.scene, Scene.sunday(furniture)) and identical(left.kept().figures, figures) {
-      result is some(back) and identical(back.window, left.window)
+  claim every thrown: List<Placed> {
+    if can_rebuild(Scene.sunday(furniture), figures, thrown) {
+      result is some(back) and identical(back.window, thrown)
     }
   }
 
@@ -62,22 +62,26 @@ pub fn Round.staged(furniture: Arrangement, figures: [Figure]) -> Round? {
   Round { scene: staging, window: try rebuild(staging, figures), has_begun: true }
 }
 
+// `thrown` is a window of these figures that keeps Round's rules.
+pub spec fn can_rebuild(scene: Scene, figures: [Figure], thrown: [Placed]) -> Bool {
+  identical(thrown.map(placed => placed.figure), figures)
+    and thrown.size <= stock
+    and all_belong(scene, thrown)
+    and every i in 0..thrown.size { not is_complete(scene, thrown[..i]) }
+}
+
 // Places the figures in their order, as if each had just come to rest.
 fn rebuild(scene: Scene, figures: [Figure]) -> List<Placed>? {
-  claim every left: Round {
-    if identical(left.scene, scene) and identical(left.kept().figures, figures) {
-      result is some(window) and identical(window, left.window)
-    }
+  claim every thrown: List<Placed> {
+    if can_rebuild(scene, figures, thrown) { result is some(window) and identical(window, thrown) }
   }
 
   if figures.size > stock { return none }
 
   var window = List<Placed>()
   for count, landed in figures {
-    invariant every left: Round {
-      if identical(left.scene, scene) and identical(left.kept().figures, figures) {
-        identical(window, left.window[..count])
-      }
+    invariant every thrown: List<Placed> {
+      if can_rebuild(scene, figures, thrown) { identical(window, thrown[..count]) }
     }
 
     solids = obstacles(scene, window)

@@ -3,6 +3,7 @@
 import json { Json }
 import page
 import ../rules/arrangement { Arrangement }
+import ../rules/displays { Display }
 import ../rules/link
 import ../rules/room { Prop }
 import ../rules/round { Kept, Round }
@@ -67,6 +68,13 @@ fn link_of(played: Scene) -> Text? {
 }
 
 pub fn save(left: Round) {
+  // A guest's window is never written over a day's.
+  claim before Storage.set(_, written, _) {
+    if left.scene is :guest(_) {
+      every display: Display { written != key(:weekly(display)) }
+    }
+  }
+
   furniture = if left.scene.is_free_play() { left.scene.props() } else { none }
   text =
     json.encode(Saved { window: left.kept(), tab: @this_tab, furniture, link: link_of(left.scene) })

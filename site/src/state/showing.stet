@@ -8,11 +8,17 @@ import ./game
 var is_looking = false
 
 // The request whose answer may be looked at.
-pub live answered: Challenge? = if game.is_open and game.scene is :guest(request) { request } else { none }
+pub live answered: Challenge? = if game.is_open and game.scene is :guest(request) {
+  request
+} else {
+  none
+}
+
 live shown: Challenge? = if @is_looking { @answered } else { none }
 
 pub live is_makers = @shown is not none
 pub live window = if @shown is some(request) { request.answer } else { game.window }
+
 pub live standings = if @is_makers {
   List.filled_by(@window.size, number => Standing.filled(number))
 } else {
@@ -20,6 +26,7 @@ pub live standings = if @is_makers {
 }
 
 pub live filled = @standings.count(standing => standing is :filled(_))
+
 pub live words = if @shown is some(request) {
   caption.write_cast(request.roles, request.answer, request.players())
 } else {
