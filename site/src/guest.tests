@@ -1,4 +1,5 @@
 // Playing a friend's request.
+import json
 import test_tabs { BrowserTab, css, open_blank_tab, open_tab, wait }
 import ./playing {
   drawn_at, furniture, hand, head, open_game, open_tea_for_two, placed_count, seconds, shown_day,
@@ -84,6 +85,7 @@ test "once the shop is open, the maker's window can be seen, which earns nothing
   maker.click("Make it a request")
   maker.type("Margot is the", "duchess")
   maker.type("Hugo is the", "butler")
+  maker.click("sitting on the chair")
   maker.click("Make the link")
   tab = open_blank_tab(browser: "friend")
   follow(tab, maker.value("Your link").cut('#').1 else "")
@@ -281,4 +283,63 @@ test "the longest titles fit a phone, and so do eight buttons" {
     and not tab.overflows_horizontally(css("#guest"))
   tab.click("Open the shop")
   expect not tab.overflows_horizontally(css("html"))
+}
+
+test "a link that's opened over a question or the form closes it, and empties nothing" {
+  set_time_limit(180s)
+  tab = open_tea_for_two()
+  before = tab.stored(:local, "window/after_hours")
+  tab.click(each("Dress it again", "Make it a request"))
+  expect tab.count(css("dialog")) == 1
+  follow(tab, tea_link())
+  expect tab.count(css("dialog")) == 0 and shown_day(tab) == "guest"
+  tab.click(css("#after_hours"))
+  expect placed_count(tab) == 2 and tab.count(css("dialog")) == 0
+  expect tab.stored(:local, "window/after_hours")?.cut_text(`"tab"`).0
+    == before?.cut_text(`"tab"`).0
+}
+
+fn play_the_circus(edit game: Round) {
+  for (grip, facing, x, y) in round.solution(:circus) { round.toss(edit game, grip, facing, x, y) }
+}
+
+test "the largest request goes from the form to a friend, and its maker's throws win it" {
+  set_time_limit(240s)
+  var sunday = Round.fresh(Scene.sunday(Arrangement.usual(:circus)))
+  play_the_circus(edit sunday)
+  maker = open_blank_tab()
+  maker.store(:local, "day", "after_hours")
+  maker.store(
+    :local,
+    "window/after_hours",
+    json.fill(
+      `{"window":?,"tab":"","furniture":[{"kind":"chair","x":440},{"kind":"moon","x":600},{"kind":"ladder","x":800}]}`,
+      sunday.kept(),
+    ),
+  )
+  maker.visit("/")
+  maker.resize(340, 700)
+  maker.click("Make it a request")
+  maker.type("Title", "W".repeat(40))
+  for number in 0..5 {
+    maker.type(css("#role-{number}"), "W".repeat(23) + "{number}")
+  }
+
+  maker.click("lounging on the moon")
+  maker.click("Make the link")
+  address = maker.value("Your link")
+  expect address.size < 2000 and not maker.overflows_horizontally(css("dialog"))
+
+  text = address.cut('#').1 else ""
+  tab = open_blank_tab(browser: "friend")
+  follow(tab, text)
+  expect tab.is_visible("0 of 5 roles filled.")
+  toss(tab, head, 670.0, 440.0)
+  tab.click("Open the shop")
+  tab.click("See how it was done")
+  expect limbs(tab) == limbs(maker) and placed_count(tab) == 5
+
+  var replayed = Round.fresh(:guest(link.read(text) else panic("it was refused")))
+  play_the_circus(edit replayed)
+  expect replayed.phase is :open and replayed.window == sunday.window
 }
