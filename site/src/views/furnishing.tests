@@ -91,6 +91,20 @@ test "a slider moves its piece, and goes back with it" {
   expect furniture(tab).ends_with("moon 283")
 }
 
+test "a slider that's dragged carries its piece past the others" {
+  tab = open_sunday()
+  tab.click("Remove the ladder")
+  box = tab.bounding_box("Slide the chair")
+  tab.point_at("Slide the chair", box.width * 0.2, box.height / 2.0)
+  tab.pointer_down()
+  tab.point_at("Slide the chair", box.width * 0.6, box.height / 2.0)
+  expect tab.count(css(".misfit")) == 1
+  tab.point_at("Slide the chair", box.width + 20.0, box.height / 2.0)
+  tab.pointer_up()
+  tab.reload()
+  expect furniture(tab) == "chair 830, bath 590, moon 620"
+}
+
 test "a piece can be dragged while a slider has the focus" {
   tab = open_sunday()
   tab.focus("Slide the chair")

@@ -34,4 +34,6 @@ input { font-family: var(--font-sans); font-weight: 400 }
   border-top: 1px dashed #c9b893;
 }
 
+/* The focus scrolls to the button, and this brings the line under it into sight too. */
+.sending button { scroll-margin-bottom: 4rem }
 .sending p { grid-column: 1 / -1; margin: 0; font: italic 0.95rem/1.2 var(--font-heading); color: #2f4f86 }
