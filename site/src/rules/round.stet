@@ -73,7 +73,11 @@ fn is_complete(scene: Scene, window: [Placed]) -> Bool {
   not scene.is_free_play() and casting.filled(review.cast(roles, window)) == roles.size
 }
 
-pub fn Round.new(display: Display) -> Round { Round.fresh(Scene.usual(display)) }
+pub fn Round.new(display: Display) -> Round {
+  claim result.seconds_left() == 60 and not result.has_begun
+
+  Round.fresh(Scene.usual(display))
+}
 
 pub fn Round.fresh(take scene: Scene) -> Round {
   claim result.seconds_left() == 60 and not result.has_begun and identical(result.scene, scene)
