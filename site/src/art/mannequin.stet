@@ -8,11 +8,10 @@ const back_to_front: List<Part> = [
   :near_foot, :near_thigh, :near_shin, :near_upper_arm, :near_forearm, :near_hand,
 ]
 
-// `number` chooses the outfit.
-pub view Mannequin(figure: Figure, number: Int, is_locked: Bool = true, highlight: Part? = none) {
+pub view Mannequin(figure: Figure, outfit: Int, is_locked: Bool = true, highlight: Part? = none) {
   live limbs = figure.limbs()
 
-  <g class="mannequin outfit-{number}" class.locked={is_locked}>
+  <g class="mannequin outfit-{outfit}" class.locked={is_locked}>
     for part in back_to_front {
       <g
         class={part.name}
@@ -21,7 +20,7 @@ pub view Mannequin(figure: Figure, number: Int, is_locked: Bool = true, highligh
         transform={placement(@limbs[Int(part)], figure.facing.sign)}
       >
         <Shape bone={part.bone}/>
-        if part == :head { <Hat number={number}/> }
+        if part == :head { <Hat outfit={outfit}/> }
       </g>
     }
   </g>
@@ -58,8 +57,8 @@ view Shape(bone: Bone) {
   if bone is :upper_arm | :forearm | :thigh | :shin { <circle class="pin" r="2.4"/> }
 }
 
-view Hat(number: Int) {
-  match number % 4 {
+view Hat(outfit: Int) {
+  match outfit % 4 {
     0 => <path class="shirt" d="M-14-14Q-16-34 0-35Q11-35 12-26L17-23Q0-26-14-14Z"/>
     1 => <path class="shoe" d="M-16-24L-11-27Q-11-38 0-38Q11-38 11-27L16-25V-23.5Z"/>
     2 => <path class="hair" d="M10-26Q4-37-7-32A7 7 0 1 0-13-24Q-14-14-7-9Q-2-22 10-26Z"/>

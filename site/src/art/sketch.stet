@@ -14,9 +14,9 @@ pub view Sketch(pose: Pose, outfit: Int, ...svg) {
     <path d="M{middle - 115} {floor_y}h230v15h-230Z" fill="#d9c7a2"/>
     for prop in @sketch.props key prop.kind { <Piece prop={prop}/> }
     <g opacity="0.4">
-      for i, friend in @sketch.friends key i { <Mannequin figure={friend} number={5}/> }
+      for i, friend in @sketch.friends key i { <Mannequin figure={friend} outfit={5}/> }
     </g>
-    <Mannequin figure={@sketch.figure} number={outfit}/>
+    <Mannequin figure={@sketch.figure} outfit={outfit}/>
   </svg>
 }
 
@@ -31,8 +31,10 @@ pub view Portrait(props: [Prop], window: [Placed], number: Int, ...svg) {
     <rect x={@left} y={floor_y} width={@size} height="15" fill="#d9c7a2"/>
     for prop in props key prop.kind { <Piece prop={prop}/> }
     <g opacity="0.3">
-      for i, other in window if i != number key i { <Mannequin figure={other.figure} number={i}/> }
+      for i, other in window if i != number key i {
+        <Mannequin figure={other.figure} outfit={other.name.outfit()}/>
+      }
     </g>
-    <Mannequin figure={window[number].figure} number={number}/>
+    <Mannequin figure={window[number].figure} outfit={window[number].name.outfit()}/>
   </svg>
 }

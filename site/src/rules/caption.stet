@@ -3,7 +3,6 @@
 import ./conditions { Condition }
 import ./displays { Role }
 import ./measures { Placed }
-import ./names
 import ./poses { Pose }
 import ./remarks { and_list }
 import ./review { Stars }
@@ -19,7 +18,7 @@ pub fn write_cast(roles: [Role], window: [Placed], players: [Int?]) -> Text {
   var sentences = List<Text>(), absent = List<Text>()
   for number, placed in window {
     role = players.find(some(number)).map(i => roles[i])
-    sentences.push(sentence(names.of(number), placed, role))
+    sentences.push(sentence(placed, role, window))
   }
 
   for i, role in roles {
@@ -33,20 +32,22 @@ pub fn write_cast(roles: [Role], window: [Placed], players: [Int?]) -> Text {
   sentences.join(" ")
 }
 
-fn sentence(name: Str, placed: Placed, played: Role?) -> Text {
+fn sentence(placed: Placed, played: Role?, window: [Placed]) -> Text {
+  name = placed.name.label
   if played is some(role) {
-    return "{name}, the {role.title}, {deed(role.pose, partner(role.conditions(placed), placed))}."
+    other = partner(role.conditions(placed), placed, window)
+    return "{name}, the {role.title}, {deed(role.pose, other)}."
   }
 
   pose = poses.recognize(placed).first() else return "{name} is modern art."
-  "{name} {deed(pose, partner(pose.conditions(placed), placed))}."
+  "{name} {deed(pose, partner(pose.conditions(placed), placed, window))}."
 }
 
 // The friend or the furniture that a pose was struck with, as "Hugo" or "in the bath".
-fn partner(wanted: [Condition], placed: Placed) -> Text {
+fn partner(wanted: [Condition], placed: Placed, window: [Placed]) -> Text {
   for condition in wanted {
     match condition.contact(placed)?.owner {
-      some(:figure(number, _)) => return names.of(number)
+      some(:figure(number, _)) => return window[number].name.label
       some(:prop(kind)) => return kind.place
       else => continue
     }

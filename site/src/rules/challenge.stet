@@ -4,6 +4,7 @@ import ./arrangement { Arrangement }
 import ./casting
 import ./displays { Role }
 import ./measures { Placed }
+import ./names { Name }
 import ./poses { Pose, judge }
 import ./review
 import ./room { Furniture }
@@ -29,7 +30,7 @@ pub type Challenge {
   claim round.all_belong(Scene.sunday(@furniture), @answer)
 
 // What keeps a window from being made into a request.
-pub type Hitch = landing(number: Int) | no_figure | too_many | no_pose(numbers: List<Int>)
+pub type Hitch = landing(Name) | no_figure | too_many | no_pose(List<Name>)
 
 pub fn hitch(sunday: Round) -> Hitch? {
   claim (result is none)
@@ -37,16 +38,16 @@ pub fn hitch(sunday: Round) -> Hitch? {
       and 1 <= sunday.window.size <= 5
       and every placed in sunday.window { not poses.recognize(placed).is_empty() })
 
-  if sunday.phase is :thrown(_) { return :landing(sunday.window.size) }
+  if sunday.landing() is some(name) { return :landing(name) }
   if sunday.window.is_empty() { return :no_figure }
   if sunday.window.size > most_roles { return :too_many }
 
-  var numbers = List<Int>()
-  for number, placed in sunday.window {
-    if poses.recognize(placed).is_empty() { numbers.push(number) }
+  var in_the_way = List<Name>()
+  for placed in sunday.window {
+    if poses.recognize(placed).is_empty() { in_the_way.push(placed.name) }
   }
 
-  if numbers.is_empty() { none } else { :no_pose(numbers) }
+  if in_the_way.is_empty() { none } else { :no_pose(in_the_way) }
 }
 
 // A role takes a pose that its figure is in. Three poses may also name the piece that it's on.

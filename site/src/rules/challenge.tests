@@ -20,10 +20,10 @@ test "a request needs one to five figures, each in a pose, and nobody landing" {
   sunday.put_down()
 
   toss(edit sunday, :head, :left, 780, 300)
-  expect hitch(sunday) == :no_pose([2])
+  expect hitch(sunday) == :no_pose([:odette])
   sunday.take_back()
   launch(edit sunday, :head, :left, 1, point(400.0, 400.0))
-  expect hitch(sunday) == :landing(2)
+  expect hitch(sunday) == :landing(:odette)
   expect Challenge.of(sunday, "Tea", [duchess, butler]) is none
 
   var crowded = Round(:after_hours)

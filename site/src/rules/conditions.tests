@@ -3,7 +3,7 @@ import ./geometry { point }
 import ./measures { Touch }
 
 fn tilted(tilt: F64, touches: [Touch] = []) -> Placed {
-  Placed { figure: Figure { position: point(500.0, 400.0), tilt }, touches }
+  Placed { name: :margot, figure: Figure { position: point(500.0, 400.0), tilt }, touches }
 }
 
 test "a limit itself is allowed, and the next degree isn't" {

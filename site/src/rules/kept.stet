@@ -86,7 +86,7 @@ fn rebuild(scene: Scene, figures: [Figure]) -> List<Placed>? {
 
     solids = obstacles(scene, window)
     if is_complete(scene, window) or not may_stay(landed, solids) { return none }
-    window.push(Placed(landed, solids))
+    window.push(Placed(Name.all[count], landed, solids))
   }
 
   window

@@ -92,7 +92,7 @@ test "a figure that tips slowly off the moon, and then off the chair, isn't froz
   var game = Round(:circus)
   last = land(edit game, :far_shin, :left, 360, 559, 198)
   expect last.landed_for == 6 * ticks_per_second - 1
-  expect game.phase is :ready and game.has_missed and game.window.is_empty()
+  expect game.phase is :ready and game.missed == :margot and game.window.is_empty()
 }
 
 test "a figure that's propped on one hand isn't sitting on the floor" {
@@ -118,7 +118,7 @@ test "a figure that a later one lands against isn't told that it touches no frie
   var game = Round(:friends)
   _ = land(edit game, :chest, :left, 360, 440, 240)
   _ = land(edit game, :near_hand, :left, 360, 550, 250)
-  with_later = Placed(game.window[0].figure, room.solids([], [game.window[1].figure]))
+  with_later = Placed(:margot, game.window[0].figure, room.solids([], [game.window[1].figure]))
   expect poses.recognize(with_later).has(:leaning)
   expect review.standings(game.scene.roles(), game.window)[1] is :near_miss(0, missing)
     and missing.wish == "head, chest or arm on an earlier figure"
@@ -139,7 +139,7 @@ test "each figure in a pile stops on something, and is at most 4 cm into anythin
     if not game.can_grab() { break }
     last = land(edit game, it.grip, it.facing, it.ticks_held, x + it.wide_by, it.y)
     expect beat_the_limit(last)
-    if game.has_missed {
+    if game.missed is not none {
       // Being held up is asked of saved figures, and shouldn't cost a real one its place.
       among = room.solids(display.props(), game.window.map(placed => placed.figure))
       expect flight.is_held_up(last.figure, among) or not room.is_clear(last.figure, among)
@@ -147,7 +147,7 @@ test "each figure in a pile stops on something, and is at most 4 cm into anythin
     }
 
     (placed, solids) = latest(game)
-    expect placed == Placed(placed.figure, solids)
+    expect placed == Placed(placed.name, placed.figure, solids)
     hips = placed.figure.position
     expect glass_left <= hips.x < glass_right and hips.y < floor_y
     expect -1.0 <= latest_overlap(game) <= 4.0

@@ -2,6 +2,7 @@
 import ./body { Part, Side }
 import ./figure { Facing, Figure, Limb }
 import ./geometry { Point }
+import ./names { Name }
 import ./room { Owner, Solid }
 
 // Parts this close to something look as if they're on it.
@@ -10,10 +11,10 @@ const touching_cm = 2.5
 // `is_beneath` is true if the thing touched is under the part, and not beside it or above it.
 pub data Touch { part: Part, owner: Owner, is_beneath: Bool }
 
-pub data Placed { figure: Figure, touches: List<Touch> }
+pub data Placed { name: Name, figure: Figure, touches: List<Touch> }
 
-pub fn Placed.new(figure: Figure, solids: [Solid]) -> Placed {
-  claim identical(result.figure, figure)
+pub fn Placed.new(name: Name, figure: Figure, solids: [Solid]) -> Placed {
+  claim result.name == name and identical(result.figure, figure)
 
   // No touch is made up, and no limb or solid is overlooked.
   claim every touch: Touch {
@@ -25,7 +26,7 @@ pub fn Placed.new(figure: Figure, solids: [Solid]) -> Placed {
   contacts = room.contacts(figure.limbs(), solids, touching_cm)
   touches =
     contacts.map(it => Touch { part: it.part, owner: it.owner, is_beneath: it.normal.y < -0.4 })
-  Placed { figure, touches }
+  Placed { name, figure, touches }
 }
 
 // The touch names this limb and this solid, which come within 2.5 cm. The solid is beneath if the

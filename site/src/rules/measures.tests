@@ -4,7 +4,11 @@ import ./geometry { Rod, direction, point, sampled_gap }
 import ./room { Furniture, Prop }
 
 fn posed(tilt: F64, facing: Facing, bends: [(Part, F64)]) -> Placed {
-  Placed(Figure { position: point(500.0, 380.0), tilt, facing, posture: Posture.of(bends) }, [])
+  Placed(
+    :margot,
+    Figure { position: point(500.0, 380.0), tilt, facing, posture: Posture.of(bends) },
+    [],
+  )
 }
 
 test "lean is the same to either side, and after any number of somersaults" {
@@ -60,7 +64,7 @@ fn near_ball(degrees_from_below: F64, gap: F64) -> Set<Touch> {
   figure = Figure { position: point(500.0, 200.0), posture }
   center = figure.limb(:far_foot).rod.to + direction(180.0 + degrees_from_below) * (5.5 + gap)
   ball = Solid { rod: Rod { from: center, to: center, radius: 1.0 }, owner: :prop(:moon) }
-  Set.of(Placed(figure, [ball]).touches)
+  Set.of(Placed(:margot, figure, [ball]).touches)
 }
 
 test "a part touches what's within 2.5 cm, which is beneath it up to 66° from straight down" {
@@ -83,7 +87,7 @@ test "a figure's touches agree with sampling its limbs" (
   posture = Posture.of(bends.map(((part, degrees)) => (part, F64(degrees))))
   figure = Figure { position: point(500.3 + F64(x), 480.3 - F64(height)), tilt: F64(tilt), posture }
   solids = room.solids([Prop { kind, x: 500 }], [Figure { position: point(470.0, 410.0) }])
-  touches = Placed(figure, solids).touches
+  touches = Placed(:margot, figure, solids).touches
   for limb in figure.limbs() {
     var gaps = Map<Owner, F64>()
     for solid in solids {

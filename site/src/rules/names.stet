@@ -1,8 +1,14 @@
-// The shop's mannequins, in the order that they're thrown.
-import ./round { stock }
+// The shop's mannequins, in the order that they come out of stock.
 
-const names: [Str; stock] = [
-  "Margot", "Hugo", "Odette", "Felix", "Prudence", "Otto", "Vivian", "Basil",
-]
+pub table Name | label: Str {
+  margot       | "Margot"
+  hugo         | "Hugo"
+  odette       | "Odette"
+  felix        | "Felix"
+  prudence     | "Prudence"
+  otto         | "Otto"
+  vivian       | "Vivian"
+  basil        | "Basil"
+}
 
-pub fn of(number: Int) -> Str { names[number] }
+pub fn Name.outfit(self) -> Int { Int(self) }

@@ -1,11 +1,12 @@
 import ./body { Part, part_count }
 import ./figure { Facing, Figure }
 import ./geometry { point }
+import ./names { Name }
 import ./sketches
 
-pub fn sketched(pose: Pose) -> Placed {
+pub fn sketched(pose: Pose, name: Name = :margot) -> Placed {
   sketch = sketches.of(pose)
-  Placed(sketch.figure, room.solids(sketch.props, sketch.friends))
+  Placed(name, sketch.figure, room.solids(sketch.props, sketch.friends))
 }
 
 test "each sketch is in its own pose, and no other" {
@@ -28,7 +29,7 @@ test "so is a leaner" {
 }
 
 test "the right angles aren't enough without the contact" {
-  hovering = Placed(sketches.of(:sitting).figure, room.solids([], []))
+  hovering = Placed(:margot, sketches.of(:sitting).figure, room.solids([], []))
   expect judge(Pose.sitting.conditions(hovering), hovering) is :near_miss(missing)
     and missing.wish == "seat on furniture"
 }
@@ -41,7 +42,7 @@ test "sitting on the chair isn't sitting on the moon" {
 
 test "sitting against the plinth isn't sitting on it" {
   beside = Figure { ..sketches.of(:picnicking).figure, position: point(453.0, 489.0), tilt: 0.0 }
-  placed = Placed(beside, room.solids([room.Prop { kind: :plinth, x: 500 }], []))
+  placed = Placed(:margot, beside, room.solids([room.Prop { kind: :plinth, x: 500 }], []))
   expect placed.touches.any(it => it.part == :hips and it.owner == :prop(:plinth))
   expect not recognize(placed).has(:sitting)
 }
@@ -56,7 +57,7 @@ test "hips or a knee that are just off the floor aren't on it" {
   )
   var lifted = sketches.of(pose).figure
   lifted.position.y -= lift
-  placed = Placed(lifted, room.solids([], []))
+  placed = Placed(:margot, lifted, room.solids([], []))
   expect judge(pose.conditions(placed), placed) is :near_miss(missing)
     and missing.shortfall(placed) == lacking
 }
@@ -64,7 +65,7 @@ test "hips or a knee that are just off the floor aren't on it" {
 test "a figure crawls on its bent knee, even if its straight one is a little lower" {
   var crawler = sketches.of(:crawling).figure
   crawler.posture.bend_to(:near_shin, 0.0)
-  expect recognize(Placed(crawler, room.solids([], []))).has(:crawling)
+  expect recognize(Placed(:margot, crawler, room.solids([], []))).has(:crawling)
 }
 
 test "of two arms that nearly wave, the nearer miss is quoted" {
@@ -120,7 +121,7 @@ test "a pose of one arm or leg is met, or nearly, if it is on either side" (
   // Its lower knee is put on the floor.
   knee_y = max(subject.limb(:near_shin).pivot.y, subject.limb(:far_shin).pivot.y)
   subject.position.y = room.floor_y - 7.0 - knee_y
-  placed = Placed(subject, [room.floor])
+  placed = Placed(:margot, subject, [room.floor])
   for pose in [Pose.waving, :kicking, :kneeling, :crawling] {
     fewest = min(misses(placed, pose, "near"), misses(placed, pose, "far"))
     expect recognize(placed).has(pose) == (fewest == 0)
@@ -135,7 +136,7 @@ test "a back is at a slant from 10 to 59°, and never while it's flat" {
     measures.Touch { part, owner: :figure(0, :near_shin), is_beneath: false },
   ])
   subject = Figure { position: point(500.0, 480.0), tilt: F64(tenths) / 10.0 + 0.05, facing }
-  found = recognize(Placed { figure: subject, touches })
+  found = recognize(Placed { name: :margot, figure: subject, touches })
   expect not (found.has(:leaning) and found.has(:fainted))
   expect found.has(:leaning) == (9.5 <= subject.tilt.abs() < 59.5)
 }

@@ -2,7 +2,6 @@
 import ./conditions { Condition }
 import ./displays { Role }
 import ./measures { Placed }
-import ./names
 import ./poses { Pose, judge, lacks_one, lacks_only }
 import ./review
 
@@ -98,7 +97,7 @@ pub fn label(number: Int, window: [Placed], roles: [Role]) -> Text {
 
 pub fn about(number: Int, window: [Placed], roles: [Role]) -> Text {
   placed = window[number]
-  opening = "{names.of(number)} is {label(number, window, roles)}"
+  opening = "{placed.name.label} is {label(number, window, roles)}"
   match choose(number, window, roles) {
     :plays(role) => "{opening}, and plays the {role.title}."
     :misses_role(role, missing) =>

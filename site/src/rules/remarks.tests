@@ -7,7 +7,7 @@ const tea = Display.tea.roles()
 
 expect about(0, [waving_sitter()], tea) == "Margot is waving and sitting, and plays the hostess."
 
-expect about(1, [sketched(:sitting), sketched(:picnicking)], tea)
+expect about(1, [sketched(:sitting), sketched(:picnicking, name: :hugo)], tea)
   == "Hugo is sitting on the floor, and has no role."
 
 expect about(0, [sketched(:crawling)], []) == "Margot is crawling."
@@ -20,7 +20,7 @@ test "a near miss names its missing condition, whether or not a role asked for i
 }
 
 test "a near miss quotes that figure's own angle, and not an earlier one's" {
-  var nearer = sloucher()
+  var nearer = sloucher(name: :hugo)
   nearer.figure.posture.bend_to(:far_thigh, 38.0)
   expect about(1, [sloucher(), nearer], tea)
     == "Hugo is almost sitting. Missing for the hostess: hips bent (38° at the hip, needs 40° or more)."
@@ -38,7 +38,7 @@ test "the pose that a figure is almost in is the one whose missing condition is 
 test "a second kicker is a spare, and doesn't push the waver out of his role" {
   var both = sketched(:kicking)
   both.figure.posture.bend_to(:near_upper_arm, 130.0)
-  window = [both, sketched(:waving), sketched(:kicking)]
+  window = [both, sketched(:waving, name: :hugo), sketched(:kicking, name: :odette)]
   expect about(2, window, Display.spa.roles()) == "Odette is high-kicking, and has no role."
 }
 

@@ -1,4 +1,5 @@
 import ./displays { Display }
+import ./names { Name }
 import ./poses { sketched }
 
 const tea = Display.tea.roles()
@@ -9,8 +10,8 @@ pub fn waving_sitter() -> Placed {
   placed
 }
 
-pub fn sloucher() -> Placed {
-  var placed = sketched(:sitting)
+pub fn sloucher(name: Name = :margot) -> Placed {
+  var placed = sketched(:sitting, name: name)
   placed.figure.posture.bend_to(:near_thigh, 31.0)
   placed.figure.posture.bend_to(:far_thigh, 30.0)
   placed

@@ -9,6 +9,7 @@ import ./flight { Flight }
 import ./geometry { Point }
 import ./hold { Hold }
 import ./measures { Placed }
+import ./names { Name }
 import ./review
 import ./room { Solid }
 import ./scene { Scene }
@@ -30,8 +31,8 @@ pub type Round {
   pub readonly has_begun: Bool = false,
   // The clock waits for the first grab of each visit, so that there's time to read the request.
   pub readonly is_running: Bool = false,
-  // Whether the latest throw went back into stock.
-  pub readonly has_missed: Bool = false,
+  // Who was thrown last, if they went back into stock.
+  pub readonly missed: Name? = none,
   ticks_left: Int = minute,
   // What the thrown mannequin can hit. It's worked out once for each throw.
   solids: List<Solid> = [],
@@ -65,7 +66,7 @@ pub spec fn all_belong(scene: Scene, window: [Placed]) -> Bool {
 }
 
 spec fn belongs(placed: Placed, solids: [Solid]) -> Bool {
-  identical(placed, Placed(placed.figure, solids)) and may_stay(placed.figure, solids)
+  identical(placed, Placed(placed.name, placed.figure, solids)) and may_stay(placed.figure, solids)
 }
 
 fn is_complete(scene: Scene, window: [Placed]) -> Bool {
@@ -101,6 +102,13 @@ pub fn Round.current(self) -> Figure? {
     :thrown(thrown) => thrown.figure
     else => none
   }
+}
+
+// Who that is.
+pub fn Round.current_name(self) -> Name? { Name.all.get(@window.size) }
+
+pub fn Round.landing(self) -> Name? {
+  if @phase is :thrown(_) { @current_name() } else { none }
 }
 
 // Nothing that the player does winds the clock, or disturbs a mannequin that has been thrown. Only
@@ -170,7 +178,7 @@ pub fn Round.take_back(edit self) {
 
   if not @can_take_back() { return }
   _ = @window.pop()
-  @has_missed = false
+  @missed = none
 }
 
 // It takes something to show, and nothing still in the air.
@@ -293,10 +301,11 @@ fn may_stay(landed: Figure, solids: [Solid]) -> Bool {
 fn Round.settle(edit self, stopped: Figure?) {
   require @phase is :thrown(_)
 
-  @has_missed = true
+  name = Name.all[@window.size]
+  @missed = name
   if stopped is some(landed) and may_stay(landed, @solids) {
-    @window.push(Placed(landed, @solids))
-    @has_missed = false
+    @window.push(Placed(name, landed, @solids))
+    @missed = none
   }
 
   @phase = if @ticks_left == 0 or is_complete(@scene, @window) { :open } else { :ready }

@@ -70,7 +70,7 @@ test "a mannequin that ends up in the stockroom goes back into stock" {
   round.grab(:head)
   round.throw_at(point(400.0, 400.0))
   round.settle(hold.waiting(:left))
-  expect round.has_missed and round.window.is_empty() and round.can_grab()
+  expect round.missed == :margot and round.window.is_empty() and round.can_grab()
 }
 
 test "so does one that never came loose from something" {
@@ -80,7 +80,7 @@ test "so does one that never came loose from something" {
 
   // The table's top passes through its thighs.
   round.settle(Figure { position: point(770.0, 410.0) })
-  expect round.has_missed and round.window.is_empty() and round.can_grab()
+  expect round.missed == :margot and round.window.is_empty() and round.can_grab()
 }
 
 // About 1 throw in 26,000 ends like this. If it were placed, a reload would drop its whole window.
@@ -95,9 +95,9 @@ test "so does one that kept still, but is an instant from sliding off its perch"
   round.throw_at(point(400.0, 400.0))
   perched = Figure { position: point(729.3076, 380.7228), tilt: -72.3092, posture }
   expect room.is_clear(perched, round.solids)
-    and not Placed(perched, round.solids).touches.is_empty()
+    and not Placed(:margot, perched, round.solids).touches.is_empty()
   round.settle(perched)
-  expect round.has_missed and round.window.is_empty() and round.can_grab()
+  expect round.missed == :margot and round.window.is_empty() and round.can_grab()
 }
 
 test "so does one that's still moving four seconds after the lock" {
@@ -108,7 +108,7 @@ test "so does one that's still moving four seconds after the lock" {
   round.tick()
   expect round.phase is :thrown(_)
   round.tick()
-  expect round.has_missed and round.window.is_empty() and round.can_grab()
+  expect round.missed == :margot and round.window.is_empty() and round.can_grab()
 }
 
 // A throw for each of a window's roles, in their order.
@@ -226,7 +226,7 @@ test "nor in the middle of toppling, though it's on the floor" {
   var toppling = Figure { position: point(400.0, 0.0), tilt: 30.0 }
   lowest = toppling.limbs().map(it => max(it.rod.from.y, it.rod.to.y) + it.rod.radius).max()
   toppling.position.y = room.floor_y - (lowest else panic("it has no limbs"))
-  expect Placed(toppling, [room.floor]).touches.any(it => it.is_beneath)
+  expect Placed(:margot, toppling, [room.floor]).touches.any(it => it.is_beneath)
   expect Round.restore(Scene.usual(:tea), Kept { ..with_hostess().kept(), figures: [toppling] })
     is none
 }

@@ -31,6 +31,7 @@ pub live seconds_left = @now.seconds_left()
 pub live has_begun = @now.has_begun
 pub live is_open = @now.phase is :open
 pub live grip: Part? = if @now.phase is :holding(held) { held.grip } else { none }
+pub live current_name = @now.current_name()
 pub live is_locked = @now.phase is :thrown(thrown) and thrown.is_locked()
 pub live can_grab = @now.can_grab()
 pub live can_take_back = @now.can_take_back()

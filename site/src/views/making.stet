@@ -6,7 +6,7 @@ import ../art/sketch { Portrait }
 import ../rules/challenge { Challenge, Fault, Hitch, longest_role, longest_title, most_roles }
 import ../rules/displays { Role }
 import ../rules/link
-import ../rules/names
+import ../rules/measures { Placed }
 import ../rules/remarks { and_list }
 import ../rules/round { Round }
 import ../state/game
@@ -44,26 +44,27 @@ pub view Making() {
 
 fn explain(hitch: Hitch) -> Text {
   match hitch {
-    :landing(number) => "{names.of(number)} is still landing."
+    :landing(name) => "{name.label} is still landing."
     :no_figure => "A request needs a figure. Throw one in first."
     :too_many => "Five figures is the most that a request can have."
-    :no_pose(numbers) => {
-      who = and_list(numbers.map(number => "{names.of(number)}"))
-      "{who} {if numbers.size == 1 { "is" } else { "are" }} in the way. Every figure has to be in a pose."
+    :no_pose(names) => {
+      who = and_list(names.map(name => "{name.label}"))
+      "{who} {if names.size == 1 { "is" } else { "are" }} in the way. Every figure has to be in a pose."
     }
   }
 }
 
-fn complain(fault: Fault) -> Text {
+fn complain(fault: Fault, window: [Placed]) -> Text {
   match fault {
     :bad_title => "The title needs 1 to {longest_title} characters."
-    :bad_role(number) => "{names.of(number)}'s role needs 1 to {longest_role} characters."
-    :alike(earlier, later) => "{names.of(earlier)} and {names.of(later)} can't have the same role."
+    :bad_role(number) => "{window[number].name.label}'s role needs 1 to {longest_role} characters."
+    :alike(earlier, later) =>
+      "{window[earlier].name.label} and {window[later].name.label} can't have the same role."
   }
 }
 
-view Complaint(fault: Fault) {
-  <p id="fault" class="problem" role="alert">{complain(fault)}</p>
+view Complaint(fault: Fault, window: [Placed]) {
+  <p id="fault" class="problem" role="alert">{complain(fault, window)}</p>
 }
 
 view Form(sunday: Round, on.close) {
@@ -114,7 +115,9 @@ view Form(sunday: Round, on.close) {
           value={edit @title}
         />
       </label>
-      if @has_tried and @fault == :bad_title { <Complaint fault={:bad_title}/> }
+      if @has_tried and @fault == :bad_title {
+        <Complaint fault={:bad_title} window={sunday.window}/>
+      }
       for number in 0..sunday.window.size {
         <Casting
           sunday={sunday}
@@ -132,11 +135,13 @@ view Form(sunday: Round, on.close) {
 }
 
 view Casting(sunday: Round, number: Int, fault: Fault?, edit role: Role) {
+  live name = sunday.window[number].name.label
+
   <div class="casting" id="figure-{number}">
     <Portrait class="portrait" props={sunday.scene.props()} window={sunday.window} number={number}/>
     <div>
       <label>
-        "{names.of(number)} is the"
+        "{@name} is the"
         <input
           id="role-{number}"
           dir="auto"
@@ -146,8 +151,8 @@ view Casting(sunday: Round, number: Int, fault: Fault?, edit role: Role) {
           value={edit @role.title}
         />
       </label>
-      if fault is some(it) { <Complaint fault={it}/> }
-      <div class="choices" role="radiogroup" aria-label="{names.of(number)}'s pose">
+      if fault is some(it) { <Complaint fault={it} window={sunday.window}/> }
+      <div class="choices" role="radiogroup" aria-label="{@name}'s pose">
         for i, choice in challenge.choices(sunday.window[number]) key i {
           <label>
             <input

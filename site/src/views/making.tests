@@ -2,6 +2,7 @@ import test_tabs { BrowserTab, css, wait }
 import ../playing { drawn_at, furniture, head, open_sunday, open_tea_for_two, placed_count, toss }
 import ../rules/body { Part }
 import ../rules/challenge { butler, duchess }
+import ../rules/names { Name }
 
 with test_tabs
 
@@ -91,12 +92,12 @@ test "the button says that it needs a figure, who's landing, or that five is the
   set_time_limit(180s)
   tab = open_sunday()
   expect hitch(tab) == "A request needs a figure. Throw one in first."
-  for count in 0..6 {
+  for name in Name.all[..6] {
     tab.press("3")
     for _ in 0..3 { tab.press("right") }
     wait(1s)
     tab.press("space")
-    expect hitch(tab) == "{names.of(count)} is still landing."
+    expect hitch(tab) == "{name.label} is still landing."
     wait(8s)
   }
 

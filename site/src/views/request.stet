@@ -2,7 +2,6 @@
 import icons { Icon }
 import ../art/sketch { Sketch }
 import ../rules/displays { Role }
-import ../rules/names
 import ../rules/remarks
 import ../rules/review { Standing }
 import ../state/game
@@ -18,9 +17,9 @@ pub view Request() {
     if game.scene.is_free_play() {
       <p class="extra">"There's no clock today. The handbook has poses to collect."</p>
       <ul>
-        for number in 0..game.window.size {
+        for number, placed in game.window key placed.name {
           <li class="extra">
-            <b>{names.of(number)}</b>" is {remarks.label(number, game.window, [])}."
+            <b>{placed.name.label}</b>" is {remarks.label(number, game.window, [])}."
           </li>
         }
       </ul>
@@ -37,21 +36,25 @@ pub view Request() {
   </aside>
 }
 
+fn name_of(number: Int) -> Str { showing.window[number].name.label }
+
 view RoleCard(role: Role, standing: Standing) {
+  live player = standing.player().map(number => showing.window[number].name)
+
   <li class="role" class.filled={standing is :filled(_)}>
-    <Sketch class="sketch" pose={role.pose} outfit={standing.player() else 3}/>
+    <Sketch class="sketch" pose={role.pose} outfit={@player?.outfit() else 3}/>
     <div>
       <h3>"The "<bdi>{role.title}</bdi>", "<i>{role.wish()}</i></h3>
       <p class="needs">{role.pose.needs(on: role.on).join(" · ")}</p>
       match standing {
         :filled(number) => <p class="standing">
-          <Icon name={icons.check}/>"Played by {names.of(number)}"
+          <Icon name={icons.check}/>"Played by {name_of(number)}"
         </p>
         :near_miss(number, missing) => <p class="standing">
-          "{names.of(number)} only lacks: {missing.shortfall(game.window[number])}"
+          "{name_of(number)} only lacks: {missing.shortfall(game.window[number])}"
         </p>
         :busy(number, other) => <p class="standing">
-          "{names.of(number)} would do, but is already the {other.title}"
+          "{name_of(number)} would do, but is already the {other.title}"
         </p>
         :vacant => {}
       }

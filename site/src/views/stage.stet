@@ -62,8 +62,8 @@ pub view Stage() {
     for prop in arranging.props key prop.kind { <Piece prop={prop}/> }
     <shop.Dresser hand={@hand}/>
     <g id="placed">
-      for number, placed in showing.window key number {
-        <Mannequin figure={placed.figure} number={number}/>
+      for placed in showing.window key placed.name {
+        <Mannequin figure={placed.figure} outfit={placed.name.outfit()}/>
       }
     </g>
     <Current/>
@@ -87,11 +87,11 @@ pub view Stage() {
 }
 
 view Current() {
-  if game.now.current() is some(figure) {
-    <g id="current" key={game.window.size}>
+  if game.now.current() is some(figure) and game.current_name is some(name) {
+    <g id="current" key={name}>
       <Mannequin
         figure={figure}
-        number={game.window.size}
+        outfit={name.outfit()}
         is_locked={game.is_locked}
         highlight={aiming.hovered}
       />
