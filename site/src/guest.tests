@@ -9,7 +9,7 @@ import ./rules/arrangement { Arrangement }
 import ./rules/body { Part }
 import ./rules/challenge { Challenge, butler }
 import ./rules/displays { Role }
-import ./rules/link { spoiled, tea_link }
+import ./rules/link { old_link, spoiled, tea_link }
 import ./rules/round { Round }
 import ./rules/scene { Scene }
 
@@ -342,4 +342,40 @@ test "the largest request goes from the form to a friend, and its maker's throws
   var replayed = Round.fresh(:guest(link.read(text) else panic("it was refused")))
   play_the_circus(edit replayed)
   expect replayed.phase is :open and replayed.window == sunday.window
+}
+
+test "a link that was sent without names opens as it did" {
+  set_time_limit(120s)
+  tab = open_link(old_link)
+  expect title(tab) == "A Sunday Scene"
+  toss(tab, head, 360.0, 440.0)
+  tab.click("Open the shop")
+  tab.click("See how it was done")
+  expect tab.texts(css("#caption")) == [
+    "Margot, the countess, sits beautifully on the chair. "
+      + "Hugo, the chauffeur, waves bravely at the passers-by.",
+  ]
+}
+
+test "a guest that was saved without names keeps its window, and can still earn stars" {
+  set_time_limit(120s)
+  request = link.read(old_link) else panic("it was refused")
+  tab = open_blank_tab()
+  tab.store(:local, "day", "guest")
+  tab.store(:local, "guest", json.fill(`{"link":?,"best_stars":0}`, old_link))
+  tab.store(
+    :local,
+    "window/guest",
+    json.fill(
+      `{"window":{"figures":[?],"ticks_left":5400,"has_begun":true,"is_open":false},"tab":"old","link":?}`,
+      request.answer[0].figure,
+      old_link,
+    ),
+  )
+  tab.visit("/")
+  expect tab.is_visible("Played by Margot") and seconds(tab) == 30
+  follow(tab, old_link)
+  tab.click("Open the shop")
+  tab.reload()
+  expect placed_count(tab) == 1 and best(tab, "guest") == "★☆☆"
 }

@@ -1,8 +1,8 @@
 // Each day keeps its own window.
 import test_tabs { BrowserTab, becomes_true, css, open_blank_tab, wait }
 import ./playing {
-  drawn_at, furniture, hand, head, let_go, open_game, pick_up, placed_count, seconds, shown_day,
-  toss, usual_furniture,
+  drawn_at, furniture, hand, head, let_go, open_game, outfits, pick_up, placed_count, seconds,
+  shown_day, toss, usual_furniture,
 }
 import ./rules/body { Part }
 
@@ -345,4 +345,30 @@ test "a saved arrangement that breaks a rule leaves Sunday empty, with the usual
     )
   )
   expect furniture(tab) == usual_furniture and placed_count(tab) == 0
+}
+
+// The page saved this before figures had names of their own.
+const nameless_sunday = ""
+  + `{"window":{"figures":[{"position":{"x":384.74517369240243,"y":443.99252293145923},"tilt":6`
+  + `.8232868576882995,"facing":"left","posture":{"bends":[0,-11.12106882708123,0.4655851200591`
+  + `13,-12.313111057988719,30.516214413085148,43.48894891077099,-18.10327239374207,33.91464906`
+  + `830033,49.168883298201635,80.39180890799385,57.84184743546151,17.638998833147525,79.511492`
+  + `58678403,53.03433045346079,11.197376214133277]}},{"position":{"x":587.5397100731526,"y":30`
+  + `1.55764643400016},"tilt":-57.21099987737421,"facing":"right","posture":{"bends":[0,-22.745`
+  + `565866552774,-29.387359642423572,-16.751656958690273,15.648849221935086,-23.07928506042174`
+  + `,-16.751227668556215,8.31843579011946,-18.39483632283787,75.06369186983547,61.875740459428`
+  + `52,-1.2155633763307212,73.04421084448809,71.45871473795704,-12.81693359620269]}},{"positio`
+  + `n":{"x":787.4209964899726,"y":327.0291825111437},"tilt":205.3928957768527,"facing":"left",`
+  + `"posture":{"bends":[0,-15.346932110833313,7.2904292921660785,-0.6725997427849048,31.065397`
+  + `602882392,0.06364214221451366,-39.499698254827585,44.232653113015864,16.990783103319078,53`
+  + `.90831002777041,55.30543484116543,46.22358400560949,49.037475889995115,45.12372570370185,4`
+  + `2.71727144900351]}}],"ticks_left":10800,"has_begun":true,"is_open":false},"tab":"old","fur`
+  + `niture":[{"kind":"chair","x":370},{"kind":"bath","x":590},{"kind":"moon","x":620},{"kind":`
+  + `"ladder","x":810}]}`
+
+test "a Sunday that was saved without names has them in the shop's order" {
+  tab = open_sunday_from(nameless_sunday)
+  expect tab.texts(css("li.extra"))
+    == ["Margot is sitting.", "Hugo is lounging.", "Odette is upside down."]
+  expect outfits(tab, "#placed") == [0, 1, 2] and outfits(tab, "#current") == [3]
 }

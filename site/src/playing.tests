@@ -28,6 +28,16 @@ pub fn let_go(tab: BrowserTab, x: F64, y: F64) {
 
 pub fn placed_count(tab: BrowserTab) -> Int { tab.count(css("#placed .mannequin")) }
 
+// What the figures inside an element wear, from back to front. Margot has 0, Hugo 1, and so on.
+pub fn outfits(tab: BrowserTab, inside: Str) -> List<Int> {
+  List.filled_by(tab.count(css("{inside} > .mannequin")), at => {
+    worn = [0, 1, 2, 3, 4, 5, 6, 7].first_where(
+      outfit => tab.count(css("{inside} > .outfit-{outfit}:nth-child({at + 1} of .mannequin)")) == 1
+    )
+    worn else panic("a figure has no outfit")
+  })
+}
+
 // Throws a mannequin with a steady hand, and waits until it's part of the window.
 pub fn toss(tab: BrowserTab, part: (F64, F64), x: F64, y: F64) {
   before = placed_count(tab)

@@ -28,6 +28,7 @@ pub type Challenge {
   claim every placed in @answer { not poses.recognize(placed).is_empty() }
   // The answer keeps the rules of a thrown window, in this furniture.
   claim round.all_belong(Scene.sunday(@furniture), @answer)
+  claim round.has_no_namesakes(@answer)
 
 // What keeps a window from being made into a request.
 pub type Hitch = landing(Name) | no_figure | too_many | no_pose(List<Name>)

@@ -3,14 +3,22 @@ part of round
 
 import json { Json }
 
-// Names, touches, roles and stars all follow from the figures, so none of them is saved.
-pub data Kept { figures: List<Figure>, ticks_left: Int, has_begun: Bool, is_open: Bool }
+// Touches, roles and stars all follow from the figures, so none of them is saved.
+pub data Kept {
+  figures: List<Figure>,
+  names: List<Name>? = none,
+  ticks_left: Int,
+  has_begun: Bool,
+  is_open: Bool,
+}
+
 pub Kept is Json
 
 // A mannequin that's held or still landing is left out, so the shop doesn't wait for it.
 pub fn Round.kept(self) -> Kept {
   Kept {
     figures: @window.map(placed => placed.figure),
+    names: @window.map(placed => placed.name),
     ticks_left: @ticks_left,
     has_begun: @has_begun,
     is_open: @phase is :open or @ticks_left == 0,
@@ -21,10 +29,19 @@ pub fn Round.kept(self) -> Kept {
 pub fn Round.restore(scene: Scene, kept: Kept) -> Round? {
   // Nothing is mended or made up, and the clock waits for a grab.
   claim if result is some(back) {
-    identical(back.scene, scene) and identical(back.kept(), kept) and not back.is_running
+    identical(back.scene, scene)
+      and identical(back.kept(), Kept { ..kept, names: back.kept().names })
+      and not back.is_running
   }
 
-  // Any round that's left comes back, with the same figures, touches and time.
+  // Each figure has the name that it was saved with, or in an older save, that of its place.
+  claim if result is some(back) {
+    every i, placed in back.window {
+      placed.name == (if kept.names is some(saved) { saved[i] } else { Name.all[i] })
+    }
+  }
+
+  // Any round that's left comes back, with the same figures, names, touches and time.
   claim every left: Round {
     if identical(left.scene, scene) and identical(left.kept(), kept) {
       result is some(back)
@@ -34,8 +51,8 @@ pub fn Round.restore(scene: Scene, kept: Kept) -> Round? {
     }
   }
 
-  Kept { figures, ticks_left, has_begun, is_open } = kept
-  window = try rebuild(scene, figures)
+  Kept { figures, ticks_left, has_begun, is_open, .. } = kept
+  window = try rebuild(scene, figures, names.or_in_order(kept.names, figures.size))
   if not (0 <= ticks_left <= minute) { return none }
   if ticks_left < minute and (scene.is_free_play() or not has_begun) { return none }
   if not window.is_empty() and not has_begun { return none }
@@ -45,48 +62,54 @@ pub fn Round.restore(scene: Scene, kept: Kept) -> Round? {
 }
 
 // A Sunday with these figures, which are checked as a saved window's are.
-pub fn Round.staged(furniture: Arrangement, figures: [Figure]) -> Round? {
+pub fn Round.staged(furniture: Arrangement, figures: [Figure], who: [Name]) -> Round? {
   claim if result is some(back) {
     identical(back.scene, Scene.sunday(furniture))
       and identical(back.kept().figures, figures)
+      and back.kept().names == who
       and back.phase is :ready
   }
 
   claim every thrown: List<Placed> {
-    if can_rebuild(Scene.sunday(furniture), figures, thrown) {
+    if can_rebuild(Scene.sunday(furniture), figures, who, thrown) {
       result is some(back) and identical(back.window, thrown)
     }
   }
 
   staging = Scene.sunday(furniture)
-  Round { scene: staging, window: try rebuild(staging, figures), has_begun: true }
+  Round { scene: staging, window: try rebuild(staging, figures, who), has_begun: true }
 }
 
 // `thrown` is a window of these figures that keeps Round's rules.
-pub spec fn can_rebuild(scene: Scene, figures: [Figure], thrown: [Placed]) -> Bool {
+pub spec fn can_rebuild(scene: Scene, figures: [Figure], who: [Name], thrown: [Placed]) -> Bool {
   identical(thrown.map(placed => placed.figure), figures)
+    and thrown.map(placed => placed.name) == who
+    and has_no_namesakes(thrown)
     and thrown.size <= stock
     and all_belong(scene, thrown)
     and every i in 0..thrown.size { not is_complete(scene, thrown[..i]) }
 }
 
 // Places the figures in their order, as if each had just come to rest.
-fn rebuild(scene: Scene, figures: [Figure]) -> List<Placed>? {
+fn rebuild(scene: Scene, figures: [Figure], who: [Name]) -> List<Placed>? {
   claim every thrown: List<Placed> {
-    if can_rebuild(scene, figures, thrown) { result is some(window) and identical(window, thrown) }
+    if can_rebuild(scene, figures, who, thrown) {
+      result is some(window) and identical(window, thrown)
+    }
   }
 
-  if figures.size > stock { return none }
+  if figures.size > stock or who.size != figures.size { return none }
 
   var window = List<Placed>()
   for count, landed in figures {
     invariant every thrown: List<Placed> {
-      if can_rebuild(scene, figures, thrown) { identical(window, thrown[..count]) }
+      if can_rebuild(scene, figures, who, thrown) { identical(window, thrown[..count]) }
     }
 
     solids = obstacles(scene, window)
     if is_complete(scene, window) or not may_stay(landed, solids) { return none }
-    window.push(Placed(Name.all[count], landed, solids))
+    if who[..count].has(who[count]) { return none }
+    window.push(Placed(who[count], landed, solids))
   }
 
   window

@@ -5,6 +5,7 @@ import ./arrangement { Arrangement }
 import ./challenge { Challenge }
 import ./displays { Role }
 import ./figure { Figure }
+import ./names { Name }
 import ./room { Prop }
 import ./round { Round }
 
@@ -12,7 +13,14 @@ const prefix = "request="
 
 // The figures keep every bit, since a rounded one could lose its pose or its footing. As JSON, five
 // of them would make the link too long.
-pub data Letter { title: Text, roles: List<Role>, furniture: List<Prop>, figures: List<Figure> }
+pub data Letter {
+  title: Text,
+  roles: List<Role>,
+  furniture: List<Prop>,
+  figures: List<Figure>,
+  names: List<Name>? = none,
+}
+
 Letter is Bytes
 
 pub fn write(it: Challenge) -> Text {
@@ -28,13 +36,23 @@ spec fn carries(text: Str, it: Challenge) -> Bool {
 // Gives none if the link is cut short or breaks a rule. Challenge's own claims see to it that none
 // is skipped.
 pub fn read(text: Str) -> Challenge? {
-  Letter { title, roles, furniture, figures } = try unseal(text)
-  Challenge.of(try Round.staged(try Arrangement.of(furniture), figures), title, roles)
+  Letter { title, roles, furniture, figures, names: saved } = try unseal(text)
+  who = names.or_in_order(saved, figures.size)
+  Challenge.of(try Round.staged(try Arrangement.of(furniture), figures, who), title, roles)
+}
+
+// Whether `text` is a link to this request, which is much quicker than reading it. An older link
+// has no names, and so isn't the text that would be written for it today.
+pub fn leads_to(text: Str, it: Challenge) -> Bool {
+  contents = unseal(text) else return false
+  Letter { ..contents, names: names.or_in_order(contents.names, contents.figures.size) }
+    == letter(it)
 }
 
 fn letter(it: Challenge) -> Letter {
   figures = it.answer.map(placed => placed.figure)
-  Letter { title: it.title, roles: it.roles, furniture: it.furniture.props, figures }
+  who = it.answer.map(placed => placed.name)
+  Letter { title: it.title, roles: it.roles, furniture: it.furniture.props, figures, names: who }
 }
 
 fn seal(contents: Letter) -> Text { prefix + codec.base64_url(bytes.encode(contents)) }
@@ -44,7 +62,7 @@ fn unseal(text: Str) -> Letter? {
   bytes.try_decode<Letter>(sealed)
 }
 
-// Every link that the page makes opens, with the same titles, roles, furniture and figures.
+// Every link that the page makes opens, with the same titles, roles, furniture, figures and names.
 pub proof fn every_link_opens(made: Challenge, text: Text) {
   claim if read(text) returns found {
     if carries(text, made) { found is some(back) and identical(back, made) }

@@ -46,6 +46,26 @@ test "a link comes back as it was made, in any language" {
     and back.answer == tea_for_two().window
 }
 
+// This was sent before links had names in them.
+pub const old_link = ""
+  + "request=hGwtrDxixDXeTkEgU3VuZGF5IFNjZW5logQ8Aj12H9tF3eJg4ViCxfYnQIHA3PEPAAAAAAAAAADgnT5Xqc"
+  + "4pwGLoF_ultSpA2AVAJGqbKcAGYFCRLUdAQGaadIAvED1AE8WYHv5kOMBTQppf8p1BQG48BagWCUpA-FQ246FwUkDG"
+  + "GJysXrJQQDvXFlp_sD1AEHpwLKFwUkBs_sSlAGpJQOX-YP6-ajlAwDr-gout-LLivd7kTD2rg0DiCtuur6a_e0DiOW"
+  + "Rvb_YaTkCBwNzxDwAAAAAAAAAAtFmOmxFMLMCG4bnEHBMqQIxt_xYZGllAXWSXs2X3F0BC-FzUWKw9wK1tdY6gbzzA"
+  + "T1gMNjGWQ0DmXYvFBPUfQEOrJEXemFFATmZvjppcQUC9WLURncUSwN8Tcv5tt1JAB35CsubUR0CUs5sG91cpQMA6_o"
+  + "KLrfiy4rlK0lXIL35A4hDcSubyl35AogNsLeROY6dIY291bnRlc3PgwEMOSWNoYXVmZmV1cuDABq6iAlA7i63APsEZ"
+  + "bALAo9IZAgM"
+
+test "an older link's figures are named in order, and it leads to that request alone" {
+  request = read(old_link) else panic("it was refused")
+  expect request.answer.map(it => it.name) == [:margot, :hugo]
+  expect leads_to(old_link, request) and leads_to(write(request), request)
+
+  renamed = forged(old_link, it => it.names = [Name.odette, :margot])
+  expect read(renamed)?.answer.map(it => it.name) == [Name.odette, :margot]
+  for other in [renamed, tea_link(), "request="] { expect not leads_to(other, request) }
+}
+
 test "a link that's cut short anywhere, or has something added, is refused" {
   text = tea_link()
   for size in 0..text.size { expect read(text.first_bytes(size)) is none }
@@ -65,8 +85,10 @@ test "a well-formed link that breaks a rule is refused" {
     forged(text, it => it.furniture[1].x = Int.max_value()),
     forged(text, it => _ = it.furniture.remove(0)),
     forged(text, it => it.roles.truncate(1)),
-    forged(text, it => it.figures.truncate(1)),
-    forged(text, it => it = Letter { ..it, roles: [], figures: [] }),
+    forged(text, it => it = Letter { ..it, figures: it.figures[..1], names: none }),
+    forged(text, it => it = Letter { ..it, roles: [], figures: [], names: none }),
+    forged(text, it => it.names = [Name.hugo, :hugo]),
+    forged(text, it => it.names = [Name.hugo]),
     forged(text, it => it.roles[1].title = "DUCHESS"),
     forged(text, it => it.roles[1].on = :chair),
     forged(text, it => it.title = "x".repeat(41)),
@@ -83,6 +105,7 @@ test "the longest English link leaves 300 characters for the site's address" {
     roles: List.filled(5, role),
     furniture: Furniture.all.map(kind => Prop { kind, x: 800 }),
     figures: List.filled(5, tea_for_two().window[0].figure),
+    names: Name.all[..5],
   }
 
   expect seal(longest).size < 1700

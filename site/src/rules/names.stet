@@ -12,3 +12,8 @@ pub table Name | label: Str {
 }
 
 pub fn Name.outfit(self) -> Int { Int(self) }
+
+// An older save or link has no names, since its figures came out of stock in order.
+pub fn or_in_order(saved: List<Name>?, figures: Size) -> List<Name> {
+  saved else Name.all[..min(figures, Name.all.size)]
+}

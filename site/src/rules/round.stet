@@ -39,6 +39,7 @@ pub type Round {
 }
   // There's never a mannequin more than the shop owns.
   claim @window.size + (if @phase is :holding(_) | :thrown(_) { 1 } else { 0 }) <= stock
+  claim has_no_namesakes(@window)
   // Nothing hangs in the air, waiting for the clock to start.
   claim if @phase is :holding(_) | :thrown(_) { @is_running }
   claim if @is_running { @has_begun }
@@ -59,6 +60,12 @@ pub type Round {
 
 fn obstacles(scene: Scene, window: [Placed]) -> List<Solid> {
   room.solids(scene.props(), window.map(placed => placed.figure))
+}
+
+pub spec fn has_no_namesakes(window: [Placed]) -> Bool {
+  every later in 0..window.size {
+    every earlier in 0..later { window[earlier].name != window[later].name }
+  }
 }
 
 pub spec fn all_belong(scene: Scene, window: [Placed]) -> Bool {

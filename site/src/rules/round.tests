@@ -233,8 +233,8 @@ test "nor in the middle of toppling, though it's on the floor" {
 
 test "nor inside another, or without what it sat on" {
   kept = with_hostess().kept()
-  expect Round.restore(Scene.usual(:tea), Kept { ..kept, figures: kept.figures + kept.figures })
-    is none
+  twice = Kept { ..kept, figures: kept.figures + kept.figures, names: [Name.margot, :hugo] }
+  expect Round.restore(Scene.usual(:tea), twice) is none
   expect Round.restore(Scene.usual(:proposal), kept) is none
 }
 
@@ -274,7 +274,22 @@ test "eight figures come back, and a ninth doesn't" {
   expect may_stay(ninth, solids)
   var kept = round.kept()
   kept.figures.push(ninth)
+  kept.names = each(none, some(Name.all + [Name.margot]))
   expect Round.restore(Scene.usual(:after_hours), kept) is none
+}
+
+fn names_restored(saved: List<Name>?) -> List<Name>? {
+  var sunday = Round(:after_hours)
+  toss(edit sunday, :head, :left, 360, 440)
+  toss(edit sunday, :head, :left, 800, 300)
+  Round.restore(sunday.scene, Kept { ..sunday.kept(), names: saved })?.window.map(it => it.name)
+}
+
+test "figures come back with their saved names, unless one is shared, missing or spare" {
+  expect names_restored([Name.basil, :margot]) == [Name.basil, :margot]
+  expect names_restored(none) == [Name.margot, :hugo]
+  broken: List<List<Name>> = [[:hugo, :hugo], [], [:hugo], [:hugo, :odette, :felix]]
+  for saved in broken { expect names_restored(saved) is none }
 }
 
 test "a clock or a shop door that can't be right is refused" {

@@ -22,6 +22,7 @@ pub fn replace(next: Challenge) { @saved.set(Guest { link: link.write(next) }) }
 
 pub fn keep_best(played: Challenge, stars: Stars) {
   if stars <= @best_stars { return }
-  played_link = link.write(played)
-  @saved.change(it => if it.link == played_link { it.best_stars = max(it.best_stars, stars) })
+  @saved.change(it => if link.leads_to(it.link, played) {
+    it.best_stars = max(it.best_stars, stars)
+  })
 }

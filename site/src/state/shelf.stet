@@ -55,12 +55,20 @@ pub fn load(day: Day) -> Round {
 
 fn restored(usual: Scene) -> Round? {
   saved = try json.try_decode<Saved>(try @entries[usual.day()].latest)
-  if saved.link != link_of(usual) { return none }
+  if not saved.is_for(usual) { return none }
   if saved.furniture is some(props) and usual.is_free_play() {
     return Round.restore(Scene.sunday(try Arrangement.of(props)), saved.window)
   }
 
   Round.restore(usual, saved.window)
+}
+
+fn Saved.is_for(self, played: Scene) -> Bool {
+  if played is :guest(request) {
+    @link is some(text) and link.leads_to(text, request)
+  } else {
+    @link is none
+  }
 }
 
 fn link_of(played: Scene) -> Text? {
