@@ -3,7 +3,7 @@
 
 // Fills as many roles as can be filled. So a figure that could play two gives up the one that
 // somebody else can take. Of equally full casts it takes the one with the earliest figures, so that
-// a spare is always the newcomer, which can still be taken back.
+// a spare is always the newcomer, whom nobody can be resting on.
 pub fn cast(fits: [List<Int>]) -> List<Int?> {
   claim result.size == fits.size and is_fair(result, fits, fits.size, [])
 

@@ -150,19 +150,30 @@ pub fn is_held_up(figure: Figure, solids: [Solid]) -> Bool {
   // No throw spins anywhere near this far, and a much greater tilt would round the bends away.
   if not (figure.tilt.abs() < 1e9) { return false }
 
-  var released = Flight {
-    figure,
-    landed_for: ticks_to_steady,
-    speeds: zeros,
-    slack: figure.posture,
-  }
-
+  var released = let_go(figure)
   for _ in 0..ticks_to_settle {
     released.tick(solids)
     if not is_still(linear.scaled(released.speeds, 1.0 / 6.0)) { return false }
   }
 
   true
+}
+
+// Whether it would also be within 4 cm and 4° of here for a whole second. One that has lost what it
+// leaned on can start to topple slowly enough to count as held up.
+pub fn keeps_balance(figure: Figure, solids: [Solid]) -> Bool {
+  var released = let_go(figure)
+  for _ in 0..ticks_per_second {
+    released.tick(solids)
+    shift = (released.figure.position - figure.position).length()
+    if not (shift < 4.0 and (released.figure.tilt - figure.tilt).abs() < 4.0) { return false }
+  }
+
+  true
+}
+
+fn let_go(figure: Figure) -> Flight {
+  Flight { figure, landed_for: ticks_to_steady, speeds: zeros, slack: figure.posture }
 }
 
 // Moves and turns the whole figure, by one tick's worth.

@@ -27,11 +27,12 @@ pub fn Round.kept(self) -> Kept {
 
 // Gives none if what was kept breaks a rule. Round's own claims see to it that none is skipped.
 pub fn Round.restore(scene: Scene, kept: Kept) -> Round? {
-  // Nothing is mended or made up, and the clock waits for a grab.
+  // Nothing is mended or made up, nobody is picked, and the clock waits for a grab.
   claim if result is some(back) {
     identical(back.scene, scene)
       and identical(back.kept(), Kept { ..kept, names: back.kept().names })
       and not back.is_running
+      and back.picked is none
   }
 
   // Each figure has the name that it was saved with, or in an older save, that of its place.

@@ -10,11 +10,13 @@ import ./geometry { Point }
 import ./hold { Hold }
 import ./measures { Placed }
 import ./names { Name }
+import ./poses { Pose }
 import ./review
 import ./room { Solid }
 import ./scene { Scene }
 
 part kept
+part picking
 
 pub const stock = 8
 
@@ -33,13 +35,21 @@ pub type Round {
   pub readonly is_running: Bool = false,
   // Who was thrown last, if they went back into stock.
   pub readonly missed: Name? = none,
+  // The figure that the player has singled out, to take back.
+  pub readonly picked: Name? = none,
+  // Who's held or on their way. It's settled at the grab, whoever is taken back afterward.
+  in_hand: Name = :margot,
   ticks_left: Int = minute,
   // What the thrown mannequin can hit. It's worked out once for each throw.
   solids: List<Solid> = [],
 }
   // There's never a mannequin more than the shop owns.
   claim @window.size + (if @phase is :holding(_) | :thrown(_) { 1 } else { 0 }) <= stock
+  // No two share a name, counting the one that's held or on its way.
   claim has_no_namesakes(@window)
+  claim if @phase is :holding(_) | :thrown(_) { not is_among(@in_hand, @window) }
+  // Only a figure in the window is picked, and only while the shop is shut and nobody is held.
+  claim if @picked is some(name) { is_among(name, @window) and @phase is :ready | :thrown(_) }
   // Nothing hangs in the air, waiting for the clock to start.
   claim if @phase is :holding(_) | :thrown(_) { @is_running }
   claim if @is_running { @has_begun }
@@ -61,6 +71,8 @@ pub type Round {
 fn obstacles(scene: Scene, window: [Placed]) -> List<Solid> {
   room.solids(scene.props(), window.map(placed => placed.figure))
 }
+
+fn is_among(name: Name, window: [Placed]) -> Bool { window.any(placed => placed.name == name) }
 
 pub spec fn has_no_namesakes(window: [Placed]) -> Bool {
   every later in 0..window.size {
@@ -112,19 +124,36 @@ pub fn Round.current(self) -> Figure? {
 }
 
 // Who that is.
-pub fn Round.current_name(self) -> Name? { Name.all.get(@window.size) }
+pub fn Round.current_name(self) -> Name? {
+  // The one that waits is the first in the shop's order that isn't in the window.
+  claim if @phase is :ready {
+    every name: Name {
+      (result == name)
+        == (not is_among(name, @window) and every earlier: Name {
+          if Int(earlier) < Int(name) { is_among(earlier, @window) }
+        })
+    }
+  }
+
+  if @phase is :holding(_) | :thrown(_) { return @in_hand }
+  Name.all.first_where(name => not is_among(name, @window))
+}
 
 pub fn Round.landing(self) -> Name? {
-  if @phase is :thrown(_) { @current_name() } else { none }
+  if @phase is :thrown(_) { @in_hand } else { none }
 }
 
 // Nothing that the player does winds the clock, or disturbs a mannequin that has been thrown. Only
-// taking hold of one starts the clock. No such move changes the furniture or the request either.
+// taking hold of one starts the clock. No such move changes the furniture or the request either, or
+// renames the mannequin that's being picked up, held or thrown.
 spec fn takes_no_time(before: Round, after: Round) -> Bool {
   after.ticks_left == before.ticks_left
     and identical(after.scene, before.scene)
     and (if before.has_begun { after.has_begun })
     and after.is_running == (before.is_running or after.phase is :holding(_))
+    and (if after.phase is :holding(_) | :thrown(_) {
+      after.current_name() == before.current_name()
+    })
     and (if before.phase is :thrown(_) | :open { identical(after, before) })
 }
 
@@ -138,7 +167,9 @@ pub fn Round.grab(edit self, part: Part) {
   }
 
   if not @can_grab() { return }
+  @in_hand = @current_name() else panic("with fewer than eight in the window, a name is free")
   @phase = :holding(Hold(@current() else return, part))
+  @picked = none
   @has_begun = true
   @is_running = true
 }
@@ -177,17 +208,6 @@ pub fn Round.throw_at(edit self, target: Point) {
   @facing = :left
 }
 
-// Only the latest figure can come out, since it's the only one that nobody can be resting on.
-pub fn Round.take_back(edit self) {
-  claim @window.size == old @window.size - (if old @can_take_back() { 1 } else { 0 })
-  claim every i, placed in @window { identical(placed, (old @window)[i]) }
-  claim takes_no_time(old self, self)
-
-  if not @can_take_back() { return }
-  _ = @window.pop()
-  @missed = none
-}
-
 // It takes something to show, and nothing still in the air.
 pub fn Round.can_open(self) -> Bool { @can_take_back() }
 
@@ -195,7 +215,9 @@ pub fn Round.open_early(edit self) {
   claim identical(@window, old @window) and takes_no_time(old self, self)
   claim if old @can_open() { @phase is :open } else { identical(self, old self) }
 
-  if @can_open() { @phase = :open }
+  if not @can_open() { return }
+  @phase = :open
+  @picked = none
 }
 
 pub fn Round.can_arrange(self) -> Bool {
@@ -256,6 +278,17 @@ pub fn Round.tick(edit self) -> ignorable F64 {
         and flight.is_held_up(next.figure, old @solids))
   }
 
+  // A mannequin keeps its name from the hand to the window.
+  claim if @phase is :holding(_) | :thrown(_) { @current_name() == old @current_name() }
+  claim every placed in @window[old @window.size..] { old @current_name() == placed.name }
+
+  // A pick lasts until a throw ends or the shop opens.
+  claim if @phase is :open or (old @phase is :thrown(_) and @phase is not :thrown(_)) {
+    @picked is none
+  } else {
+    @picked == old @picked
+  }
+
   // No tick starts or stops the clock, or moves the furniture.
   claim @is_running == old @is_running
   claim identical(@scene, old @scene)
@@ -291,7 +324,11 @@ pub fn Round.tick(edit self) -> ignorable F64 {
   }
 
   // A throw that beat the clock is allowed to land.
-  if @ticks_left == 0 and @phase is not :thrown(_) { @phase = :open }
+  if @ticks_left == 0 and @phase is not :thrown(_) {
+    @phase = :open
+    @picked = none
+  }
+
   knock
 }
 
@@ -308,10 +345,10 @@ fn may_stay(landed: Figure, solids: [Solid]) -> Bool {
 fn Round.settle(edit self, stopped: Figure?) {
   require @phase is :thrown(_)
 
-  name = Name.all[@window.size]
-  @missed = name
+  @picked = none
+  @missed = @in_hand
   if stopped is some(landed) and may_stay(landed, @solids) {
-    @window.push(Placed(name, landed, @solids))
+    @window.push(Placed(@in_hand, landed, @solids))
     @missed = none
   }
 
