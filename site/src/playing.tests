@@ -7,6 +7,7 @@ pub const picture = role(:img, "The shop window")
 // Where the waiting mannequin's parts are, while it faces left.
 pub const head = (135.0, 340.0)
 pub const hand = (101.0, 409.0)
+pub const hips = (135.0, 408.0)
 pub const far_shin = (150.0, 476.0)
 pub const foot = (106.0, 495.0)
 
@@ -23,6 +24,11 @@ pub fn pick_up(tab: BrowserTab, part: (F64, F64)) {
 
 pub fn let_go(tab: BrowserTab, x: F64, y: F64) {
   tab.point_at(picture, x, y)
+  tab.pointer_up()
+}
+
+pub fn click_at(tab: BrowserTab, at: (F64, F64)) {
+  pick_up(tab, at)
   tab.pointer_up()
 }
 

@@ -8,10 +8,16 @@ const back_to_front: List<Part> = [
   :near_foot, :near_thigh, :near_shin, :near_upper_arm, :near_forearm, :near_hand,
 ]
 
-pub view Mannequin(figure: Figure, outfit: Int, is_locked: Bool = true, highlight: Part? = none) {
+pub view Mannequin(
+  figure: Figure,
+  outfit: Int,
+  is_locked: Bool = true,
+  highlight: Part? = none,
+  ...g,
+) {
   live limbs = figure.limbs()
 
-  <g class="mannequin outfit-{outfit}" class.locked={is_locked}>
+  <g class="mannequin outfit-{outfit}" class.locked={is_locked} ...>
     for part in back_to_front {
       <g
         class={part.name}

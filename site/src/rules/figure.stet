@@ -65,6 +65,11 @@ pub fn Figure.center_of_mass(self) -> Point {
   moment / total_mass
 }
 
+// How far `target` is from the nearest of its limbs.
+pub fn Figure.distance(self, target: Point) -> F64 {
+  @limbs().map(limb => limb.rod.distance(target)).min() else panic("it has no limbs")
+}
+
 // The part that's nearest to `target`, unless none is within `reach`.
 pub fn Figure.part_at(self, target: Point, reach: F64) -> Part? {
   limbs = @limbs()

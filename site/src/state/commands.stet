@@ -19,8 +19,9 @@ pub type Move =
   | grab_next
   | aim(x: F64, y: F64)
   | throw
-  | put_down
+  | cancel
   | turn_around
+  | pick_next
   | take_back
 
 fn command(id: Move, label: Str, keys: shortcuts.Keys) -> Command<Move> {
@@ -42,16 +43,20 @@ pub const all: List<Command<Move>> = [
   command(:aim(0.0, -1.0), "Aim a little higher", "shift+up"),
   command(:aim(0.0, 1.0), "Aim a little lower", "shift+down"),
   command(:throw, "Throw", "space"),
-  command(:put_down, "Put it down", "escape"),
+  command(:cancel, "Put it down, or pick nobody", "escape"),
   command(:turn_around, "Turn it around", "t"),
-  command(:take_back, "Take the last one back", "z"),
+  command(:pick_next, "Pick each figure in turn", "p"),
+  command(:take_back, "Take back the picked one, or the last", "z"),
 ]
 
 pub fn is_allowed(move: Move) -> Bool {
   match move {
     :grab(_) | :grab_next | :turn_around => game.can_grab
-    :aim(_, _) | :throw | :put_down => game.grip is not none
-    :take_back => game.can_take_back
+    :aim(_, _) | :throw => game.grip is not none
+    :cancel => game.grip is not none or game.picked is not none
+    :pick_next => game.can_pick
+    // If the picked figure has to stay, trying is how the player hears why.
+    :take_back => game.can_take_back or game.picked is not none
   }
 }
 
@@ -61,8 +66,9 @@ pub fn run(move: Move) {
     :grab_next => game.grab(part_after(game.grip))
     :aim(x, y) => aiming.nudge(x, y)
     :throw => game.throw_at(aiming.target)
-    :put_down => game.put_down()
+    :cancel => if game.picked is none { game.put_down() } else { game.pick(none) }
     :turn_around => game.turn_around()
+    :pick_next => game.pick_next()
     :take_back => game.take_back()
   }
 }

@@ -6,8 +6,9 @@ import ../rules/arrangement { Arrangement }
 import ../rules/body { Part }
 import ../rules/challenge { Challenge }
 import ../rules/geometry { Point }
+import ../rules/names { Name }
 import ../rules/review
-import ../rules/round { Round }
+import ../rules/round { Round, Snag }
 import ../rules/room { Prop }
 import ../rules/scene { Day }
 import ./guest
@@ -18,6 +19,9 @@ import ./sound
 
 pub var now = shelf.load(shelf.last_day())
 pub var is_paused = false
+
+// Why the picked figure wasn't taken back, if that has been tried since it was picked.
+pub var snag: Snag? = none
 
 // `now` changes in every frame and these seldom do, so most views read these.
 pub live scene = @now.scene
@@ -34,6 +38,9 @@ pub live grip: Part? = if @now.phase is :holding(held) { held.grip } else { none
 pub live current_name = @now.current_name()
 pub live is_locked = @now.phase is :thrown(thrown) and thrown.is_locked()
 pub live can_grab = @now.can_grab()
+pub live picked = @now.picked
+pub live picked_number = @now.picked_number()
+pub live can_pick = @now.can_pick()
 pub live can_take_back = @now.can_take_back()
 pub live can_open = @now.can_open()
 pub live can_arrange = @now.can_arrange()
@@ -105,9 +112,27 @@ pub fn set_paused(should_pause: Bool) { @is_paused = should_pause }
 pub fn grab(part: Part) { change(it => it.grab(part)) }
 pub fn put_down() { change(it => it.put_down()) }
 pub fn turn_around() { change(it => it.turn_around()) }
-pub fn take_back() { change(it => it.take_back()) }
 pub fn open_early() { change(it => it.open_early()) }
 pub fn throw_at(target: Point) { change(it => it.throw_at(target)) }
+
+pub fn pick(name: Name?) {
+  change(it => it.pick(name))
+  @snag = none
+}
+
+pub fn pick_next() {
+  change(it => it.pick_next())
+  @snag = none
+}
+
+pub fn take_back() {
+  // News from another tab ends the pick, and the latest figure mustn't go in the picked one's
+  // place.
+  meant = @picked
+  var refusal: Snag? = none
+  change(it => if it.picked == meant { refusal = it.take_back() })
+  @snag = refusal
+}
 
 pub fn rearrange(make: fn(edit Arrangement)) {
   change(it => {

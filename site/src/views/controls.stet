@@ -18,7 +18,10 @@ pub view Controls() {
       <MoveButton move={:turn_around}>
         <Icon name={icons.arrow_left_right}/>"Turn around"
       </MoveButton>
-      <MoveButton move={:take_back}><Icon name={icons.undo_2}/>"Take back"</MoveButton>
+      <MoveButton move={:take_back}>
+        <Icon name={icons.undo_2}/>
+        if game.picked is some(name) { "Take back {name.label}" } else { "Take back" }
+      </MoveButton>
     </div>
     <div class="group">
       <span>"{stock - game.window.size} left"</span>

@@ -17,8 +17,9 @@ pub view Handbook(on.close) {
     <p>
       "Grab a mannequin by any limb, drag into the window and let go. How you hold it and which "
       "way it faces decide how it lands. Fill half the roles for one star, and all of them for "
-      "two. For three, take back your misses as you go, so that no spare figure is left. The "
-      "clock starts at your first grab, and stops while you read this."
+      "two. For three, take back your misses as you go, so that no spare figure is left. Click "
+      "or tap a figure to pick which, though one that another needs has to stay. The clock starts "
+      "at your first grab, and stops while you read this."
     </p>
     <h3>
       "You've struck {Pose.all.count(pose => progress.has_struck(pose))} of {Pose.all.size} poses"

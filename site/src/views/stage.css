@@ -4,6 +4,10 @@
 .holding { cursor: crosshair }
 .can-grab { cursor: grab }
 .can-slide { cursor: ew-resize }
+.can-pick :global(#placed) { cursor: pointer }
+
+/* The glass, the tags and the ring let a press through to the figure that's behind them. */
+#stage :global(#placed ~ :not(#current)) { pointer-events: none }
 text { text-anchor: middle; fill: var(--ink) }
 
 #current { animation: arrive 0.3s ease-out }
@@ -25,6 +29,12 @@ text { text-anchor: middle; fill: var(--ink) }
   animation: announce 4s forwards;
 }
 @keyframes announce { 0%, 100% { opacity: 0 } 5%, 85% { opacity: 1 } }
+
+.picking :global(#placed > :not([filter])) { opacity: 0.6 }
+.picking .tag { visibility: hidden }
+
+#name-tag :is(path, rect) { fill: var(--ink) }
+#name-tag text { font: italic 700 25px var(--font-heading); fill: var(--gold) }
 
 .invitation path { fill: #fff; stroke: var(--ink); stroke-width: 1.5; stroke-linejoin: round }
 .invitation text { font: italic 700 19px var(--font-heading) }

@@ -8,6 +8,7 @@ import ../rules/flight { Flight }
 import ../rules/geometry { Point, point }
 import ../rules/hold { Hold }
 import ../rules/measures { Placed }
+import ../rules/names { Name }
 import ../rules/remarks
 import ../rules/room { Prop, floor_y }
 import ../state/aiming
@@ -18,6 +19,14 @@ import ../state/showing
 const arc_dots = 22
 
 fn position(event: PointerEvent) -> Point { point(event.x, event.y) * (shop.width / event.width) }
+
+// A limb is only a few pixels wide on a phone, so a press that just misses picks the nearest
+// figure.
+fn figure_near(event: PointerEvent) -> Name? {
+  (at, reach) = (position(event), if event.touch { 25.0 } else { 8.0 })
+  nearest = try game.window.min_by(placed => placed.figure.distance(at))
+  if nearest.figure.distance(at) <= reach { nearest.name } else { none }
+}
 
 pub view Stage() {
   live hand = match game.now.phase {
@@ -30,6 +39,8 @@ pub view Stage() {
     id="stage"
     class.can-grab={aiming.hovered is not none}
     class.can-slide={arranging.is_over_a_piece or arranging.carried is not none}
+    class.can-pick={game.can_pick}
+    class.picking={game.picked is not none}
     class.holding={game.grip is not none}
     viewBox="0 0 {shop.width} {shop.height}"
     role="img"
@@ -40,6 +51,7 @@ pub view Stage() {
     on.pointerdown={
       if event.button != 0 { return }
       aiming.press(event.id, position(event))
+      if game.can_pick { game.pick(figure_near(event)) }
       arranging.press(event.id, position(event))
     }
     on.pointermove={
@@ -61,11 +73,7 @@ pub view Stage() {
     if not game.scene.is_free_play() { <WallClock seconds_left={game.seconds_left}/> }
     for prop in arranging.props key prop.kind { <Piece prop={prop}/> }
     <shop.Dresser hand={@hand}/>
-    <g id="placed">
-      for placed in showing.window key placed.name {
-        <Mannequin figure={placed.figure} outfit={placed.name.outfit()}/>
-      }
-    </g>
+    <Figures/>
     <Current/>
     <shop.Shopfront/>
     if arranging.carried is some(prop) { <Width prop={prop}/> }
@@ -76,6 +84,7 @@ pub view Stage() {
         key={game.window.size}
       />
     }
+    if game.picked_number is some(number) { <NameTag placed={game.window[number]}/> }
     match game.now.phase {
       :holding(held) => <Aim held={held}/>
       :thrown(thrown) if thrown.landed_for is not none => <LockTimer thrown={thrown}/>
@@ -84,6 +93,34 @@ pub view Stage() {
       else => {}
     }
   </svg>
+}
+
+// The browser knows which figure is in front at any point, down to the brim of a hat.
+view Figures() {
+  <filter id="halo" x="-30%" y="-60%" width="160%" height="220%" color-interpolation-filters="sRGB">
+    <feMorphology in="SourceAlpha" operator="dilate" radius="5.5" result="edge"/>
+    <feMorphology in="SourceAlpha" operator="dilate" radius="3.5"/>
+    <feColorMatrix values="0 0 0 0 1  0 0 0 0 1  0 0 0 0 1  0 0 0 1 0" result="glow"/>
+    <feMerge>
+      <feMergeNode in="edge"/>
+      <feMergeNode in="glow"/>
+      <feMergeNode in="SourceGraphic"/>
+    </feMerge>
+  </filter>
+  <g id="placed">
+    for placed in showing.window key placed.name {
+      <Mannequin
+        figure={placed.figure}
+        outfit={placed.name.outfit()}
+        filter={if game.picked == placed.name { "url(#halo)" } else { none }}
+        on.pointerdown={
+          if event.button != 0 or not game.can_pick { return }
+          event.stop_propagation()
+          game.pick(placed.name)
+        }
+      />
+    }
+  </g>
 }
 
 view Current() {
@@ -132,6 +169,19 @@ view Tag(placed: Placed, label: Str) {
   live top = placed.figure.limbs().map(limb => limb.rod.to.y).min() else 0.0
 
   <text class="tag" x={@x} y={max(@top - 36.0, 120.0).round()}>{label}</text>
+}
+
+// Points down at the picked figure's head.
+view NameTag(placed: Placed) {
+  live head = placed.figure.limb(:head).rod.middle()
+
+  <g id="name-tag" transform="translate({@head.x.round()} {max(@head.y - 24.0, 52.0).round()})">
+    <path d="M-8-12L0 0L8-12Z"/>
+    <g transform="translate({(@head.x.clamp(70.0, 830.0) - @head.x).round()} 0)">
+      <rect x="-66" y="-46" width="132" height="35" rx="9"/>
+      <text y="-20">{placed.name.label}</text>
+    </g>
+  </g>
 }
 
 view Invitation() {
