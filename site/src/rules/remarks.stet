@@ -1,4 +1,4 @@
-// What the page says about a figure that has just come to rest.
+// What the page says about a figure that has just come to rest, or been picked.
 import ./conditions { Condition }
 import ./displays { Role }
 import ./measures { Placed }
@@ -53,11 +53,9 @@ fn choose(number: Int, window: [Placed], roles: [Role]) -> Remark {
 
   claim (result is :plays(_)) == players.has(some(number))
 
-  // The latest figure is always told if it's one condition short of an empty role.
+  // A figure is always told if it's one condition short of an empty role.
   claim every i, role in roles {
-    if number == window.size - 1
-        and players[i] is none
-        and lacks_one(subject, role.conditions(subject)) {
+    if players[i] is none and lacks_one(subject, role.conditions(subject)) {
       result is :plays(_) | :misses_role(_, _)
     }
   }
@@ -69,14 +67,14 @@ fn choose(number: Int, window: [Placed], roles: [Role]) -> Remark {
     }
   }
 
-  for i, standing in review.standings(roles, window) {
-    if standing.player() == number { return :plays(roles[i]) }
-    if standing is :near_miss(who, missing) and who == number {
-      return :misses_role(roles[i], missing)
+  (placed, cast) = (window[number], review.cast(roles, window))
+  if cast.find(some(number)) is some(i) { return :plays(roles[i]) }
+  for i, role in roles {
+    if cast[i] is none and judge(role.conditions(placed), placed) is :near_miss(missing) {
+      return :misses_role(role, missing)
     }
   }
 
-  placed = window[number]
   if poses.recognize(placed).is_empty() and nearest_miss(placed, roles) is some((pose, missing)) {
     return :misses_pose(pose, missing)
   }

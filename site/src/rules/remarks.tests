@@ -26,6 +26,11 @@ test "a near miss quotes that figure's own angle, and not an earlier one's" {
     == "Hugo is almost sitting. Missing for the hostess: hips bent (38° at the hip, needs 40° or more)."
 }
 
+test "an earlier figure is told its own near miss, though the card shows a later one's" {
+  expect about(0, [sloucher(), sloucher(name: :hugo)], tea)
+    == "Margot is almost sitting. Missing for the hostess: hips bent (31° at the hip, needs 40° or more)."
+}
+
 test "the pose that a figure is almost in is the one whose missing condition is named" {
   // Her hand is nearer to waving than her hips are to sitting, but this request has no waver.
   var placed = sloucher()
