@@ -1,9 +1,11 @@
 // Choosing which figure to take back.
+import json
 import test_tabs { BrowserTab, becomes_true, css, open_blank_tab, wait }
 import ./playing {
   click_at, drawn_at, hand, head, hips, let_go, open_game, open_sunday, outfits, pick_up, picture,
   placed_count, seconds, toss,
 }
+import ./rules/round { Round, stock }
 
 with test_tabs
 
@@ -273,4 +275,29 @@ test "if another tab has taken the picked figure back, nobody goes in its place"
   tab.store(:local, "window/tea", only_hugo, is_heard: false)
   tab.click("Take back Margot")
   expect outfits(tab, "#placed") == [1] and picked(tab) == ""
+}
+
+test "a full window fits the smallest phone whoever is picked, and can lose its first figure" {
+  set_time_limit(180s)
+  var sunday = Round(:after_hours)
+  for i in 0..stock {
+    round.toss(edit sunday, :head, :left, 850.0 - 60.0 * F64(i), 300)
+  }
+
+  tab = open_blank_tab()
+  tab.store(:local, "day", "after_hours")
+  tab.store(:local, "window/after_hours", json.fill(`{"window":?,"tab":""}`, sunday.kept()))
+  tab.visit("/")
+  tab.resize(320, 700)
+  for name in [
+    "Margot", "Hugo", "Odette", "Felix", "Prudence", "Otto", "Vivian", "Basil", "Margot",
+  ] {
+    tab.press("p")
+    expect picked(tab) == name and not tab.overflows_horizontally(css("html"))
+  }
+
+  tab.press("z")
+  expect tab.is_visible("1 left")
+  tab.reload()
+  expect outfits(tab, "#placed") == [1, 2, 3, 4, 5, 6, 7] and outfits(tab, "#current") == [0]
 }
