@@ -379,3 +379,28 @@ test "a guest that was saved without names keeps its window, and can still earn 
   tab.reload()
   expect placed_count(tab) == 1 and best(tab, "guest") == "★☆☆"
 }
+
+// This was sent when kneeling on the chair passed for sitting.
+const kneelers_link = ""
+  + "request=hWwtrDxql2LENd5FS25lZXOhBDwCPXYf20Xd4oMwTP_omklAgcDc8Q8AAAAAAAAAAOMlE7wFNjbAdNriC3"
+  + "SKO0D_KlaLdZAQQBCzDmEbPUFAFzZjgSzpNMC_aVcDfLcAwKDyHMGJx0FAs8aGwUrsH8AHyIibK_BOQDvXv-NW-V1A"
+  + "AAAAAAAAOcAC5CVS8JBEQPpd6yfkolJA6fFqqndSJEDABlWCi634suJYsZZh66yDQOI-L5L6nUJ5QGHANL6hA2wt5E"
+  + "5jp0RhdW504MBDDqECUDuLrcA-wRlsAg"
+
+test "a link whose figure no longer plays its role can't be used, and changes nothing" {
+  set_time_limit(120s)
+  tab = open_link(old_link)
+  before = all_saved(tab)
+  follow(tab, kneelers_link)
+  expect tab.is_visible(refusal)
+  tab.click("Back to the shop")
+  expect title(tab) == "A Sunday Scene" and all_saved(tab) == before
+}
+
+test "nor can a guest that was saved from it" {
+  tab = open_blank_tab()
+  tab.store(:local, "day", "guest")
+  tab.store(:local, "guest", json.fill(`{"link":?,"best_stars":3}`, kneelers_link))
+  tab.visit("/")
+  expect shown_day(tab) == "tea" and tab.count(css("#guest")) == 0
+}

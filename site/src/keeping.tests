@@ -372,3 +372,32 @@ test "a Sunday that was saved without names has them in the shop's order" {
     == ["Margot is sitting.", "Hugo is lounging.", "Odette is upside down."]
   expect outfits(tab, "#placed") == [0, 1, 2] and outfits(tab, "#current") == [3]
 }
+
+// The page saved this, with three stars, when kneeling on the chair passed for sitting.
+const kneeling_monday = ""
+  + `{"window":{"figures":[{"position":{"x":629.6149322293159,"y":404.16356904128395},"tilt":51`
+  + `.210235511972336,"facing":"right","posture":{"bends":[0,-22.21102500407677,27.540833228000`
+  + `75,4.141073395857119,34.47739804475543,-20.910835348817354,-2.0895920048762657,35.55889142`
+  + `907586,-7.980753921366772,61.87633079699304,119.89592832312057,-25,41.132334011555955,74.5`
+  + `4517553315227,10.161069226794057]}},{"position":{"x":422.7505439051619,"y":489.18688475377`
+  + `51},"tilt":79.22609047421298,"facing":"left","posture":{"bends":[0,-14.340341505151311,3.5`
+  + `74579912714563,104.69488144457142,11.294492952328797,-25.139423265946558,-17.2814419652395`
+  + `73,43.63958490017164,-20.057849296942027,71.31712379829298,45.272758542783436,6.9915675394`
+  + `42629,76.10986421314074,58.03527073699376,11.888545970969773]}}],"names":["margot","hugo"]`
+  + `,"ticks_left":8450,"has_begun":true,"is_open":true},"tab":"old"}`
+
+test "a saved window is judged by today's poses, and keeps its figures, best stars and handbook" {
+  tab = open_blank_tab()
+  tab.store(:local, "window/tea", kneeling_monday)
+  tab.store(:local, "progress", `{"best_stars":{"tea":3},"struck":["sitting","waving"]}`)
+  tab.visit("/")
+  expect drawn_at(tab, "#placed .outfit-0 .hips")[..2] == [629.6, 404.2]
+  expect drawn_at(tab, "#placed .outfit-1 .hips")[..2] == [422.8, 489.2]
+  expect tab.texts(css("#caption")) == [
+    "Margot is modern art. Hugo, the late guest, waves bravely at the passers-by. "
+      + "We regret that the hostess could not attend.",
+  ]
+  expect tab.texts(css("#verdict .rating")) == ["★☆☆"] and tab.texts(css("#tea .rating")) == ["★★★"]
+  tab.click("Handbook")
+  expect tab.texts(css(".struck h4")).has("sitting ✓")
+}

@@ -57,6 +57,12 @@ pub fn toss(tab: BrowserTab, part: (F64, F64), x: F64, y: F64) {
   expect placed_count(tab) == before + 1
 }
 
+// The same, after turning it around, which mirrors its parts about its hips.
+pub fn toss_turned(tab: BrowserTab, part: (F64, F64), x: F64, y: F64) {
+  tab.click("Turn around")
+  toss(tab, (2.0 * hips.0 - part.0, part.1), x, y)
+}
+
 // Where a part is drawn, as x, y and its heading.
 pub fn drawn_at(tab: BrowserTab, selector: Str) -> List<F64> {
   transform = tab.attribute(css(selector), "transform") else panic("a part has no transform")

@@ -1,0 +1,39 @@
+// What the page says of figures that come close to a pose, without being in it.
+import test_tabs { BrowserTab, css }
+import ./playing { hand, head, open_game, toss, toss_turned }
+
+with test_tabs
+
+fn line(tab: BrowserTab) -> Text { tab.texts(css("#commentary"))[0] }
+
+const no_seat = "Margot is almost sitting. Missing for the hostess: seat on furniture."
+
+test "a figure that kneels on the chair isn't the hostess, so the shop stays shut" {
+  set_time_limit(120s)
+  tab = open_game()
+  toss_turned(tab, head, 660.0, 440.0)
+  expect line(tab) == no_seat and tab.is_visible("Margot only lacks: seat on furniture")
+  toss(tab, hand, 330.0, 440.0)
+  expect tab.is_visible("Played by Hugo") and tab.is_visible("1 of 2 roles filled.")
+  expect tab.is_visible("Open the shop")
+}
+
+test "nor is one that has a knee against the chair's edge, or on its back" {
+  (x, y) = each((600.0, 440.0), (580.0, 260.0))
+  tab = open_game()
+  toss_turned(tab, hand, x, y)
+  expect line(tab).ends_with("Missing for the hostess: seat on furniture.")
+  expect tab.is_visible("0 of 2 roles filled.")
+}
+
+test "kneeling on a friend isn't sitting on her" {
+  set_time_limit(120s)
+  tab = open_game()
+  toss(tab, head, 610.0, 440.0)
+  expect line(tab) == "Margot is sitting, and plays the hostess."
+  toss_turned(tab, head, 660.0, 440.0)
+  expect line(tab) == "Hugo is almost sitting on a friend. Missing: seat on an earlier figure."
+  tab.click("Take back")
+  toss(tab, head, 620.0, 440.0)
+  expect line(tab) == "Hugo is sitting on a friend, and has no role."
+}
