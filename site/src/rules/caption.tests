@@ -21,7 +21,13 @@ test "spares and absentees are all accounted for" {
 
 test "the friend who's named is the one leaned on, and not one who's trodden on" {
   var leaner = sketched(:leaning, name: :odette)
-  leaner.touches.insert(0, Touch { part: :near_foot, owner: :figure(1, :head), is_beneath: true })
+  leaner.touches.insert(0, Touch {
+    part: :near_foot,
+    owner: :figure(1, :head),
+    is_beneath: true,
+    is_at_seat_level: false,
+  })
+
   window = [sketched(:sitting, name: :felix), sketched(:fainted), leaner]
   expect sentence(leaner, none, window) == "Odette leans fondly on Felix."
 }

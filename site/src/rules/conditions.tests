@@ -28,8 +28,8 @@ test "a hand that hangs down is said to be below the shoulder" {
 
 test "one touch has to be the right part, the right surface and the right way up" {
   placed = tilted(0.0, touches: [
-    Touch { part: :hips, owner: :floor, is_beneath: true },
-    Touch { part: :head, owner: :prop(:chair), is_beneath: false },
+    Touch { part: :hips, owner: :floor, is_beneath: true, is_at_seat_level: true },
+    Touch { part: :head, owner: :prop(:chair), is_beneath: false, is_at_seat_level: true },
   ])
   expect passes(placed, :rests_on(:seat, :floor))
   expect passes(placed, :touches(:upper_body, :furniture))

@@ -5,7 +5,7 @@ part of poses
 
 import ./body { Part, Side }
 import ./displays { Role }
-import ./measures { Placed }
+import ./measures { Placed, Touch }
 import ./room { Furniture, Owner }
 
 spec fn is_seat(part: Part) -> Bool { part is :hips | :near_thigh | :far_thigh }
@@ -47,16 +47,17 @@ spec fn lies_on_piece(placed: Placed, on: Furniture?) -> Bool {
   }
 }
 
+// The hips or a thigh rest on it, at a point no more than 25 cm below the hip joint.
+spec fn is_sat_on(touch: Touch) -> Bool {
+  is_seat(touch.part) and touch.is_beneath and touch.is_at_seat_level
+}
+
 spec fn sits_on_piece(placed: Placed, on: Furniture?) -> Bool {
-  any it in placed.touches {
-    is_seat(it.part) and it.is_beneath and is_piece(it.owner, on)
-  }
+  any it in placed.touches { is_sat_on(it) and is_piece(it.owner, on) }
 }
 
 spec fn sits_on_friend(placed: Placed) -> Bool {
-  any it in placed.touches {
-    is_seat(it.part) and it.is_beneath and it.owner is :figure(_, _)
-  }
+  any it in placed.touches { is_sat_on(it) and it.owner is :figure(_, _) }
 }
 
 spec fn is_against_friend(placed: Placed) -> Bool {

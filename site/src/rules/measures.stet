@@ -8,8 +8,17 @@ import ./room { Owner, Solid }
 // Parts this close to something look as if they're on it.
 const touching_cm = 2.5
 
-// `is_beneath` is true if the thing touched is under the part, and not beside it or above it.
-pub data Touch { part: Part, owner: Owner, is_beneath: Bool }
+// A thigh that rests on something further than this below the hip joint is kneeling on it.
+const seat_depth_cm = 25.0
+
+pub data Touch {
+  part: Part,
+  owner: Owner,
+  // The thing touched is under the part, and not beside it or above it.
+  is_beneath: Bool,
+  // It's touched no further below the hip joint than a seat can be.
+  is_at_seat_level: Bool,
+}
 
 pub data Placed { name: Name, figure: Figure, touches: List<Touch> }
 
@@ -19,21 +28,29 @@ pub fn Placed.new(name: Name, figure: Figure, solids: [Solid]) -> Placed {
   // No touch is made up, and no limb or solid is overlooked.
   claim every touch: Touch {
     result.touches.has(touch) == any limb in figure.limbs() {
-      any solid in solids { touch.is_between(limb, solid) }
+      any solid in solids { touch.is_between(limb, solid, figure.position) }
     }
   }
 
   contacts = room.contacts(figure.limbs(), solids, touching_cm)
-  touches =
-    contacts.map(it => Touch { part: it.part, owner: it.owner, is_beneath: it.normal.y < -0.4 })
+  touches = contacts.map(it => Touch {
+    part: it.part,
+    owner: it.owner,
+    is_beneath: it.normal.y < -0.4,
+    is_at_seat_level: it.at.y - figure.position.y <= seat_depth_cm,
+  })
+
   Placed { name, figure, touches }
 }
 
 // The touch names this limb and this solid, which come within 2.5 cm. The solid is beneath if the
-// way from it to the limb is within 66° of straight up.
-spec fn Touch.is_between(self, limb: Limb, solid: Solid) -> Bool {
-  @part == limb.part and @owner == solid.owner and any way: Point {
-    room.are_close(limb, solid, 2.5, way) and @is_beneath == (way.y < -0.4)
+// way from it to the limb is within 66° of straight up. They meet at seat level if it's no more
+// than 25 cm below the hip joint.
+spec fn Touch.is_between(self, limb: Limb, solid: Solid, hip_joint: Point) -> Bool {
+  @part == limb.part and @owner == solid.owner and any at: Point, way: Point {
+    room.are_close(limb, solid, 2.5, at, way)
+      and @is_beneath == (way.y < -0.4)
+      and @is_at_seat_level == (at.y - hip_joint.y <= 25.0)
   }
 }
 

@@ -68,10 +68,33 @@ fn near_ball(degrees_from_below: F64, gap: F64) -> Set<Touch> {
 }
 
 test "a part touches what's within 2.5 cm, which is beneath it up to 66° from straight down" {
-  beneath = Touch { part: :far_foot, owner: :prop(:moon), is_beneath: true }
+  beneath = Touch {
+    part: :far_foot,
+    owner: :prop(:moon),
+    is_beneath: true,
+    is_at_seat_level: false,
+  }
+
   expect near_ball(0.0, 2.4) == Set.of([beneath]) and near_ball(0.0, 2.6).size == 0
   expect near_ball(66.0, 2.4) == Set.of([beneath])
   expect near_ball(67.0, 2.4) == Set.of([Touch { ..beneath, is_beneath: false }])
+}
+
+// The touches of a figure whose thigh slopes down to a ball, which its knee rests on this far below
+// the hip joint.
+fn knee_on_ball(depth: F64) -> List<Touch> {
+  posture =
+    Posture.of([(:near_thigh, ((depth - 7.5) / 43.0).acos().to_degrees()), (:near_shin, 0.0)])
+  figure = Figure { position: point(500.0, 200.0), posture }
+  center = figure.limb(:near_shin).pivot + point(0.0, 8.5)
+  ball = Solid { rod: Rod { from: center, to: center, radius: 1.0 }, owner: :prop(:moon) }
+  Placed(:margot, figure, [ball]).touches.filter(it => it.part == :near_thigh)
+}
+
+test "a touch is at seat level down to 25 cm below the hip joint" {
+  expect knee_on_ball(24.9).any(it => it.is_beneath and it.is_at_seat_level)
+  expect knee_on_ball(25.1).any(it => it.is_beneath)
+  expect not knee_on_ball(25.1).any(it => it.is_at_seat_level)
 }
 
 type Offset = Int where -60 <= it <= 60

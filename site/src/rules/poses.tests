@@ -132,8 +132,13 @@ test "a pose of one arm or leg is met, or nearly, if it is on either side" (
 test "a back is at a slant from 10 to 59°, and never while it's flat" {
   (facing, tenths) = (each(Facing.all), each(-1800..=1800))
   touches = Part.all.flat_map(part => [
-    measures.Touch { part, owner: :floor, is_beneath: true },
-    measures.Touch { part, owner: :figure(0, :near_shin), is_beneath: false },
+    measures.Touch { part, owner: :floor, is_beneath: true, is_at_seat_level: true },
+    measures.Touch {
+      part,
+      owner: :figure(0, :near_shin),
+      is_beneath: false,
+      is_at_seat_level: true,
+    },
   ])
   subject = Figure { position: point(500.0, 480.0), tilt: F64(tenths) / 10.0 + 0.05, facing }
   found = recognize(Placed { name: :margot, figure: subject, touches })

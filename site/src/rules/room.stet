@@ -125,22 +125,26 @@ pub fn is_clear(subject: Figure, obstacles: [Solid]) -> Bool {
 // if they overlap.
 pub data Contact { part: Part, owner: Owner, at: Point, normal: Point, gap: F64 }
 
-// The limb's surface comes within `within` of the solid's, and `normal` is the way from there to
-// it.
-pub spec fn are_close(limb: Limb, solid: Solid, within: F64, normal: Point) -> Bool {
+// The limb's surface comes within `within` of the solid's at the point `at`, and `normal` is the
+// way from the solid to there.
+pub spec fn are_close(limb: Limb, solid: Solid, within: F64, at: Point, normal: Point) -> Bool {
   opaque
 
   limb.rod.might_reach(solid.rod, within) and any pair in limb.rod.near_points(solid.rod) {
     (pair.0 - pair.1).length() - limb.rod.radius - solid.rod.radius <= within
       and identical((pair.0 - pair.1).normalize(), some(normal))
+      and identical(at, pair.0 - normal * limb.rod.radius)
   }
 }
 
 pub spec fn has_all(found: [Contact], limb: Limb, solid: Solid, within: F64) -> Bool {
-  every normal: Point {
-    if are_close(limb, solid, within, normal) {
+  every at: Point, normal: Point {
+    if are_close(limb, solid, within, at, normal) {
       any it in found {
-        it.part == limb.part and it.owner == solid.owner and identical(it.normal, normal)
+        it.part == limb.part
+          and it.owner == solid.owner
+          and identical(it.at, at)
+          and identical(it.normal, normal)
       }
     }
   }
@@ -153,7 +157,7 @@ pub fn contacts(limbs: [Limb], obstacles: [Solid], within: F64) -> List<Contact>
       any solid in obstacles {
         it.part == limb.part
           and it.owner == solid.owner
-          and are_close(limb, solid, within, it.normal)
+          and are_close(limb, solid, within, it.at, it.normal)
       }
     }
   }
@@ -182,7 +186,9 @@ fn add_contacts(edit found: List<Contact>, limb: Limb, solid: Solid, within: F64
   claim has_all(found, limb, solid, within)
   claim found.size >= old found.size and every i, it in old found { identical(found[i], it) }
   claim every it in found[old found.size..] {
-    it.part == limb.part and it.owner == solid.owner and are_close(limb, solid, within, it.normal)
+    it.part == limb.part
+      and it.owner == solid.owner
+      and are_close(limb, solid, within, it.at, it.normal)
   }
 
   (own, other) = (limb.rod, solid.rod)
