@@ -32,7 +32,7 @@ test "kneeling on a friend isn't sitting on her" {
   toss(tab, head, 610.0, 440.0)
   expect line(tab) == "Margot is sitting, and plays the hostess."
   toss_turned(tab, head, 660.0, 440.0)
-  expect line(tab) == "Hugo is almost sitting on a friend. Missing: seat on an earlier figure."
+  expect line(tab) == "Hugo is almost sitting. Missing: seat on furniture."
   tab.click("Take back")
   toss(tab, head, 620.0, 440.0)
   expect line(tab) == "Hugo is sitting on a friend, and has no role."

@@ -67,10 +67,15 @@ pub fn Condition.contact(self, placed: Placed) -> Touch? {
 fn Test.accepts(self, touch: Touch) -> Bool {
   match self {
     :touches(region, surface) => joins(touch, region, surface)
-    :rests_on(region, surface) => touch.is_beneath and joins(touch, region, surface)
+    :rests_on(region, surface) => bears(touch, region) and joins(touch, region, surface)
     :grounded(spot, _) => touch.is_beneath and touch.owner is :floor and touch.part == spot.part()
     else => false
   }
+}
+
+// A knee is the end of a thigh, so only its height tells kneeling on something from sitting on it.
+fn bears(touch: Touch, region: Region) -> Bool {
+  touch.is_beneath and (region is not :seat or touch.is_at_seat_level)
 }
 
 fn joins(touch: Touch, region: Region, surface: Surface) -> Bool {
