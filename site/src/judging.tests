@@ -1,6 +1,6 @@
 // What the page says of figures that come close to a pose, without being in it.
 import test_tabs { BrowserTab, css }
-import ./playing { hand, head, open_game, toss, toss_turned }
+import ./playing { hand, head, hips, open_game, toss, toss_turned }
 
 with test_tabs
 
@@ -36,4 +36,19 @@ test "kneeling on a friend isn't sitting on her" {
   tab.click("Take back")
   toss(tab, head, 620.0, 440.0)
   expect line(tab) == "Hugo is sitting on a friend, and has no role."
+}
+
+test "a figure that lies or stands beside the bath isn't in it" {
+  set_time_limit(120s)
+  tab = open_game()
+  tab.click(css("#spa"))
+  toss_turned(tab, hand, 550.0, 320.0)
+  expect line(tab) == "Margot is waving, and plays the lifeguard."
+  tab.click("Take back")
+  toss_turned(tab, hips, 520.0, 440.0)
+  expect line(tab) == "Margot is lounging, and plays the bather."
+  tab.click("Take back")
+  toss(tab, head, 420.0, 440.0)
+  tab.click("Open the shop")
+  expect tab.texts(css("#caption"))[0].starts_with("Margot is modern art.")
 }

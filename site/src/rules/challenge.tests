@@ -73,3 +73,9 @@ test titled {
 }
 
 expect titled("a" + "\u{301}".repeat(10_000), "a", "b") == :bad_title
+
+test "a figure that lies beside the bath can't be asked to lounge in it" {
+  var sunday = Round.fresh(Scene.sunday(Arrangement.usual(:spa)))
+  toss(edit sunday, :near_hand, :right, 550, 320)
+  expect choices(sunday.window[0]).map(it => it.wish()).join(", ") == "waving"
+}
