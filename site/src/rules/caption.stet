@@ -48,7 +48,7 @@ fn partner(wanted: [Condition], placed: Placed, window: [Placed]) -> Text {
   for condition in wanted {
     match condition.contact(placed)?.owner {
       some(:figure(number, _)) => return window[number].name.label
-      some(:prop(kind)) => return kind.place
+      some(:prop(piece)) => return piece.kind.place
       else => continue
     }
   }

@@ -20,7 +20,7 @@ fn Surface.includes(self, owner: Owner) -> Bool {
     :floor => owner is :floor
     :friend => owner is :figure(_, _)
     :furniture => owner is :prop(_)
-    :prop(kind) => owner == :prop(kind)
+    :prop(kind) => owner is :prop(piece) and piece.kind == kind
   }
 }
 

@@ -27,9 +27,10 @@ test "a hand that hangs down is said to be below the shoulder" {
 }
 
 test "one touch has to be the right part, the right surface and the right way up" {
+  chair = room.Prop { kind: :chair, x: 500 }
   placed = tilted(0.0, touches: [
     Touch { part: :hips, owner: :floor, is_beneath: true, is_at_seat_level: true },
-    Touch { part: :head, owner: :prop(:chair), is_beneath: false, is_at_seat_level: true },
+    Touch { part: :head, owner: :prop(chair), is_beneath: false, is_at_seat_level: true },
   ])
   expect passes(placed, :rests_on(:seat, :floor))
   expect passes(placed, :touches(:upper_body, :furniture))

@@ -6,7 +6,7 @@ part of poses
 import ./body { Part, Side }
 import ./displays { Role }
 import ./measures { Placed, Touch }
-import ./room { Furniture, Owner }
+import ./room { Furniture, Owner, Prop }
 
 spec fn is_seat(part: Part) -> Bool { part is :hips | :near_thigh | :far_thigh }
 spec fn is_trunk(part: Part) -> Bool { part is :hips | :chest }
@@ -16,8 +16,17 @@ spec fn is_above_waist(part: Part) -> Bool {
   not (is_seat(part) or is_foot(part) or part is :near_shin | :far_shin)
 }
 
-spec fn is_piece(owner: Owner, wanted: Furniture?) -> Bool {
-  owner is :prop(kind) and (wanted is none or wanted == some(kind))
+// The bath reaches 77 cm to the left of its place, and 83 to the right.
+spec fn is_within_bath(placed: Placed, bath: Prop) -> Bool {
+  F64(bath.x) - 77.0 <= placed.figure.position.x <= F64(bath.x) + 83.0
+}
+
+// It's the piece that's wanted, if one is. The bath counts only if the hip joint is within its
+// width.
+spec fn is_piece(placed: Placed, owner: Owner, wanted: Furniture?) -> Bool {
+  owner is :prop(piece)
+    and (wanted is none or wanted == some(piece.kind))
+    and (if piece.kind == :bath { is_within_bath(placed, piece) })
 }
 
 spec fn is_on_floor(placed: Placed, part: Part) -> Bool {
@@ -43,7 +52,7 @@ spec fn has_knee_down(placed: Placed, side: Side) -> Bool {
 
 spec fn lies_on_piece(placed: Placed, on: Furniture?) -> Bool {
   any it in placed.touches {
-    is_trunk(it.part) and it.is_beneath and is_piece(it.owner, on)
+    is_trunk(it.part) and it.is_beneath and is_piece(placed, it.owner, on)
   }
 }
 
@@ -53,7 +62,7 @@ spec fn is_sat_on(touch: Touch) -> Bool {
 }
 
 spec fn sits_on_piece(placed: Placed, on: Furniture?) -> Bool {
-  any it in placed.touches { is_sat_on(it) and is_piece(it.owner, on) }
+  any it in placed.touches { is_sat_on(it) and is_piece(placed, it.owner, on) }
 }
 
 spec fn sits_on_friend(placed: Placed) -> Bool {

@@ -3,6 +3,8 @@ import ./figure { Facing }
 import ./geometry { Rod, direction, point, sampled_gap }
 import ./room { Furniture, Prop }
 
+const moon = Prop { kind: :moon, x: 500 }
+
 fn posed(tilt: F64, facing: Facing, bends: [(Part, F64)]) -> Placed {
   Placed(
     :margot,
@@ -63,17 +65,12 @@ fn near_ball(degrees_from_below: F64, gap: F64) -> Set<Touch> {
   posture = Posture.of([(:far_thigh, 60.0), (:far_shin, 60.0), (:far_foot, 60.0)])
   figure = Figure { position: point(500.0, 200.0), posture }
   center = figure.limb(:far_foot).rod.to + direction(180.0 + degrees_from_below) * (5.5 + gap)
-  ball = Solid { rod: Rod { from: center, to: center, radius: 1.0 }, owner: :prop(:moon) }
+  ball = Solid { rod: Rod { from: center, to: center, radius: 1.0 }, owner: :prop(moon) }
   Set.of(Placed(:margot, figure, [ball]).touches)
 }
 
 test "a part touches what's within 2.5 cm, which is beneath it up to 66° from straight down" {
-  beneath = Touch {
-    part: :far_foot,
-    owner: :prop(:moon),
-    is_beneath: true,
-    is_at_seat_level: false,
-  }
+  beneath = Touch { part: :far_foot, owner: :prop(moon), is_beneath: true, is_at_seat_level: false }
 
   expect near_ball(0.0, 2.4) == Set.of([beneath]) and near_ball(0.0, 2.6).size == 0
   expect near_ball(66.0, 2.4) == Set.of([beneath])
@@ -87,7 +84,7 @@ fn knee_on_ball(depth: F64) -> List<Touch> {
     Posture.of([(:near_thigh, ((depth - 7.5) / 43.0).acos().to_degrees()), (:near_shin, 0.0)])
   figure = Figure { position: point(500.0, 200.0), posture }
   center = figure.limb(:near_shin).pivot + point(0.0, 8.5)
-  ball = Solid { rod: Rod { from: center, to: center, radius: 1.0 }, owner: :prop(:moon) }
+  ball = Solid { rod: Rod { from: center, to: center, radius: 1.0 }, owner: :prop(moon) }
   Placed(:margot, figure, [ball]).touches.filter(it => it.part == :near_thigh)
 }
 

@@ -42,8 +42,9 @@ test "sitting on the chair isn't sitting on the moon" {
 
 test "sitting against the plinth isn't sitting on it" {
   beside = Figure { ..sketches.of(:picnicking).figure, position: point(453.0, 489.0), tilt: 0.0 }
-  placed = Placed(:margot, beside, room.solids([room.Prop { kind: :plinth, x: 500 }], []))
-  expect placed.touches.any(it => it.part == :hips and it.owner == :prop(:plinth))
+  plinth = room.Prop { kind: :plinth, x: 500 }
+  placed = Placed(:margot, beside, room.solids([plinth], []))
+  expect placed.touches.any(it => it.part == :hips and it.owner == :prop(plinth))
   expect not recognize(placed).has(:sitting)
 }
 

@@ -52,7 +52,7 @@ pub fn Furniture.rods(self) -> List<Rod> {
 }
 
 // What a solid belongs to. A figure is known by its place in the order of throwing.
-pub type Owner = floor | wall | prop(Furniture) | figure(number: Int, part: Part)
+pub type Owner = floor | wall | prop(Prop) | figure(number: Int, part: Part)
 
 pub data Solid { rod: Rod, owner: Owner }
 
@@ -87,13 +87,18 @@ pub fn solids(props: [Prop], figures: [Figure]) -> List<Solid> {
     }
   }
 
+  // A piece is known by its own kind and place.
+  claim every it in result {
+    if it.owner is :prop(piece) { props.has(piece) }
+  }
+
   // The stockroom's wall is out of sight, so a mannequin that's swinging doesn't start inside it.
   var all: List<Solid> = [floor, wall(-150.0 - thick), wall(glass_right + thick)]
   for prop in props {
     base = point(F64(prop.x), floor_y)
     for rod in prop.kind.rods() {
       moved = Rod { ..rod, from: rod.from + base, to: rod.to + base }
-      all.push(Solid { rod: moved, owner: :prop(prop.kind) })
+      all.push(Solid { rod: moved, owner: :prop(prop) })
     }
   }
 

@@ -18,7 +18,8 @@ test "a figure in the air touches nothing" {
 test "a figure on a chair touches it where the chair stands" {
   posture = Posture.of([(:near_thigh, 90.0), (:far_thigh, 90.0)])
   seated = Figure { position: point(500.0, floor_y - 56.0), posture }
-  expect touches(seated, solids([Prop { kind: :chair, x: 500 }], [])).has((:hips, :prop(:chair)))
+  chair = Prop { kind: :chair, x: 500 }
+  expect touches(seated, solids([chair], [])).has((:hips, :prop(chair)))
   expect touches(seated, solids([Prop { kind: :chair, x: 700 }], [])).size == 0
 }
 
