@@ -39,7 +39,7 @@ pub data Condition { wish: Text, test: Test }
 pub fn Condition.new(wish: Str, test: Test) -> Condition { Condition { wish, test } }
 
 pub fn Condition.is_met(self, placed: Placed) -> Bool {
-  spec has_contact = any touch in placed.touches { @test.accepts(touch) }
+  spec has_contact = any touch in placed.touches { @test.accepts(touch, placed) }
   claim if @test is :touches(_, _) | :rests_on(_, _) { result == has_contact }
   claim if @test is :grounded(spot, high) {
     result == (has_contact and placed.measure(spot.height()) <= high)
@@ -57,17 +57,19 @@ pub fn Condition.is_met(self, placed: Placed) -> Bool {
 // The touch that meets this condition, if it's about one.
 pub fn Condition.contact(self, placed: Placed) -> Touch? {
   claim match result {
-    some(touch) => placed.touches.has(touch) and @test.accepts(touch)
-    none => every touch in placed.touches { not @test.accepts(touch) }
+    some(touch) => placed.touches.has(touch) and @test.accepts(touch, placed)
+    none => every touch in placed.touches { not @test.accepts(touch, placed) }
   }
 
-  placed.touches.first_where(touch => @test.accepts(touch))
+  placed.touches.first_where(touch => @test.accepts(touch, placed))
 }
 
-fn Test.accepts(self, touch: Touch) -> Bool {
+fn Test.accepts(self, touch: Touch, placed: Placed) -> Bool {
   match self {
     :touches(region, surface) => joins(touch, region, surface)
-    :rests_on(region, surface) => bears(touch, region) and joins(touch, region, surface)
+    :rests_on(region, surface) => bears(touch, region)
+      and joins(touch, region, surface)
+      and not is_beside_bath(placed, touch.owner)
     :grounded(spot, _) => touch.is_beneath and touch.owner is :floor and touch.part == spot.part()
     else => false
   }
@@ -76,6 +78,11 @@ fn Test.accepts(self, touch: Touch) -> Bool {
 // A knee is the end of a thigh, so only its height tells kneeling on something from sitting on it.
 fn bears(touch: Touch, region: Region) -> Bool {
   touch.is_beneath and (region is not :seat or touch.is_at_seat_level)
+}
+
+// A figure can rest on the bath's rim from outside, and isn't in the bath then.
+fn is_beside_bath(placed: Placed, owner: Owner) -> Bool {
+  owner is :prop(piece) and piece.kind == :bath and not piece.spans(placed.figure.position.x)
 }
 
 fn joins(touch: Touch, region: Region, surface: Surface) -> Bool {

@@ -21,6 +21,11 @@ pub table Furniture | noun: Str | place: Str      | left: Int | right: Int {
 
 pub data Prop { kind: Furniture, x: Int }
 
+// Whether `x` is within the piece's width, edges included.
+pub fn Prop.spans(self, x: F64) -> Bool {
+  F64(@x) - F64(@kind.left) <= x <= F64(@x) + F64(@kind.right)
+}
+
 fn bar(x1: F64, y1: F64, x2: F64, y2: F64, radius: F64) -> Rod {
   Rod { from: point(x1, y1), to: point(x2, y2), radius }
 }
