@@ -1,5 +1,5 @@
 import test_tabs { css, wait }
-import ../playing { hand, head, let_go, open_game, pick_up, placed_count, toss }
+import ../playing { hand, head, let_go, open_game, pick_up, placed_count, seconds, toss }
 
 with test_tabs
 
@@ -50,4 +50,30 @@ test "a spare figure costs the third star" {
   toss(tab, hand, 330.0, 440.0)
   expect tab.has_text(css("#caption"), "Hugo has found a seat, and it is Margot.")
   expect tab.texts(css("#verdict .rating")) == ["★★☆"]
+}
+
+test "once the minute has run out, dressing it again asks first, unless the window is empty" {
+  set_time_limit(240s)
+  tab = open_game()
+  toss(tab, head, 610.0, 440.0)
+  wait(60s)
+  tab.click("Dress it again")
+  expect tab.is_visible("Dress Monday's window again?")
+  tab.click("Keep it")
+  for is_reloaded in [false, true] {
+    if is_reloaded { tab.reload() }
+    expect placed_count(tab) == 1 and tab.texts(css("#verdict .rating")) == ["★☆☆"]
+    expect tab.has_text(css("#caption"), "Margot, the hostess, sits beautifully on the chair.")
+  }
+
+  tab.click("Dress it again")
+  tab.click("Empty the window")
+  expect placed_count(tab) == 0 and seconds(tab) == 60
+
+  tab.set_frame_rate(10)
+  pick_up(tab, head)
+  wait(61s)
+  tab.pointer_up()
+  tab.click("Dress it again")
+  expect tab.count(css("dialog")) == 0 and seconds(tab) == 60
 }
