@@ -1,9 +1,11 @@
 // A game in which mannequins are thrown into a shop window, and judged on how they land.
 import icons { Icon }
 import widgets/dialog
+import ./rules/round { Round }
 import ./state/commands
 import ./state/game
 import ./state/links
+import ./state/shelf
 import ./state/sound
 import ./views/commentary { Commentary }
 import ./views/controls { Controls }
@@ -12,6 +14,11 @@ import ./views/placard { Placard }
 import ./views/request { Request }
 import ./views/stage { Stage }
 import ./views/week { Week }
+
+// No figure is cleared out of a window without a yes. A round starts afresh in only two other ways:
+// with nothing saved that can be used, and for a new guest, which has a question of its own.
+claim before Round.start_over(dressed) { dressed.window.is_empty() or dialog.confirm returned true }
+claim never uses Round.fresh except [Round.start_over, shelf.load, game.welcome]
 
 view Page() {
   <main class="light" on.keydown={commands.press(event)}>

@@ -105,6 +105,13 @@ pub fn Round.fresh(take scene: Scene) -> Round {
   Round { scene }
 }
 
+// Empties the window, and gives it a fresh minute.
+pub fn Round.start_over(edit self) {
+  claim @window.is_empty() and @seconds_left() == 60 and identical(@scene, old @scene)
+
+  self = Round.fresh(@scene)
+}
+
 pub fn Round.seconds_left(self) -> Int { @ticks_left.ceil_div(ticks_per_second) }
 
 pub fn Round.can_grab(self) -> Bool { @phase is :ready | :holding(_) and @window.size < stock }

@@ -105,7 +105,7 @@ pub action dress_again() {
     if not is_agreed { return }
   }
 
-  change(it => it = Round.fresh(it.scene))
+  change(it => it.start_over())
 }
 
 pub fn set_paused(should_pause: Bool) { @is_paused = should_pause }
