@@ -162,6 +162,7 @@ test "a star is asked about too, and goes with its request" {
   toss(tab, head, 610.0, 440.0)
   tab.click("Open the shop")
   tab.click("Dress it again")
+  tab.click("Empty the window")
   tab.reload()
   expect title(tab) == "Tea for Two" and is_fresh(tab) and best(tab, "guest") == "★☆☆"
 
@@ -403,4 +404,16 @@ test "nor can a guest that was saved from it" {
   tab.store(:local, "guest", json.fill(`{"link":?,"best_stars":3}`, kneelers_link))
   tab.visit("/")
   expect shown_day(tab) == "tea" and tab.count(css("#guest")) == 0
+}
+
+test "a yes to emptying the guest's window doesn't empty Monday's, if the guest has gone meanwhile" {
+  set_time_limit(120s)
+  tab = open_game()
+  toss(tab, head, 610.0, 440.0)
+  follow(tab, tea_link())
+  toss(tab, head, 610.0, 440.0)
+  tab.click("Dress it again")
+  tab.store(:local, "guest", json.fill(`{"link":?,"best_stars":0}`, kneelers_link))
+  tab.click("Empty the window")
+  expect shown_day(tab) == "tea" and placed_count(tab) == 1
 }

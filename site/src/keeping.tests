@@ -57,6 +57,7 @@ test "a finished window stays finished, until it's dressed again" {
   expect tab.texts(css("#verdict .rating")) == ["★★★"]
 
   tab.click("Dress it again")
+  tab.click("Empty the window")
   expect tab.is_visible("8 left") and seconds(tab) == 60
   expect tab.texts(css("#tea .rating")) == ["★★★"]
   tab.reload()

@@ -94,7 +94,8 @@ pub action dress_again() {
   skip if running
 
   catch_up()
-  if not @is_open and not @window.is_empty() {
+  asked_about: Day? = if @window.is_empty() { none } else { @day }
+  if asked_about is not none {
     is_agreed = await dialog.confirm(
       "Dress {@day.label()}'s window again?",
       detail: "Everyone in it goes back into stock.",
@@ -105,7 +106,8 @@ pub action dress_again() {
     if not is_agreed { return }
   }
 
-  change(it => it.start_over())
+  // News from another tab may bring a figure, or another day, that nobody was asked about.
+  change(it => if it.window.is_empty() or it.scene.day() == asked_about { it.start_over() })
 }
 
 pub fn set_paused(should_pause: Bool) { @is_paused = should_pause }

@@ -8,6 +8,7 @@ test "a day's best stars outlast a worse try and a reload" {
   toss(tab, head, 610.0, 440.0)
   tab.click("Open the shop")
   tab.click("Dress it again")
+  tab.click("Empty the window")
   toss(tab, head, 350.0, 440.0)
   tab.click("Open the shop")
   expect tab.texts(css("#verdict .rating")) == ["☆☆☆"]
