@@ -177,3 +177,14 @@ test "two tabs arrange the same window" {
   expect furniture(first) == "chair 370, table 467, ladder 810, plinth 305, bath 590, moon 620"
   expect furniture(second) == furniture(first)
 }
+
+test "a piece that the keys have moved stays there when the mannequin is grabbed in the picture" {
+  set_time_limit(120s)
+  tab = open_sunday()
+  tab.focus("Slide the chair")
+  for _ in 0..4 { tab.press("left") }
+  moved = usual_furniture.replace("chair 370", "chair 310")
+  always(() => furniture(tab) == moved, () => toss(tab, head, 300.0, 440.0))
+  tab.reload()
+  expect furniture(tab) == moved and tab.texts(css("#commentary")) == ["Margot is sitting."]
+}
