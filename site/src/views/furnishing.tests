@@ -188,3 +188,60 @@ test "a piece that the keys have moved stays there when the mannequin is grabbed
   tab.reload()
   expect furniture(tab) == moved and tab.texts(css("#commentary")) == ["Margot is sitting."]
 }
+
+// What a player may do next, without letting go of a slider first.
+type Next =
+  | press_mannequin
+  | touch_mannequin
+  | press_window
+  | touch_window
+  | press_slider
+  | touch_slider
+  | click_button
+  | tap_button
+  | press_key
+  | change_day
+
+fn go_on(tab: BrowserTab, next: Next) {
+  match next {
+    :press_mannequin => pick_up(tab, head)
+    :touch_mannequin => tab.finger_down(picture, head.0, head.1)
+    :press_window => pick_up(tab, (300.0, 150.0))
+    :touch_window => tab.finger_down(picture, 300.0, 150.0)
+    :press_slider => {
+      tab.point_at("Slide the moon", 3.0, 8.0)
+      tab.pointer_down()
+      tab.pointer_up()
+    }
+    :touch_slider => {
+      tab.finger_down("Slide the moon", 3.0, 8.0)
+      tab.finger_up()
+    }
+    :click_button => tab.click("Head")
+    :tap_button => tab.tap("Head")
+    :press_key => tab.press("1")
+    :change_day => {
+      tab.click(css("#tea"))
+      tab.click(css("#after_hours"))
+    }
+  }
+}
+
+test "whatever comes next, a piece that the keys carry stays if it fits, and goes back if not" {
+  set_time_limit(120s)
+  next = each(Next.all)
+
+  // The chair meets the bath at 463.
+  (key, presses, place) = each(("left", 4, 310), ("right", 6, 460), ("right", 10, 370))
+  tab = open_sunday()
+  tab.focus("Slide the chair")
+  for _ in 0..presses { tab.press(key) }
+  go_on(tab, next)
+  moon = if next is :press_slider | :touch_slider { 283 } else { 620 }
+  expected = "chair {place}, ladder 810, bath 590, moon {moon}"
+  expect furniture(tab) == expected and tab.count(css(".width")) == 0
+  expect (tab.count(css("#target")) == 1)
+    == (next is :press_mannequin | :touch_mannequin | :click_button | :tap_button | :press_key)
+  tab.reload()
+  expect furniture(tab) == expected
+}
