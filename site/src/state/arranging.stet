@@ -38,6 +38,7 @@ pub fn remove(kind: Furniture) { rearrange(it => it.remove(kind)) }
 pub fn restore_usual() { rearrange(it => it = Arrangement.usual(:after_hours)) }
 
 pub fn carry(kind: Furniture, x: Int) {
+  if @carried is some(other) and other.kind != kind { let_go_of_slider() }
   @carried = arrangement.within_glass(kind, x)
   @notice = ""
 }
@@ -88,7 +89,6 @@ fn piece_at(at: Point) -> Prop? {
 
 pub fn press(pointer: Int, at: Point) {
   if @drag is not none { return }
-  let_go()
   prop = piece_at(at) else return
   @carried = prop
   @drag = (pointer, at.x - F64(prop.x))

@@ -50,6 +50,9 @@ pub view Stage() {
     on.keydown.escape={arranging.put_back()}
     on.pointerdown={
       if event.button != 0 { return }
+
+      // A slider has the focus until after this press, and after a grab it's too late to let go.
+      arranging.let_go_of_slider()
       aiming.press(event.id, position(event))
       if game.can_pick { game.pick(figure_near(event)) }
       arranging.press(event.id, position(event))
