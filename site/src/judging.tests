@@ -1,6 +1,6 @@
 // What the page says of figures that come close to a pose, without being in it.
 import test_tabs { BrowserTab, css }
-import ./playing { hand, head, hips, open_game, toss, toss_turned }
+import ./playing { hand, head, hips, open_game, open_sunday, toss, toss_turned }
 
 with test_tabs
 
@@ -51,4 +51,23 @@ test "a figure that lies or stands beside the bath isn't in it" {
   toss(tab, head, 420.0, 440.0)
   tab.click("Open the shop")
   expect tab.texts(css("#caption"))[0].starts_with("Margot is modern art.")
+}
+
+test "a figure that touches nobody is almost sitting, and not almost sitting on a friend" {
+  set_time_limit(120s)
+  tab = open_sunday()
+  name = each("Margot", "Hugo")
+  if name == "Hugo" { toss(tab, head, 360.0, 440.0) }
+  toss(tab, head, 600.0, 200.0)
+  expect line(tab) == "{name} is almost sitting. Missing: seat on furniture."
+  expect tab.texts(css(".tag")) == ["almost sitting"]
+  expect tab.texts(css("li.extra")).last() == "{name} is almost sitting."
+}
+
+test "unless an empty role asks for that" {
+  tab = open_game()
+  tab.click(css("#circus"))
+  toss(tab, head, 580.0, 200.0)
+  expect line(tab)
+    == "Margot is almost sitting on a friend. Missing for the clown: seat on an earlier figure."
 }
