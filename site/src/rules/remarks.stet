@@ -67,6 +67,11 @@ fn choose(number: Int, window: [Placed], roles: [Role]) -> Remark {
     }
   }
 
+  // One that touches nobody isn't almost sitting on a friend, unless an empty role asks for that.
+  claim if result is :misses_pose(:lap, _) {
+    any touch in subject.touches { touch.owner is :figure(_, _) }
+  }
+
   (placed, cast) = (window[number], review.cast(roles, window))
   if cast.find(some(number)) is some(i) { return :plays(roles[i]) }
   for i, role in roles {
