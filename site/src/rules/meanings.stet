@@ -69,6 +69,10 @@ spec fn sits_on_friend(placed: Placed) -> Bool {
   any it in placed.touches { is_sat_on(it) and it.owner is :figure(_, _) }
 }
 
+pub spec fn is_touching_friend(placed: Placed) -> Bool {
+  any it in placed.touches { it.owner is :figure(_, _) }
+}
+
 spec fn is_against_friend(placed: Placed) -> Bool {
   any it in placed.touches { is_above_waist(it.part) and it.owner is :figure(_, _) }
 }
@@ -182,6 +186,22 @@ pub proof fn nobody_rests_on_air(placed: Placed, pose: Pose) {
   }
 
   names_are_earned(placed, pose)
+}
+
+// A figure that only lacks a friend to sit on is sitting, or only lacks the furniture.
+pub proof fn sitting_is_no_further_than_a_lap(placed: Placed) {
+  claim if lacks_one(placed, Pose.lap.conditions(placed)) and not is_touching_friend(placed) {
+    recognize(placed).has(:sitting) or lacks_one(placed, Pose.sitting.conditions(placed))
+  }
+
+  (lap, sitting) = (Pose.lap.conditions(placed), Pose.sitting.conditions(placed))
+  prove lap == [lap[0], upright, hips_bent] and lap[0].test == :rests_on(:seat, :friend)
+  prove sitting == [sitting[0], upright, hips_bent]
+  if lacks_one(placed, lap) and not is_touching_friend(placed) {
+    prove not lap[0].is_met(placed)
+    prove upright.is_met(placed) and hips_bent.is_met(placed)
+    prove sitting[0].is_met(placed) or lacks_one(placed, sitting)
+  }
 }
 
 // No figure is given two names that can't both be true.

@@ -18,6 +18,10 @@ fn nearest_miss(placed: Placed, roles: [Role]) -> (Pose, Condition)? {
     none => every pose: Pose { not lacks_one(placed, pose.conditions(placed)) }
   }
 
+  claim if result is some((:lap, _)) and poses.recognize(placed).is_empty() {
+    touches_friend(placed)
+  }
+
   var misses = List<(Pose, Condition)>()
   for pose in Pose.all {
     if judge(pose.conditions(placed), placed) is :near_miss(missing) {
@@ -25,10 +29,22 @@ fn nearest_miss(placed: Placed, roles: [Role]) -> (Pose, Condition)? {
     }
   }
 
-  misses.min_by(((pose, missing)) => {
+  nearest = try misses.min_by(((pose, missing)) => {
     missing.distance(placed) - (if roles.any(role => role.pose == pose) { 10.0 } else { 0.0 })
   })
+
+  // The two ways of sitting differ only in the seat, and a friend is no help if none is near.
+  if nearest.0 == :lap
+      and not touches_friend(placed)
+      and judge(Pose.sitting.conditions(placed), placed) is :near_miss(seat) {
+    return (:sitting, seat)
+  }
+
+  proof poses.sitting_is_no_further_than_a_lap(placed)
+  nearest
 }
+
+fn touches_friend(placed: Placed) -> Bool { placed.touches.any(it => it.owner is :figure(_, _)) }
 
 type Remark =
   | plays(role: Role)

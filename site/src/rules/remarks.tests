@@ -1,7 +1,10 @@
 import ./body { Posture }
 import ./displays { Display }
+import ./figure { Figure }
+import ./geometry { point }
 import ./poses { sketched }
 import ./review { sloucher, waving_sitter }
+import ./room
 
 const tea = Display.tea.roles()
 
@@ -48,3 +51,31 @@ test "a second kicker is a spare, and doesn't push the waver out of his role" {
 }
 
 expect and_list(["a", "b", "c"]) == "a, b and c"
+
+// He sits on nothing, with his legs straight out and his hips this far off the floor.
+fn hovering(height: F64) -> Placed {
+  posture = Posture.of([(:near_thigh, 90.0), (:far_thigh, 90.0)])
+  Placed(:hugo, Figure { position: point(500.0, room.floor_y - height), posture }, [])
+}
+
+test "a figure on its own is almost sitting wherever it would be almost sitting on a friend" {
+  // The clown's pose keeps its head start once he's cast, which beats hips that are 21 cm too high.
+  (clown, roles) = (sketched(:lap), Display.circus.roles())
+  expect about(1, [clown, hovering(40.0)], roles)
+    == "Hugo is almost sitting. Missing: seat on furniture."
+  expect label(0, [hovering(40.0)], []) == "almost sitting on the floor"
+  expect label(0, [hovering(60.0)], []) == "almost sitting"
+}
+
+test "one that touches a friend anywhere can still be almost sitting on a friend" {
+  var placed = hovering(60.0)
+  placed.touches.push(measures.Touch {
+    part: :near_foot,
+    owner: :figure(0, :chest),
+    is_beneath: false,
+    is_at_seat_level: false,
+  })
+
+  expect about(1, [sketched(:fainted), placed], [])
+    == "Hugo is almost sitting on a friend. Missing: seat on an earlier figure."
+}
