@@ -15,7 +15,7 @@ import ./views/request { Request }
 import ./views/stage { Stage }
 import ./views/week { Week }
 
-// No figure is cleared out of a window without a yes. A round starts afresh in only two other ways:
+// "Dress it again" removes no figure without a yes. A round starts afresh in only two other ways:
 // with nothing saved that can be used, and for a new guest, which has a question of its own.
 claim before Round.start_over(dressed) { dressed.window.is_empty() or dialog.confirm returned true }
 claim never uses Round.fresh except [Round.start_over, shelf.load, game.welcome]

@@ -2,7 +2,7 @@
 import ./conditions { Condition }
 import ./displays { Role }
 import ./measures { Placed }
-import ./poses { Pose, judge, lacks_one, lacks_only }
+import ./poses { Pose, is_touching_friend, judge, lacks_one, lacks_only }
 import ./review
 
 pub fn and_list(items: [Text]) -> Text {
@@ -19,7 +19,7 @@ fn nearest_miss(placed: Placed, roles: [Role]) -> (Pose, Condition)? {
   }
 
   claim if result is some((:lap, _)) and poses.recognize(placed).is_empty() {
-    touches_friend(placed)
+    is_touching_friend(placed)
   }
 
   var misses = List<(Pose, Condition)>()
@@ -33,9 +33,9 @@ fn nearest_miss(placed: Placed, roles: [Role]) -> (Pose, Condition)? {
     missing.distance(placed) - (if roles.any(role => role.pose == pose) { 10.0 } else { 0.0 })
   })
 
-  // The two ways of sitting differ only in the seat, and a friend is no help if none is near.
+  // The two ways of sitting differ only in the seat, and a friend is no help if it touches none.
   if nearest.0 == :lap
-      and not touches_friend(placed)
+      and placed.touches.all(touch => touch.owner is not :figure(_, _))
       and judge(Pose.sitting.conditions(placed), placed) is :near_miss(seat) {
     return (:sitting, seat)
   }
@@ -43,8 +43,6 @@ fn nearest_miss(placed: Placed, roles: [Role]) -> (Pose, Condition)? {
   proof poses.sitting_is_no_further_than_a_lap(placed)
   nearest
 }
-
-fn touches_friend(placed: Placed) -> Bool { placed.touches.any(it => it.owner is :figure(_, _)) }
 
 type Remark =
   | plays(role: Role)
@@ -84,9 +82,7 @@ fn choose(number: Int, window: [Placed], roles: [Role]) -> Remark {
   }
 
   // One that touches nobody isn't almost sitting on a friend, unless an empty role asks for that.
-  claim if result is :misses_pose(:lap, _) {
-    any touch in subject.touches { touch.owner is :figure(_, _) }
-  }
+  claim if result is :misses_pose(:lap, _) { is_touching_friend(subject) }
 
   (placed, cast) = (window[number], review.cast(roles, window))
   if cast.find(some(number)) is some(i) { return :plays(roles[i]) }
