@@ -149,14 +149,16 @@ pub spec fn are_close(limb: Limb, solid: Solid, within: F64, at: Point, normal: 
 
 pub spec fn has_all(found: [Contact], limb: Limb, solid: Solid, within: F64) -> Bool {
   every at: Point, normal: Point {
-    if are_close(limb, solid, within, at, normal) {
-      any it in found {
-        it.part == limb.part
-          and it.owner == solid.owner
-          and identical(it.at, at)
-          and identical(it.normal, normal)
-      }
-    }
+    if are_close(limb, solid, within, at, normal) { has_one(found, limb, solid, at, normal) }
+  }
+}
+
+spec fn has_one(found: [Contact], limb: Limb, solid: Solid, at: Point, normal: Point) -> Bool {
+  any it in found {
+    it.part == limb.part
+      and it.owner == solid.owner
+      and identical(it.at, at)
+      and identical(it.normal, normal)
   }
 }
 
@@ -202,7 +204,16 @@ fn add_contacts(edit found: List<Contact>, limb: Limb, solid: Solid, within: F64
   }
 
   (own, other) = (limb.rod, solid.rod)
-  for (on_limb, on_solid) in own.near_points(other) {
+  pairs = own.near_points(other)
+  for i, (on_limb, on_solid) in pairs {
+    // The proof goes through without this, but only by a long search.
+    invariant every done in pairs[..i] {
+      if (done.0 - done.1).length() - own.radius - other.radius <= within
+          and (done.0 - done.1).normalize() is some(normal) {
+        has_one(found, limb, solid, done.0 - normal * own.radius, normal)
+      }
+    }
+
     gap = (on_limb - on_solid).length() - own.radius - other.radius
     if gap <= within and (on_limb - on_solid).normalize() is some(normal) {
       at = on_limb - normal * own.radius
