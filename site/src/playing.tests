@@ -32,6 +32,10 @@ pub fn click_at(tab: BrowserTab, at: (F64, F64)) {
   tab.pointer_up()
 }
 
+pub fn press_times(tab: BrowserTab, key: Str, times: Int) {
+  for _ in 0..times { tab.press(key) }
+}
+
 pub fn placed_count(tab: BrowserTab) -> Int { tab.count(css("#placed .mannequin")) }
 
 // What the figures inside an element wear, from back to front. Margot has 0, Hugo 1, and so on.

@@ -1,8 +1,41 @@
-import test_tabs { becomes_true, css, wait }
-import ../playing { drawn_at, head, let_go, open_game, pick_up, placed_count, toss }
+import test_tabs { BrowserTab, becomes_true, css, wait }
+import ../playing { drawn_at, head, let_go, open_game, pick_up, placed_count, press_times, toss }
 import ../rules/body { Part }
 
 with test_tabs
+
+fn target(tab: BrowserTab) -> Text {
+  ["cx", "cy"].filter_map(name => tab.attribute(css("#target"), name)).join(",")
+}
+
+// README.md gives these steps as its example.
+test "Monday is won with three stars by the keys alone" {
+  set_time_limit(120s)
+  tab = open_game()
+  tab.press("1")
+  press_times(tab, "right", 6)
+  wait(2s)
+  tab.press("space")
+  expect becomes_true(8s, () => tab.is_visible("Margot is sitting, and plays the hostess."))
+
+  tab.press("2")
+  press_times(tab, "left", 18)
+  wait(2s)
+  tab.press("space")
+  expect becomes_true(8s, () => tab.texts(css("#verdict .rating")) == ["★★★"])
+  expect tab.texts(css("#verdict q")) == ["Perfect. I don't want to know how you did it."]
+}
+
+test "the arrow keys aim no further than 280,120 and 860,490" {
+  tab = open_game()
+  tab.press("1")
+  press_times(tab, "left", 30)
+  press_times(tab, "up", 30)
+  expect target(tab) == "280,120"
+  press_times(tab, "right", 50)
+  press_times(tab, "down", 30)
+  expect target(tab) == "860,490"
+}
 
 test "the hostess can be seated with the keyboard alone" {
   tab = open_game()
@@ -13,8 +46,7 @@ test "the hostess can be seated with the keyboard alone" {
     tab.press(key)
   }
 
-  expect tab.attribute(css("#target"), "cx") == "610"
-    and tab.attribute(css("#target"), "cy") == "425"
+  expect target(tab) == "610,425"
   wait(2s)
   tab.press("space")
   wait(5s)
@@ -30,8 +62,7 @@ test "the keyboard can hold a mannequin by the chest, and aim to the centimeter"
   }
 
   expect tab.has_text(css("#commentary"), "You have Margot by the chest.")
-  expect tab.attribute(css("#target"), "cx") == "521"
-    and tab.attribute(css("#target"), "cy") == "439"
+  expect target(tab) == "521,439"
 }
 
 test "every part can be held without a pointer" {

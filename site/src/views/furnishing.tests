@@ -82,6 +82,14 @@ test "the keys carry a piece past another, and it goes back if it's let go where
   expect furniture(tab) == "chair 729, bath 590, moon 620"
 }
 
+test "on a slider, the down and up arrows carry a piece as the left and right ones do" {
+  tab = open_sunday()
+  tab.focus("Slide the chair")
+  for key in ["down", "down", "up", "shift+up", "enter"] { tab.press(key) }
+  tab.reload()
+  expect furniture(tab) == usual_furniture.replace("chair 370", "chair 356")
+}
+
 test "a slider moves its piece, and goes back with it" {
   tab = open_sunday()
   slide(tab, "moon", 676)

@@ -1,5 +1,8 @@
 import test_tabs { BrowserTab, css, wait }
-import ../playing { drawn_at, furniture, head, open_sunday, open_tea_for_two, placed_count, toss }
+import ../playing {
+  drawn_at, furniture, head, hips, open_sunday, open_tea_for_two, placed_count, slide, toss,
+  toss_turned,
+}
 import ../rules/body { Part }
 import ../rules/challenge { butler, duchess }
 import ../rules/names { Name }
@@ -105,4 +108,29 @@ test "the button says that it needs a figure, who's landing, or that five is the
   expect hitch(tab) == "Five figures is the most that a request can have."
   tab.click(css("#tea"))
   expect not tab.is_visible("Make it a request")
+}
+
+test "two figures that are in no pose are both said to be in the way of a request" {
+  set_time_limit(120s)
+  tab = open_sunday()
+  toss(tab, head, 600.0, 200.0)
+  toss(tab, head, 600.0, 200.0)
+  expect hitch(tab) == "Margot and Hugo are in the way. Every figure has to be in a pose."
+}
+
+test "a request can ask for a figure that's in a bath that was moved, but not one beside it" {
+  set_time_limit(120s)
+  tab = open_sunday()
+  for noun in ["chair", "moon", "ladder"] { tab.click("Remove the {noun}") }
+  slide(tab, "bath", 520)
+  toss_turned(tab, hips, 520.0, 440.0)
+  expect tab.texts(css("#commentary")) == ["Margot is lounging."]
+  expect hitch(tab) == ""
+  expect tab.texts(css("#figure-0 .choices label")) == ["lounging", "lounging in the bath"]
+
+  tab.click("Close")
+  tab.click("Take back")
+  toss(tab, head, 420.0, 440.0)
+  expect tab.texts(css("#commentary")) == ["Margot is almost sitting. Missing: seat on furniture."]
+  expect hitch(tab) == "Margot is in the way. Every figure has to be in a pose."
 }

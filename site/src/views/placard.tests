@@ -77,3 +77,23 @@ test "once the minute has run out, dressing it again asks first, unless the wind
   tab.click("Dress it again")
   expect tab.count(css("dialog")) == 0 and seconds(tab) == 60
 }
+
+test "one role of Saturday's five earns no star, and Sunday's shop has no day to go on to" {
+  set_time_limit(120s)
+  tab = open_game()
+  tab.click(css("#circus"))
+  toss(tab, head, 670.0, 440.0)
+  tab.click("Open the shop")
+  expect tab.texts(css("#verdict .rating")) == ["☆☆☆"]
+  expect tab.texts(css("#verdict q")) == ["My office, please."]
+  expect tab.texts(css("#caption")) == [
+    "Margot, the aerialist, lounges on the moon without a care. "
+      + "We regret that the acrobat, the clown, the lion and the ringmaster could not attend.",
+  ]
+
+  tab.click("On to Sunday")
+  toss(tab, head, 360.0, 440.0)
+  tab.click("Open the shop")
+  expect tab.count(css(".onlooker")) == 3
+  expect tab.texts(css(".placard button")) == ["Dress it again"]
+}
