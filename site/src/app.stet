@@ -3,6 +3,7 @@ import icons { Icon }
 import widgets/dialog
 import ./rules/round { Round }
 import ./state/commands
+import ./state/days
 import ./state/game
 import ./state/links
 import ./state/shelf
@@ -18,7 +19,7 @@ import ./views/week { Week }
 // "Dress it again" removes no figure without a yes. A round starts afresh in only two other ways:
 // with nothing saved that can be used, and for a new guest, which has a question of its own.
 claim before Round.start_over(dressed) { dressed.window.is_empty() or dialog.confirm returned true }
-claim never uses Round.fresh except [Round.start_over, shelf.load, game.welcome]
+claim never uses Round.fresh except [Round.start_over, shelf.load, days.welcome]
 
 view Page() {
   <main class="light" on.keydown={commands.press(event)}>

@@ -1,19 +1,16 @@
 // The round that's being played, and the loop that moves it on.
-import storage
 import widgets/dialog
 import ../physics/motion { tick_seconds }
 import ../rules/arrangement { Arrangement }
 import ../rules/body { Part }
-import ../rules/challenge { Challenge }
 import ../rules/geometry { Point }
 import ../rules/names { Name }
 import ../rules/review
 import ../rules/round { Round, Snag }
 import ../rules/room { Prop }
 import ../rules/scene { Day }
-import ./guest
 import ./links
-import ./progress
+import ./other_tabs
 import ./shelf
 import ./sound
 
@@ -45,55 +42,14 @@ pub live can_take_back = @now.can_take_back()
 pub live can_open = @now.can_open()
 pub live can_arrange = @now.can_arrange()
 
-live other_tabs = storage.watch(shelf.key_prefix, on.outside_change: catch_up())
-
-// When another tab changes this day, this one gives way, as if the player had left and come back.
-fn catch_up() {
-  if shelf.catch_up(@day) or @is_replaced { @now = shelf.load(@day) }
-}
-
-live is_replaced = @scene is :guest(request) and guest.request != request
-
-task follow_the_guest {
-  run while @is_replaced
-
-  catch_up()
-}
-
-pub fn visit(next: Day) {
-  if next == @day { return }
-  catch_up()
-  if @now.is_running { shelf.save(@now) }
-
-  // Leaving opens a shop that was only waiting for a throw to land.
-  if @now.kept().is_open { progress.keep_best(@scene, @stars) }
-  shelf.catch_up(next)
-  @now = shelf.load(next)
-}
-
-// Shows a friend's request. Unless it's the guest already, it starts with no figures or stars.
-pub fn welcome(request: Challenge) {
-  shelf.catch_up(:guest)
-  if guest.request != request {
-    guest.replace(request)
-    shelf.save(Round.fresh(:guest(request)))
-  }
-
-  catch_up()
-  visit(:guest)
-}
-
-task remember_the_day {
-  restart on @day
-
-  shelf.set_last_day(@day)
-}
+// Puts a day's saved window in place of the round that's showing, which isn't saved first.
+pub fn load(day: Day) { @now = shelf.load(day) }
 
 // The clock waits while this is running, which is as long as the question is up.
 pub action dress_again() {
   skip if running
 
-  catch_up()
+  other_tabs.give_way()
   asked_about: Day? = if @window.is_empty() { none } else { @day }
   if asked_about is not none {
     is_agreed = await dialog.confirm(
@@ -146,7 +102,7 @@ pub fn rearrange(make: fn(edit Arrangement)) {
 
 // Every move and tick comes through here, so that whatever the page shows has been saved.
 fn change(make: fn(edit Round)) {
-  catch_up()
+  other_tabs.give_way()
   (before, was_open) = (outline(@now), @is_open)
   make(edit @now)
   if outline(@now) != before { shelf.save(@now) }

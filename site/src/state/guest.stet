@@ -15,8 +15,8 @@ live saved_link = @saved.value.link
 pub live request = link.read(@saved_link)
 pub live best_stars = @saved.value.best_stars
 
-// Takes in a change by another tab that this one hasn't heard of.
-pub fn catch_up() { @saved.read_again() }
+// Another tab may have saved a change that this one hasn't heard of yet.
+pub fn read_again() { @saved.read_again() }
 
 pub fn replace(next: Challenge) { @saved.set(Guest { link: link.write(next) }) }
 

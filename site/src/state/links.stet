@@ -2,9 +2,7 @@
 import router
 import widgets/dialog
 import ../rules/link
-import ./game
-import ./guest
-import ./shelf
+import ./days
 
 pub var is_refused = false
 
@@ -30,10 +28,7 @@ action open(text: Text) {
   found = link.read(text)
   @is_refused = found is none
   request = found else return
-  shelf.catch_up(:guest)
-  if guest.request is some(earlier)
-      and earlier != request
-      and (guest.best_stars > 0 or not shelf.load(:guest).window.is_empty()) {
+  if days.guest_at_risk(request) is some(earlier) {
     is_agreed = await dialog.confirm(
       "Replace your guest's request?",
       detail: "“{request.title}” takes the place of “{earlier.title}”, whose window and stars are lost.",
@@ -44,5 +39,5 @@ action open(text: Text) {
     if not is_agreed { return }
   }
 
-  game.welcome(request)
+  days.welcome(request)
 }

@@ -33,12 +33,13 @@ fn read(day: Day) -> Entry {
   Entry { stored, latest: stored }
 }
 
-// Takes in another tab's change to this day, and returns whether there was one.
-pub fn catch_up(day: Day) -> ignorable Bool {
+// Brings this tab's copy of a day up to date for `load`, and returns whether another tab had
+// changed it. A guest's window is no use without its request, so that's read again with it.
+pub fn read_again(day: Day) -> ignorable Bool {
   found = read(day)
   if found.stored == @entries[day].stored { return false }
   @entries[day] = found
-  if day is :guest { guest.catch_up() }
+  if day is :guest { guest.read_again() }
   true
 }
 

@@ -1,6 +1,7 @@
 // The finished window's caption, and what the manager made of it.
 import ../rules/caption
 import ../rules/displays { Display }
+import ../state/days
 import ../state/game
 import ../state/showing
 
@@ -33,7 +34,7 @@ pub view Placard() {
         </button>
       }
       if game.day is :weekly(display) and Display.all.get(Int(display) + 1) is some(next) {
-        <button class="brass" class.lit={@is_passed} on.click={game.visit(:weekly(next))}>
+        <button class="brass" class.lit={@is_passed} on.click={days.visit(:weekly(next))}>
           "On to {next.day}"
         </button>
       }

@@ -1,5 +1,6 @@
 // A button for each day's window, with the best that it has earned.
 import ../rules/scene
+import ../state/days
 import ../state/game
 import ../state/guest
 import ../state/progress
@@ -12,7 +13,7 @@ pub view Week() {
         class="brass"
         id={day.id()}
         aria-current={if game.day == day { "true" } else { "false" }}
-        on.click={game.visit(day)}
+        on.click={days.visit(day)}
       >
         if day is :guest { {day.label()} } else { {day.label().first_bytes(3)} }
         <small>
