@@ -6,6 +6,7 @@ import ./state/commands
 import ./state/days
 import ./state/game
 import ./state/links
+import ./state/reading
 import ./state/shelf
 import ./state/sound
 import ./views/commentary { Commentary }
@@ -15,6 +16,10 @@ import ./views/placard { Placard }
 import ./views/request { Request }
 import ./views/stage { Stage }
 import ./views/week { Week }
+
+// Nothing calls these. They're imported so that their tasks run.
+import ./state/clock
+import ./state/earning
 
 // "Dress it again" removes no figure without a yes. A round starts afresh in only two other ways:
 // with nothing saved that can be used, and for a new guest, which has a question of its own.
@@ -26,7 +31,7 @@ view Page() {
     <header>
       <h1>"Mannequins " <i>"Before Opening"</i></h1>
       <Week/>
-      <button class="brass" aria-label="Handbook" on.click={game.set_paused(true)}>
+      <button class="brass" aria-label="Handbook" on.click={reading.open_handbook()}>
         <Icon name={icons.book_open}/><span class="wide-only">"Handbook"</span>
       </button>
       <button
@@ -49,7 +54,7 @@ view Page() {
       </section>
       <Request/>
     </div>
-    if game.is_paused { <Handbook on.close={game.set_paused(false)}/> }
+    if reading.is_handbook_open { <Handbook on.close={reading.close_handbook()}/> }
     if links.is_refused { <Refusal/> }
     <dialog.ConfirmDialog/>
   </main>

@@ -231,6 +231,17 @@ test "opening, playing and replacing a link leaves the week as it was" {
   expect tab.texts(css("nav .rating")).join("") == "★" + "☆".repeat(20)
 }
 
+test "a page that opens on a link collects no pose from the day that it would have shown" {
+  tab = open_game()
+  toss(tab, head, 610.0, 440.0)
+  tab.store(:local, "progress", none)
+  tab.close()
+  guest_tab = open_link(tea_link())
+  expect shown_day(guest_tab) == "guest" and guest_tab.stored(:local, "progress") is none
+  guest_tab.click(css("#tea"))
+  expect guest_tab.stored(:local, "progress")?.contains("sitting") == true
+}
+
 test "a damaged guest window is dropped alone, and a damaged request takes its button away" {
   set_time_limit(120s)
   tab = open_link(tea_link())

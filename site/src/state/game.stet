@@ -1,6 +1,4 @@
-// The round that's being played, and the loop that moves it on.
-import widgets/dialog
-import ../physics/motion { tick_seconds }
+// The round that's being played, and the player's moves in it.
 import ../rules/arrangement { Arrangement }
 import ../rules/body { Part }
 import ../rules/geometry { Point }
@@ -9,13 +7,11 @@ import ../rules/review
 import ../rules/round { Round, Snag }
 import ../rules/room { Prop }
 import ../rules/scene { Day }
-import ./links
 import ./other_tabs
 import ./shelf
 import ./sound
 
 pub var now = shelf.load(shelf.last_day())
-pub var is_paused = false
 
 // Why the picked figure wasn't taken back, if that has been tried since it was picked.
 pub var snag: Snag? = none
@@ -45,28 +41,6 @@ pub live can_arrange = @now.can_arrange()
 // Puts a day's saved window in place of the round that's showing, which isn't saved first.
 pub fn load(day: Day) { @now = shelf.load(day) }
 
-// The clock waits while this is running, which is as long as the question is up.
-pub action dress_again() {
-  skip if running
-
-  other_tabs.give_way()
-  asked_about: Day? = if @window.is_empty() { none } else { @day }
-  if asked_about is not none {
-    is_agreed = await dialog.confirm(
-      "Dress {@day.label()}'s window again?",
-      detail: "Everyone in it goes back into stock.",
-      accept: "Empty the window",
-      decline: "Keep it",
-      is_destructive: true,
-    )
-    if not is_agreed { return }
-  }
-
-  // News from another tab may bring a figure, or another day, that nobody was asked about.
-  change(it => if it.window.is_empty() or it.scene.day() == asked_about { it.start_over() })
-}
-
-pub fn set_paused(should_pause: Bool) { @is_paused = should_pause }
 pub fn grab(part: Part) { change(it => it.grab(part)) }
 pub fn put_down() { change(it => it.put_down()) }
 pub fn turn_around() { change(it => it.turn_around()) }
@@ -101,66 +75,32 @@ pub fn rearrange(make: fn(edit Arrangement)) {
 }
 
 // Every move and tick comes through here, so that whatever the page shows has been saved.
-fn change(make: fn(edit Round)) {
+pub fn change(make: fn(edit Round)) {
   other_tabs.give_way()
-  (before, was_open) = (outline(@now), @is_open)
+  before = outline(@now)
   make(edit @now)
   if outline(@now) != before { shelf.save(@now) }
-  if @is_open and not was_open { ring_the_doorbell() }
+  if @is_open and not before.is_open { sound.doorbell(@stars) }
 }
 
 // What's kept of a round changes only when this does, apart from a fraction of a second.
-fn outline(it: Round) -> (Int, Int, Bool, Bool, Bool, List<Prop>) {
-  (
-    it.window.size,
-    it.seconds_left(),
-    it.has_begun,
-    it.is_running,
-    it.phase is :open,
-    it.scene.props(),
-  )
+data Outline {
+  figure_count: Int,
+  seconds_left: Int,
+  has_begun: Bool,
+  // This isn't kept, but it makes a grab a change that other tabs give way to.
+  is_running: Bool,
+  is_open: Bool,
+  furniture: List<Prop>,
 }
 
-// Ticks have a fixed length, so a throw lands the same way at any frame rate.
-task play {
-  run while @now.is_running
-    and not @is_open
-    and not @is_paused
-    and not dress_again.running
-    and not links.is_asking
-
-  var last_frame = await Window.next_frame(), owed = 0.0
-  loop {
-    frame = await Window.next_frame()
-
-    // A hidden tab gets no frames, and shouldn't use up the minute.
-    owed += min(frame - last_frame, 100.0) / 1000.0
-    last_frame = frame
-    var knock = 0.0
-    change(it => {
-      while owed >= tick_seconds {
-        owed -= tick_seconds
-        knock = max(knock, it.tick())
-      }
-    })
-
-    sound.knock(knock)
+fn outline(it: Round) -> Outline {
+  Outline {
+    figure_count: it.window.size,
+    seconds_left: it.seconds_left(),
+    has_begun: it.has_begun,
+    is_running: it.is_running,
+    is_open: it.phase is :open,
+    furniture: it.scene.props(),
   }
-}
-
-task sound_the_lock {
-  run while @is_locked
-
-  sound.lock()
-}
-
-task sound_the_last_seconds {
-  run while @now.is_running and 0 < @seconds_left <= 10
-  restart on @seconds_left
-
-  sound.tick()
-}
-
-fn ring_the_doorbell() {
-  if @stars >= 2 { sound.chime([523.0, 659.0, 784.0, 1047.0]) } else { sound.chime([392.0, 311.0]) }
 }

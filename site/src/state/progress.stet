@@ -5,7 +5,6 @@ import ../rules/displays { Display }
 import ../rules/poses { Pose }
 import ../rules/review { Stars }
 import ../rules/scene { Day, Scene }
-import ./game
 import ./guest
 
 // Displays and poses are kept by name, so that one can be added or dropped later.
@@ -24,20 +23,8 @@ pub fn best_stars(day: Day) -> Stars {
 
 pub fn has_struck(pose: Pose) -> Bool { @saved.value.struck.has(pose.name) }
 
-task keep_poses {
-  restart on game.window
-
-  latest = game.window.last() else return
-  for pose in poses.recognize(latest) {
-    if not has_struck(pose) { @saved.change(it => it.struck.push(pose.name)) }
-  }
-}
-
-task keep_stars {
-  run while game.is_open
-  restart on game.scene, game.stars
-
-  keep_best(game.scene, game.stars)
+pub fn keep_struck(pose: Pose) {
+  if not has_struck(pose) { @saved.change(it => it.struck.push(pose.name)) }
 }
 
 pub fn keep_best(played: Scene, stars: Stars) {

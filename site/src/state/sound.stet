@@ -1,6 +1,7 @@
 // The shop's noises, which are all made from plain tones.
 import browser
 import storage
+import ./game
 
 live muted = storage.slot("muted", false)
 pub live is_muted = @muted.value
@@ -20,15 +21,27 @@ pub fn knock(strength: F64) {
   tone(420.0 - 290.0 * share, volume: 0.1 + 0.3 * share, seconds: 0.09)
 }
 
-pub fn lock() {
+task click_the_joints {
+  run while game.is_locked
+
   for i in 0..3 {
     tone(1400.0, volume: 0.1, seconds: 0.03, delay: 0.04 * F64(i))
   }
 }
 
-pub fn tick() { tone(900.0, volume: 0.08, seconds: 0.04) }
+task tick_the_last_seconds {
+  run while game.now.is_running and 0 < game.seconds_left <= 10
+  restart on game.seconds_left
 
-pub fn chime(pitches: [F64]) {
+  tone(900.0, volume: 0.08, seconds: 0.04)
+}
+
+// This is no task, since coming back to a shop that's open already doesn't ring it.
+pub fn doorbell(stars: Int) {
+  if stars >= 2 { chime([523.0, 659.0, 784.0, 1047.0]) } else { chime([392.0, 311.0]) }
+}
+
+fn chime(pitches: [F64]) {
   for i, pitch in pitches {
     tone(pitch, volume: 0.14, seconds: 0.8, delay: 0.12 * F64(i))
   }

@@ -2,6 +2,7 @@
 import icons { Icon }
 import ../rules/round { stock }
 import ../state/commands { Handle, Move }
+import ../state/emptying
 import ../state/game
 
 pub view Controls() {
@@ -33,7 +34,7 @@ pub view Controls() {
 
   // It has a row of its own, so that no other button moves when it appears.
   if game.has_begun {
-    <button class="brass again" on.click={game.dress_again()}>"Dress it again"</button>
+    <button class="brass again" on.click={emptying.dress_again()}>"Dress it again"</button>
   }
 }
 

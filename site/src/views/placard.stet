@@ -2,6 +2,7 @@
 import ../rules/caption
 import ../rules/displays { Display }
 import ../state/days
+import ../state/emptying
 import ../state/game
 import ../state/showing
 
@@ -24,7 +25,7 @@ pub view Placard() {
         <p id="verdict"><Rating stars={game.stars}/><q>{caption.verdict(game.stars)}</q></p>
       }
       if not showing.is_makers {
-        <button class="brass" class.lit={not @is_passed} on.click={game.dress_again()}>
+        <button class="brass" class.lit={not @is_passed} on.click={emptying.dress_again()}>
           "Dress it again"
         </button>
       }
