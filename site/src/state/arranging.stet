@@ -7,12 +7,17 @@ import ./game
 
 const key_step = 15
 
-pub var carried: Prop? = none
+// What has hold of a piece: its slider, or a pointer that's dragging in the window.
+pub type Carrier = slider | pointer(Int)
+
+// `offset` is how far from the piece's place a pointer took hold.
+data Carrying { piece: Prop, by: Carrier, offset: F64 = 0.0 }
+
+var carrying: Carrying? = none
+var hovering_at: Point? = none
 pub var notice = ""
 
-// The pointer that's dragging in the window, and how far from the piece's place it took hold.
-var drag: (Int, F64)? = none
-var hovering_at: Point? = none
+pub live carried: Prop? = @carrying?.piece
 
 pub live props = game.scene.props().map(prop => {
   if @carried is some(moved) and moved.kind == prop.kind { moved } else { prop }
@@ -37,18 +42,19 @@ pub fn add(kind: Furniture) {
 pub fn remove(kind: Furniture) { rearrange(it => it.remove(kind)) }
 pub fn restore_usual() { rearrange(it => it = Arrangement.usual(:after_hours)) }
 
-pub fn carry(kind: Furniture, x: Int) {
-  if @carried is some(other) and other.kind != kind { let_go_of_slider() }
-  @carried = arrangement.within_glass(kind, x)
-  @notice = ""
+// Only its carrier can let go of a piece. So a slider that loses the focus just after a drag has
+// begun doesn't end the drag, and neither does a second finger.
+pub fn let_go(carrier: Carrier) {
+  if @carrying?.by == carrier { set_down() }
 }
 
-// A slider loses the focus just after a drag in the window begins, and mustn't end that.
-pub fn let_go_of_slider() {
-  if @drag is none { let_go() }
+pub fn cancel(carrier: Carrier) {
+  if @carrying?.by == carrier { put_back() }
 }
 
-fn let_go() {
+pub fn put_back() { @carrying = none }
+
+fn set_down() {
   moved = copy @carried else return
   var fits = true
   rearrange(it => fits = it.slide(moved))
@@ -57,15 +63,28 @@ fn let_go() {
   }
 }
 
-pub fn put_back() {
-  @carried = none
-  @drag = none
-}
-
 fn rearrange(make: fn(edit Arrangement)) {
   put_back()
   @notice = ""
   game.rearrange(make)
+}
+
+// Moves the piece that's carried. If there's none, its slider has taken hold of it.
+fn carry(kind: Furniture, x: Int) {
+  piece = arrangement.within_glass(kind, x)
+  if edit @carrying is some(it) {
+    it.piece = piece
+  } else {
+    @carrying = Carrying { piece, by: :slider }
+  }
+
+  @notice = ""
+}
+
+pub fn slide(kind: Furniture, x: Int) {
+  // A finger can move this slider while another still has the focus, and its piece.
+  if @carrying is some(it) and it.by == :slider and it.piece.kind != kind { set_down() }
+  carry(kind, x)
 }
 
 // A slider's own arrows would let go at every step, so no piece could get past another.
@@ -73,11 +92,11 @@ pub fn press_key(kind: Furniture, event: KeyEvent) {
   step = if event.shift { 1 } else { key_step }
   x = (@props.first_where(prop => prop.kind == kind) else return).x
   match event.key {
-    "ArrowLeft" | "ArrowDown" => carry(kind, x - step)
-    "ArrowRight" | "ArrowUp" => carry(kind, x + step)
+    "ArrowLeft" | "ArrowDown" => slide(kind, x - step)
+    "ArrowRight" | "ArrowUp" => slide(kind, x + step)
     "Escape" => put_back()
     "Shift" => return
-    else => return let_go()
+    else => return set_down()
   }
 
   event.prevent_default()
@@ -87,26 +106,15 @@ fn piece_at(at: Point) -> Prop? {
   if game.can_arrange { game.scene.furniture().piece_at(at) } else { none }
 }
 
-pub fn press(pointer: Int, at: Point) {
-  if @drag is not none { return }
-  prop = piece_at(at) else return
-  @carried = prop
-  @drag = (pointer, at.x - F64(prop.x))
+pub fn take_hold(pointer: Int, at: Point) {
+  if @carrying?.by is some(:pointer(_)) { return }
+  piece = piece_at(at) else return
+  @carrying = Carrying { piece, by: :pointer(pointer), offset: at.x - F64(piece.x) }
 }
 
 pub fn move(pointer: Int, at: Point) {
   @hovering_at = at
-  if @drag is some((first, offset)) and first == pointer and @carried is some(moved) {
-    carry(moved.kind, (at.x - offset).round().to_int_clamped())
+  if @carrying is some(it) and it.by == :pointer(pointer) {
+    carry(it.piece.kind, (at.x - it.offset).round().to_int_clamped())
   }
 }
-
-pub fn release(pointer: Int) {
-  if is_dragging(pointer) { let_go() }
-}
-
-pub fn cancel(pointer: Int) {
-  if is_dragging(pointer) { put_back() }
-}
-
-fn is_dragging(pointer: Int) -> Bool { @drag is some((first, _)) and first == pointer }

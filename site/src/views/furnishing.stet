@@ -38,18 +38,7 @@ view PieceRow(kind: Furniture, place: Int?) {
     <svg viewBox="-105 {@top} 230 230" aria-hidden="true"><Piece prop={Prop { kind, x: 0 }}/></svg>
     <span class="noun">{kind.noun}</span>
     if place is some(x) {
-      <input
-        type="range"
-        aria-label="Slide the {kind.noun}"
-        min={arrangement.leftmost(kind)}
-        max={arrangement.rightmost(kind)}
-        value={x}
-        on.input={arranging.carry(kind, value)}
-        on.change={arranging.let_go_of_slider()}
-        on.pointerup={arranging.let_go_of_slider()}
-        on.blur={arranging.let_go_of_slider()}
-        on.keydown={arranging.press_key(kind, event)}
-      />
+      <Slider kind={kind} x={x}/>
       <span class="place">"{x}"</span>
     }
     <button
@@ -60,4 +49,23 @@ view PieceRow(kind: Furniture, place: Int?) {
       <Icon name={if place is none { icons.plus } else { icons.x }}/>
     </button>
   </div>
+}
+
+// A slider is done with its piece when the browser reports a new value, when a pointer lifts
+// without one, or when the focus leaves.
+view Slider(kind: Furniture, x: Int) {
+  fn finish() { arranging.let_go(:slider) }
+
+  <input
+    type="range"
+    aria-label="Slide the {kind.noun}"
+    min={arrangement.leftmost(kind)}
+    max={arrangement.rightmost(kind)}
+    value={x}
+    on.input={arranging.slide(kind, value)}
+    on.keydown={arranging.press_key(kind, event)}
+    on.change={finish()}
+    on.pointerup={finish()}
+    on.blur={finish()}
+  />
 }

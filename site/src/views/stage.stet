@@ -52,10 +52,10 @@ pub view Stage() {
       if event.button != 0 { return }
 
       // A slider has the focus until after this press, and after a grab it's too late to let go.
-      arranging.let_go_of_slider()
+      arranging.let_go(:slider)
       aiming.press(event.id, position(event))
       if game.can_pick { game.pick(figure_near(event)) }
-      arranging.press(event.id, position(event))
+      arranging.take_hold(event.id, position(event))
     }
     on.pointermove={
       aiming.move(event.id, position(event))
@@ -63,11 +63,11 @@ pub view Stage() {
     }
     on.pointerup={
       aiming.release(event.id, position(event))
-      arranging.release(event.id)
+      arranging.let_go(:pointer(event.id))
     }
     on.pointercancel={
       aiming.cancel(event.id)
-      arranging.cancel(event.id)
+      arranging.cancel(:pointer(event.id))
     }
     on.pointerleave={aiming.leave()}
   >
