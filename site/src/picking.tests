@@ -2,8 +2,8 @@
 import json
 import test_tabs { BrowserTab, becomes_true, css, open_blank_tab, wait }
 import ./playing {
-  click_at, drawn_at, hand, head, hips, let_go, open_game, open_sunday, outfits, pick_up, picture,
-  placed_count, seconds, toss,
+  click_at, drawn_at, foot, hand, head, hips, let_go, open_game, open_sunday, outfits, pick_up,
+  picture, placed_count, seconds, toss,
 }
 import ./rules/round { Round, stock }
 
@@ -215,6 +215,18 @@ test "a click on a figure throws the one that's held, and picks nobody" {
   tab.press("1")
   click_margot(tab)
   expect picked(tab) == "" and line(tab) == "There goes Hugo…"
+}
+
+test "a press on a figure that reaches into the stockroom picks it, and one that just misses grabs" {
+  set_time_limit(120s)
+  tab = open_game()
+  toss(tab, foot, 280.0, 490.0)
+
+  // Margot's shin lies here, within reach of Hugo's heel.
+  click_at(tab, (176.0, 486.0))
+  expect picked(tab) == "Margot"
+  click_at(tab, (176.0, 497.0))
+  expect picked(tab) == "" and line(tab).starts_with("You have Hugo")
 }
 
 test "where two overlap the one in front is picked, and the one beneath has to stay" {

@@ -26,12 +26,14 @@ fn part_near(at: Point) -> Part? {
   (try game.now.current()).part_at(at, reach)
 }
 
-pub fn press(pointer: Int, at: Point) {
-  if is_second(pointer) { return }
+// Grabs a limb, or aims the mannequin that's held. Returns false if the press does neither.
+pub fn press(pointer: Int, at: Point) -> Bool {
+  if is_second(pointer) { return false }
   if part_near(at) is some(part) { game.grab(part) }
-  if game.grip is none { return }
+  if game.grip is none { return false }
   @pressed = pointer
   move(pointer, at)
+  true
 }
 
 pub fn move(pointer: Int, at: Point) {

@@ -5,28 +5,18 @@ import ../art/mannequin { Mannequin }
 import ../art/shop
 import ../art/street { Street }
 import ../rules/flight { Flight }
-import ../rules/geometry { Point, point }
+import ../rules/geometry { point }
 import ../rules/hold { Hold }
 import ../rules/measures { Placed }
-import ../rules/names { Name }
 import ../rules/remarks
 import ../rules/room { Prop, floor_y }
 import ../state/aiming
 import ../state/arranging
 import ../state/game
+import ../state/pointer
 import ../state/showing
 
 const arc_dots = 22
-
-fn position(event: PointerEvent) -> Point { point(event.x, event.y) * (shop.width / event.width) }
-
-// A limb is only a few pixels wide on a phone, so a press that just misses picks the nearest
-// figure.
-fn figure_near(event: PointerEvent) -> Name? {
-  (at, reach) = (position(event), if event.touch { 25.0 } else { 8.0 })
-  nearest = try game.window.min_by(placed => placed.figure.distance(at))
-  if nearest.figure.distance(at) <= reach { nearest.name } else { none }
-}
 
 pub view Stage() {
   live hand = match game.now.phase {
@@ -48,27 +38,10 @@ pub view Stage() {
     tabindex="-1"
     on.keydown.space.prevent={}
     on.keydown.escape={arranging.put_back()}
-    on.pointerdown={
-      if event.button != 0 { return }
-
-      // A slider has the focus until after this press, and after a grab it's too late to let go.
-      arranging.let_go(:slider)
-      aiming.press(event.id, position(event))
-      if game.can_pick { game.pick(figure_near(event)) }
-      arranging.take_hold(event.id, position(event))
-    }
-    on.pointermove={
-      aiming.move(event.id, position(event))
-      arranging.move(event.id, position(event))
-    }
-    on.pointerup={
-      aiming.release(event.id, position(event))
-      arranging.let_go(:pointer(event.id))
-    }
-    on.pointercancel={
-      aiming.cancel(event.id)
-      arranging.cancel(:pointer(event.id))
-    }
+    on.pointerdown={pointer.press(event)}
+    on.pointermove={pointer.move(event)}
+    on.pointerup={pointer.release(event)}
+    on.pointercancel={pointer.cancel(event)}
     on.pointerleave={aiming.leave()}
   >
     <Backdrop display={game.scene.backdrop()}/>
@@ -116,11 +89,7 @@ view Figures() {
         figure={placed.figure}
         outfit={placed.name.outfit()}
         filter={if game.picked == placed.name { "url(#halo)" } else { none }}
-        on.pointerdown={
-          if event.button != 0 or not game.can_pick { return }
-          event.stop_propagation()
-          game.pick(placed.name)
-        }
+        on.pointerdown={pointer.press(event, on_figure: placed.name)}
       />
     }
   </g>
