@@ -1,12 +1,11 @@
 // Playing a friend's request.
 import json
-import test_tabs { BrowserTab, css, open_blank_tab, open_tab, wait }
+import test_tabs { BrowserTab, css, open_blank_tab, wait }
 import ./playing {
-  drawn_at, furniture, hand, head, open_game, open_tea_for_two, placed_count, seconds, shown_day,
-  toss, usual_furniture,
+  follow, furniture, hand, head, made_link, open_game, open_link, open_tea_for_two, placed_count,
+  placed_limbs, seconds, shown_day, toss, usual_furniture,
 }
 import ./rules/arrangement { Arrangement }
-import ./rules/body { Part }
 import ./rules/challenge { Challenge, butler }
 import ./rules/displays { Role }
 import ./rules/link { old_link, spoiled, tea_link }
@@ -21,17 +20,6 @@ const full_caption = "Margot, the duchess, sits beautifully on the chair. "
 const odd_title = "<b>Thé & 茶</b> 100%"
 const question = "Replace your guest's request?"
 const refusal = "This link can't be used"
-
-fn follow(tab: BrowserTab, text: Str) {
-  tab.visit("/#{text}")
-  tab.set_frame_rate(10)
-}
-
-fn open_link(text: Str) -> BrowserTab {
-  tab = open_blank_tab()
-  follow(tab, text)
-  tab
-}
 
 fn title(tab: BrowserTab) -> Text { tab.texts(css(".memo h2"))[0] }
 fn best(tab: BrowserTab, id: Str) -> Text { tab.texts(css("#{id} .rating"))[0] }
@@ -54,13 +42,12 @@ test "a link that one player makes is played by another, for stars of its own" {
   maker.type("Hugo is the", "butler")
   maker.click("sitting on the chair")
   maker.click("Make the link")
-  (_, some(text)) = copy maker.value("Your link").cut('#') else panic("the link carries nothing")
+  text = made_link(maker)
   maker.click("Close")
   maker.click("Dress it again")
   maker.click("Empty the window")
 
-  tab = open_tab("/#{text}", browser: "friend")
-  tab.set_frame_rate(10)
+  tab = open_link(text, browser: "friend")
   expect shown_day(tab) == "guest" and title(tab) == "Tea for Two" and is_fresh(tab)
   expect furniture(tab) == "chair 620, table 770"
   expect tab.texts(css(".role h3")) == ["The duchess, sitting on the chair", "The butler, waving"]
@@ -73,12 +60,6 @@ test "a link that one player makes is played by another, for stars of its own" {
   expect furniture(tab) == usual_furniture and placed_count(tab) == 0
 }
 
-fn limbs(tab: BrowserTab) -> List<List<F64>> {
-  List.filled_by(placed_count(tab), number => number).flat_map(number => {
-    Part.all.map(part => drawn_at(tab, "#placed .outfit-{number} .{part.name}"))
-  })
-}
-
 test "once the shop is open, the maker's window can be seen, which earns nothing" {
   set_time_limit(240s)
   maker = open_tea_for_two()
@@ -87,8 +68,7 @@ test "once the shop is open, the maker's window can be seen, which earns nothing
   maker.type("Hugo is the", "butler")
   maker.click("sitting on the chair")
   maker.click("Make the link")
-  tab = open_blank_tab(browser: "friend")
-  follow(tab, maker.value("Your link").cut('#').1 else "")
+  tab = open_link(made_link(maker), browser: "friend")
   toss(tab, head, 610.0, 440.0)
   expect not tab.is_visible("See how it was done")
   tab.click("Open the shop")
@@ -97,13 +77,13 @@ test "once the shop is open, the maker's window can be seen, which earns nothing
   ]
   expect tab.texts(css("#caption")) == mine and best(tab, "verdict") == "★☆☆"
 
-  before = (all_saved(tab), limbs(tab), tab.screen())
+  before = (all_saved(tab), placed_limbs(tab), tab.screen())
   tab.click("See how it was done")
-  expect placed_count(tab) == 2 and limbs(tab) == limbs(maker)
+  expect placed_count(tab) == 2 and placed_limbs(tab) == placed_limbs(maker)
   expect tab.texts(css("#caption")) == [full_caption] and tab.is_visible("Played by Hugo")
   wait(2s)
   tab.click("Back to my window")
-  expect (all_saved(tab), limbs(tab), tab.screen()) == before and best(tab, "guest") == "★☆☆"
+  expect (all_saved(tab), placed_limbs(tab), tab.screen()) == before and best(tab, "guest") == "★☆☆"
   tab.click("Handbook")
   expect tab.texts(css(".struck h4")) == ["sitting ✓"]
   tab.click("Close")
@@ -342,14 +322,13 @@ test "the largest request goes from the form to a friend, and its maker's throws
   address = maker.value("Your link")
   expect address.size < 2000 and not maker.overflows_horizontally(css("dialog"))
 
-  text = address.cut('#').1 else ""
-  tab = open_blank_tab(browser: "friend")
-  follow(tab, text)
+  text = made_link(maker)
+  tab = open_link(text, browser: "friend")
   expect tab.is_visible("0 of 5 roles filled.")
   toss(tab, head, 670.0, 440.0)
   tab.click("Open the shop")
   tab.click("See how it was done")
-  expect limbs(tab) == limbs(maker) and placed_count(tab) == 5
+  expect placed_limbs(tab) == placed_limbs(maker) and placed_count(tab) == 5
 
   var replayed = Round.fresh(:guest(link.read(text) else panic("it was refused")))
   play_the_circus(edit replayed)

@@ -1,10 +1,8 @@
 // What the page says of figures that come close to a pose, without being in it.
-import test_tabs { BrowserTab, css }
-import ./playing { hand, head, hips, open_game, open_sunday, toss, toss_turned }
+import test_tabs { css }
+import ./playing { hand, head, hips, line, open_game, open_sunday, toss, toss_turned }
 
 with test_tabs
-
-fn line(tab: BrowserTab) -> Text { tab.texts(css("#commentary"))[0] }
 
 const no_seat = "Margot is almost sitting. Missing for the hostess: seat on furniture."
 

@@ -1,8 +1,8 @@
 // Each day keeps its own window.
 import test_tabs { BrowserTab, becomes_true, css, open_blank_tab, wait }
 import ./playing {
-  drawn_at, furniture, hand, head, let_go, open_game, outfits, pick_up, placed_count, seconds,
-  shown_day, toss, usual_furniture,
+  drawn_at, furniture, hand, head, let_go, open_game, outfits, pick_up, placed_count, placed_limbs,
+  seconds, shown_day, toss, usual_furniture,
 }
 import ./rules/body { Part }
 
@@ -10,10 +10,6 @@ with test_tabs
 
 const tea_caption = "Margot, the hostess, sits beautifully on the chair. "
   + "Hugo, the late guest, waves bravely at the passers-by."
-
-fn margot(tab: BrowserTab) -> List<List<F64>> {
-  Part.all.map(part => drawn_at(tab, "#placed .outfit-0 .{part.name}"))
-}
 
 test "pressing the lit day does nothing" {
   tab = open_game()
@@ -29,14 +25,14 @@ test "a window waits with its clock stopped, and can be finished later" {
   set_time_limit(120s)
   tab = open_game()
   toss(tab, head, 610.0, 440.0)
-  (noted, drawn) = (seconds(tab), margot(tab))
+  (noted, drawn) = (seconds(tab), placed_limbs(tab))
   tab.click(css("#friends"))
   wait(10s)
   tab.click(css("#tea"))
   tab.reload()
   wait(5s)
   expect shown_day(tab) == "tea" and placed_count(tab) == 1
-  expect margot(tab) == drawn and seconds(tab) == noted
+  expect placed_limbs(tab) == drawn and seconds(tab) == noted
 
   toss(tab, hand, 380.0, 440.0)
   expect seconds(tab) < noted
@@ -82,13 +78,8 @@ test "a mannequin that's in the air when its day is left goes back into stock" {
 }
 
 // All that the page shows of the window, and of how it's judged.
-fn appearance(tab: BrowserTab) -> (List<List<F64>>, List<Text>) {
-  limbs = List
-    .filled_by(placed_count(tab), number => number)
-    .flat_map(
-      number => Part.all.map(part => drawn_at(tab, "#placed .outfit-{number} .{part.name}"))
-    )
-  (limbs, tab.texts(css(".memo, #seconds, #caption, #verdict, .group > span")))
+fn appearance(tab: BrowserTab) -> (List<List<List<F64>>>, List<Text>) {
+  (placed_limbs(tab), tab.texts(css(".memo, #seconds, #caption, #verdict, .group > span")))
 }
 
 type Doing = waiting | holding | throwing | taking_back | opening

@@ -2,14 +2,13 @@
 import json
 import test_tabs { BrowserTab, becomes_true, css, open_blank_tab, wait }
 import ./playing {
-  click_at, drawn_at, foot, hand, head, hips, let_go, open_game, open_sunday, outfits, pick_up,
-  picture, placed_count, seconds, toss,
+  click_at, drawn_at, foot, hand, head, hips, let_go, line, made_link, open_game, open_link,
+  open_sunday, outfits, pick_up, picture, placed_count, seconds, toss,
 }
 import ./rules/round { Round, stock }
 
 with test_tabs
 
-fn line(tab: BrowserTab) -> Text { tab.texts(css("#commentary"))[0] }
 fn listed(tab: BrowserTab) -> List<Text> { tab.texts(css("li.extra")) }
 
 // The name that's shown, or "" if nobody is picked. The mark and the button have to agree with it.
@@ -111,9 +110,7 @@ test "whoever is in the way of a request is taken back, and the link keeps the o
 
   maker.click("Make the link")
 
-  tab = open_blank_tab(browser: "friend")
-  tab.visit("/#{maker.value("Your link").cut('#').1 else ""}")
-  tab.set_frame_rate(10)
+  tab = open_link(made_link(maker), browser: "friend")
   expect outfits(tab, "#current") == [0]
   toss(tab, head, 360.0, 440.0)
   click_margot(tab)

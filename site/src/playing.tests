@@ -1,5 +1,6 @@
 // Steps that the page tests share.
-import test_tabs { BrowserTab, css, open_tab, role, wait }
+import test_tabs { BrowserTab, css, open_blank_tab, open_tab, role, wait }
+import ./rules/body { Part }
 import ./rules/room { Furniture }
 
 pub const picture = role(:img, "The shop window")
@@ -15,6 +16,24 @@ pub fn open_game() -> BrowserTab {
   tab = open_tab("/")
   tab.set_frame_rate(10)
   tab
+}
+
+// Goes to a link, given the text that follows its `#`.
+pub fn follow(tab: BrowserTab, text: Str) {
+  tab.visit("/#{text}")
+  tab.set_frame_rate(10)
+}
+
+// The same, in a new tab. Tabs share what's saved only if they have the same `browser`.
+pub fn open_link(text: Str, browser: Str = "tab") -> BrowserTab {
+  tab = open_blank_tab(browser: browser)
+  follow(tab, text)
+  tab
+}
+
+// The text that follows the `#` of the link that the form shows.
+pub fn made_link(tab: BrowserTab) -> Text {
+  tab.value("Your link").cut('#').1 else panic("the link carries nothing")
 }
 
 pub fn pick_up(tab: BrowserTab, part: (F64, F64)) {
@@ -35,6 +54,9 @@ pub fn click_at(tab: BrowserTab, at: (F64, F64)) {
 pub fn press_times(tab: BrowserTab, key: Str, times: Int) {
   for _ in 0..times { tab.press(key) }
 }
+
+// The line of commentary under the window.
+pub fn line(tab: BrowserTab) -> Text { tab.texts(css("#commentary"))[0] }
 
 pub fn placed_count(tab: BrowserTab) -> Int { tab.count(css("#placed .mannequin")) }
 
@@ -71,6 +93,16 @@ pub fn toss_turned(tab: BrowserTab, part: (F64, F64), x: F64, y: F64) {
 pub fn drawn_at(tab: BrowserTab, selector: Str) -> List<F64> {
   transform = tab.attribute(css(selector), "transform") else panic("a part has no transform")
   transform.replace("(", " ").replace(")", " ").split(' ').list().filter_map(it => it.to_float())
+}
+
+// Where each part of one figure is drawn.
+pub fn limbs(tab: BrowserTab, figure: Str) -> List<List<F64>> {
+  Part.all.map(part => drawn_at(tab, "{figure} .{part.name}"))
+}
+
+// The same for every placed figure, if they came out of stock in order.
+pub fn placed_limbs(tab: BrowserTab) -> List<List<List<F64>>> {
+  List.filled_by(placed_count(tab), outfit => limbs(tab, "#placed .outfit-{outfit}"))
 }
 
 // The window's furniture as it's drawn, such as "chair 620, table 770".

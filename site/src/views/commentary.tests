@@ -1,5 +1,7 @@
 import test_tabs { becomes_true, css, wait }
-import ../playing { far_shin, foot, hand, head, let_go, open_game, pick_up, placed_count, toss }
+import ../playing {
+  far_shin, foot, hand, head, let_go, line, open_game, pick_up, placed_count, toss,
+}
 
 with test_tabs
 
@@ -63,10 +65,10 @@ test "a figure that's flat on its back isn't leaning, though its head touches a 
   tab = open_game()
   toss(tab, head, 610.0, 440.0)
   toss(tab, head, 420.0, 460.0)
-  expect tab.texts(css("#commentary")) == ["Hugo is fainting, and has no role."]
+  expect line(tab) == "Hugo is fainting, and has no role."
 
   tab.click(css("#friends"))
   toss(tab, head, 520.0, 310.0)
   toss(tab, head, 400.0, 310.0)
-  expect tab.texts(css("#commentary")) == ["Hugo is leaning on a friend, and plays the old flame."]
+  expect line(tab) == "Hugo is leaning on a friend, and plays the old flame."
 }

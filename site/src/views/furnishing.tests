@@ -1,6 +1,6 @@
 import test_tabs { BrowserTab, css, wait }
 import ../playing {
-  furniture, head, let_go, open_sunday, pick_up, picture, placed_count, slide, toss,
+  furniture, head, let_go, line, open_sunday, pick_up, picture, placed_count, slide, toss,
   usual_furniture,
 }
 
@@ -194,7 +194,7 @@ test "a piece that the keys have moved stays there when the mannequin is grabbed
   moved = usual_furniture.replace("chair 370", "chair 310")
   always(() => furniture(tab) == moved, () => toss(tab, head, 300.0, 440.0))
   tab.reload()
-  expect furniture(tab) == moved and tab.texts(css("#commentary")) == ["Margot is sitting."]
+  expect furniture(tab) == moved and line(tab) == "Margot is sitting."
 }
 
 // What a player may do next, without letting go of a slider first.

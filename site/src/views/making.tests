@@ -1,9 +1,8 @@
 import test_tabs { BrowserTab, css, wait }
 import ../playing {
-  drawn_at, furniture, head, hips, open_sunday, open_tea_for_two, placed_count, slide, toss,
-  toss_turned,
+  furniture, head, hips, limbs, line, made_link, open_sunday, open_tea_for_two, placed_count, slide,
+  toss, toss_turned,
 }
-import ../rules/body { Part }
 import ../rules/challenge { butler, duchess }
 import ../rules/names { Name }
 
@@ -20,8 +19,6 @@ fn refusal(tab: BrowserTab) -> Text {
   tab.texts(css("#fault")).join("")
 }
 
-fn carried_by(address: Str) -> Challenge? { link.read(try address.cut('#').1) }
-
 test "a window becomes a link, once nobody is in the way and the titles are right" {
   set_time_limit(180s)
   tab = open_tea_for_two()
@@ -34,10 +31,8 @@ test "a window becomes a link, once nobody is in the way and the titles are righ
   expect tab.texts(css("#figure-0 .choices label")) == ["sitting", "sitting on the chair"]
   expect tab.texts(css("#figure-1 .choices label")) == ["waving", "fainting"]
   for number in 0..2 {
-    for part in Part.all {
-      expect drawn_at(tab, "#figure-{number} .portrait > .mannequin .{part.name}")
-        == drawn_at(tab, "#placed .outfit-{number} .{part.name}")
-    }
+    expect limbs(tab, "#figure-{number} .portrait > .mannequin")
+      == limbs(tab, "#placed .outfit-{number}")
   }
 
   tab.type("Margot is the", "Duchess")
@@ -57,7 +52,7 @@ test "a window becomes a link, once nobody is in the way and the titles are righ
   tab.click("Copy")
   address = tab.value("Your link")
   expect tab.copied() == address and address.size < 2000 and address.starts_with("http")
-  expect carried_by(address) is some(made)
+  expect link.read(made_link(tab)) is some(made)
     and made.title == "Tea for Two"
     and made.roles == [duchess, butler]
   tab.click("Close")
@@ -74,17 +69,17 @@ test "the suggestions will do, an open shop too, and any change takes the old li
   tab.click("Open the shop")
   tab.click("Make it a request")
   tab.click("Make the link")
-  expect carried_by(tab.value("Your link"))?.title == "A Sunday Scene"
+  expect link.read(made_link(tab))?.title == "A Sunday Scene"
   tab.click("fainting")
   expect tab.count(css("#link")) == 0
   tab.click("Make the link")
-  expect carried_by(tab.value("Your link"))?.roles[1].pose == :fainted
+  expect link.read(made_link(tab))?.roles[1].pose == :fainted
 
   // The game's keys are only letters here.
   tab.type("Title", "1 t z")
   expect tab.count(css("#link")) == 0
   tab.press("enter")
-  expect carried_by(tab.value("Your link"))?.title == "1 t z"
+  expect link.read(made_link(tab))?.title == "1 t z"
   tab.resize(340, 700)
   expect not tab.overflows_horizontally(css("dialog"))
   tab.press("escape")
@@ -124,13 +119,13 @@ test "a request can ask for a figure that's in a bath that was moved, but not on
   for noun in ["chair", "moon", "ladder"] { tab.click("Remove the {noun}") }
   slide(tab, "bath", 520)
   toss_turned(tab, hips, 520.0, 440.0)
-  expect tab.texts(css("#commentary")) == ["Margot is lounging."]
+  expect line(tab) == "Margot is lounging."
   expect hitch(tab) == ""
   expect tab.texts(css("#figure-0 .choices label")) == ["lounging", "lounging in the bath"]
 
   tab.click("Close")
   tab.click("Take back")
   toss(tab, head, 420.0, 440.0)
-  expect tab.texts(css("#commentary")) == ["Margot is almost sitting. Missing: seat on furniture."]
+  expect line(tab) == "Margot is almost sitting. Missing: seat on furniture."
   expect hitch(tab) == "Margot is in the way. Every figure has to be in a pose."
 }

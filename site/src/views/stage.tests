@@ -1,8 +1,7 @@
 import test_tabs { becomes_true, css, wait }
 import ../playing {
-  drawn_at, foot, hand, head, let_go, open_game, pick_up, picture, placed_count, toss,
+  drawn_at, foot, hand, head, let_go, limbs, open_game, pick_up, picture, placed_count, toss,
 }
-import ../rules/body { Part }
 
 with test_tabs
 
@@ -57,9 +56,9 @@ test "a figure isn't moved by another that lands on it" {
   set_time_limit(120s)
   tab = open_game()
   toss(tab, head, 610.0, 440.0)
-  before = Part.all.map(part => drawn_at(tab, "#placed .outfit-0 .{part.name}"))
+  before = limbs(tab, "#placed .outfit-0")
   toss(tab, head, 610.0, 400.0)
-  expect Part.all.map(part => drawn_at(tab, "#placed .outfit-0 .{part.name}")) == before
+  expect limbs(tab, "#placed .outfit-0") == before
 }
 
 test "one click picks a mannequin up, and a second throws it" {
