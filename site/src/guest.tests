@@ -11,6 +11,7 @@ import ./rules/displays { Role }
 import ./rules/link { old_link, spoiled, tea_link }
 import ./rules/round { Round }
 import ./rules/scene { Scene }
+import ./rules/throwing
 
 with test_tabs
 
@@ -98,8 +99,8 @@ test "once the shop is open, the maker's window can be seen, which earns nothing
 test "the maker's figures keep their own roles, even if they could swap" {
   set_time_limit(120s)
   var sunday = Round.fresh(Scene.sunday(Arrangement.usual(:tea)))
-  round.toss(edit sunday, :near_hand, :left, 330, 440)
-  round.toss(edit sunday, :near_hand, :left, 500, 440)
+  throwing.toss(edit sunday, :near_hand, :left, 330, 440)
+  throwing.toss(edit sunday, :near_hand, :left, 500, 440)
   roles = [Role { ..butler, title: "aunt" }, Role { ..butler, title: "uncle" }]
   tab = open_link(link.write(Challenge.of(sunday, "Farewell", roles) else panic("it was refused")))
   toss(tab, head, 360.0, 440.0)
@@ -292,7 +293,9 @@ test "a link that's opened over a question or the form closes it, and empties no
 }
 
 fn play_the_circus(edit game: Round) {
-  for (grip, facing, x, y) in round.solution(:circus) { round.toss(edit game, grip, facing, x, y) }
+  for (grip, facing, x, y) in round.solution(:circus) {
+    throwing.toss(edit game, grip, facing, x, y)
+  }
 }
 
 test "the largest request goes from the form to a friend, and its maker's throws win it" {

@@ -5,7 +5,7 @@ import ./playing {
   click_at, drawn_at, foot, hand, head, hips, let_go, line, made_link, open_game, open_link,
   open_sunday, outfits, pick_up, picture, placed_count, seconds, toss,
 }
-import ./rules/round { Round, stock }
+import ./rules/throwing { crowded_sunday }
 
 with test_tabs
 
@@ -288,11 +288,7 @@ test "if another tab has taken the picked figure back, nobody goes in its place"
 
 test "a full window fits the smallest phone whoever is picked, and can lose its first figure" {
   set_time_limit(180s)
-  var sunday = Round(:after_hours)
-  for i in 0..stock {
-    round.toss(edit sunday, :head, :left, 850.0 - 60.0 * F64(i), 300)
-  }
-
+  sunday = crowded_sunday()
   tab = open_blank_tab()
   tab.store(:local, "day", "after_hours")
   tab.store(:local, "window/after_hours", json.fill(`{"window":?,"tab":""}`, sunday.kept()))

@@ -1,5 +1,5 @@
 import ./geometry { point }
-import ./round { launch, toss }
+import ./throwing { crowded_sunday, launch, toss }
 
 // Margot sits on the chair, and Hugo is waving and fainting.
 pub fn tea_for_two() -> Round {
@@ -26,9 +26,7 @@ test "a request needs one to five figures, each in a pose, and nobody landing" {
   expect hitch(sunday) == :landing(:odette)
   expect Challenge.of(sunday, "Tea", [duchess, butler]) is none
 
-  var crowded = Round(:after_hours)
-  for i in 0..6 { toss(edit crowded, :head, :left, 850.0 - 60.0 * F64(i), 300) }
-  expect hitch(crowded) == :too_many
+  expect hitch(crowded_sunday(count: 6)) == :too_many
 }
 
 test "a figure can be asked for each pose that it's in, and the piece that it does that on" {

@@ -5,12 +5,12 @@ import ./displays { Display }
 import ./figure { Facing, Figure }
 import ./flight { Flight }
 import ./geometry { point, sampled_gap }
-import ./hold { Down }
 import ./measures { Placed }
 import ./poses { Pose }
 import ./review
 import ./room { Solid, floor_y, glass_left, glass_right }
-import ./round { Round, brought_back, launch }
+import ./round { Round }
+import ./throwing { Throw, brought_back, launch }
 
 // Plays a throw to its end, and returns the flight as it was a tick before that.
 fn land(edit game: Round, grip: Part, facing: Facing, ticks_held: Int, x: Int, y: Int) -> Flight {
@@ -126,18 +126,17 @@ test "a figure that a later one lands against isn't told that it touches no frie
 
 type Middle = Int where 300 <= it <= 840
 type Scatter = Int where -80 <= it <= 80
-data Throw { grip: Part, facing: Facing, ticks_held: u8, wide_by: Scatter, y: Down }
 
 test "each figure in a pile stops on something, and is at most 4 cm into anything" (
   display: Display,
-  x: Middle,
-  throws: [Throw; 4],
+  middle: Middle,
+  throws: [(Throw<Scatter>, u8); 4],
 ) {
   set_time_limit(240s)
   var game = Round(display)
-  for it in throws {
+  for (it, ticks_held) in throws {
     if not game.can_grab() { break }
-    last = land(edit game, it.grip, it.facing, it.ticks_held, x + it.wide_by, it.y)
+    last = land(edit game, it.grip, it.facing, ticks_held, middle + it.x, it.y)
     expect beat_the_limit(last)
     if game.missed is not none {
       // Being held up is asked of saved figures, and shouldn't cost a real one its place.

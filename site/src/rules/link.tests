@@ -1,10 +1,8 @@
-import ./body { Part }
 import ./challenge { butler, duchess, tea_for_two }
-import ./figure { Facing }
-import ./hold { Across, Down }
+import ./hold { Across }
 import ./room { Furniture }
-import ./round { toss }
 import ./scene { Scene }
+import ./throwing { Throw, toss }
 
 pub fn tea_link(title: Str = "Tea for Two") -> Text {
   write(Challenge.of(tea_for_two(), title, [duchess, butler]) else panic("it was refused"))
@@ -111,11 +109,9 @@ test "the longest English link leaves 300 characters for the site's address" {
   expect seal(longest).size < 1700
 }
 
-data Throw { grip: Part, facing: Facing, x: Across, y: Down, choice: u8 }
-
 test "whatever is arranged and thrown, and whichever poses are chosen, the link opens" (
   pieces: [(Furniture, Across); 4],
-  throws: [Throw; 3],
+  throws: [(Throw<Across>, u8); 3],
 ) {
   set_time_limit(240s)
   var furniture = Arrangement.usual(:tea)
@@ -125,13 +121,13 @@ test "whatever is arranged and thrown, and whichever poses are chosen, the link 
   }
 
   var sunday = Round.fresh(Scene.sunday(furniture)), roles = List<Role>()
-  for it in throws {
+  for (it, choice) in throws {
     toss(edit sunday, it.grip, it.facing, F64(it.x), F64(it.y))
     offered = challenge.choices(sunday.window.get(roles.size) else continue)
     if offered.is_empty() {
       sunday.take_back()
     } else {
-      roles.push(Role { ..offered[Int(it.choice) % offered.size], title: "role {roles.size}" })
+      roles.push(Role { ..offered[Int(choice) % offered.size], title: "role {roles.size}" })
     }
   }
 

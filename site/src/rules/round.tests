@@ -1,22 +1,10 @@
 import json
 import ./geometry { point }
 import ./poses { Pose }
+import ./throwing { brought_back, crowded_sunday, launch, toss }
 
 fn pass(edit round: Round, seconds: Int) {
   for _ in 0..seconds * ticks_per_second { round.tick() }
-}
-
-pub fn launch(edit round: Round, grip: Part, facing: Facing, ticks_held: Int, target: Point) {
-  if round.facing != facing { round.turn_around() }
-  round.grab(grip)
-  for _ in 0..ticks_held { round.tick() }
-  round.throw_at(target)
-}
-
-// Holds a mannequin for two seconds, throws it, and waits until it's at rest.
-pub fn toss(edit round: Round, grip: Part, facing: Facing, x: F64, y: F64) {
-  launch(edit round, grip, facing, 2 * ticks_per_second, point(x, y))
-  while round.phase is :thrown(_) { round.tick() }
 }
 
 test "the shop opens a minute after the first grab, even if a mannequin is still held" {
@@ -58,8 +46,7 @@ test "turning one mannequin around doesn't turn the next" {
 }
 
 test "the stock runs out, until one is taken back" {
-  var round = Round(:after_hours)
-  for i in 0..stock { toss(edit round, :head, :left, 850.0 - 60.0 * F64(i), 300) }
+  var round = crowded_sunday()
   expect round.window.size == stock and not round.can_grab() and round.seconds_left() == 60
   round.take_back()
   expect round.can_grab()
@@ -169,11 +156,6 @@ test "every pose can be struck by following its tip" {
   expect round.window.last() is some(placed) and poses.recognize(placed).has(pose)
 }
 
-// By way of text, as it is on the page.
-pub fn brought_back(left: Round) -> Round? {
-  Round.restore(left.scene, try json.try_decode<Kept>(json.encode(left.kept())))
-}
-
 fn with_hostess() -> Round {
   var round = Round(:tea)
   toss(edit round, :head, :left, 610, 440)
@@ -265,8 +247,7 @@ test "however a saved figure is shifted, it comes back only in the window, and o
 }
 
 test "eight figures come back, and a ninth doesn't" {
-  var round = Round(:after_hours)
-  for i in 0..stock { toss(edit round, :head, :left, 850.0 - 60.0 * F64(i), 300) }
+  round = crowded_sunday()
   expect round.window.size == stock and brought_back(round)?.window == round.window
 
   solids = obstacles(round.scene, round.window)

@@ -5,11 +5,11 @@ import ./displays { Display }
 import ./figure { Facing }
 import ./flight
 import ./geometry { point }
-import ./hold { Down }
 import ./names { Name }
 import ./poses
 import ./room
-import ./round { Round, Snag, brought_back, launch, toss }
+import ./round { Round, Snag }
+import ./throwing { Throw, brought_back, launch, toss }
 
 fn who(game: Round) -> List<Name> { game.window.map(placed => placed.name) }
 
@@ -127,17 +127,16 @@ test "friends are still named rightly once someone before them has gone" {
 
 type Middle = Int where 400 <= it <= 740
 type Scatter = Int where -140 <= it <= 140
-data Throw { grip: Part, facing: Facing, wide_by: Scatter, y: Down }
 
 test "whoever is taken from a pile, the rest stay as they were, and come back after a reload" (
   display: Display,
-  x: Middle,
-  throws: [Throw; 3],
+  middle: Middle,
+  throws: [Throw<Scatter>; 3],
 ) {
   set_time_limit(240s)
   var pile = Round(display)
   for it in throws {
-    toss(edit pile, it.grip, it.facing, F64(x + it.wide_by), F64(it.y))
+    toss(edit pile, it.grip, it.facing, F64(middle + it.x), F64(it.y))
   }
 
   if not pile.can_take_back() { return }
