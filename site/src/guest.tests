@@ -11,6 +11,7 @@ import ./rules/displays { Role }
 import ./rules/link { old_link, spoiled, tea_link }
 import ./rules/round { Round }
 import ./rules/scene { Scene }
+import ./rules/solutions { solution }
 import ./rules/throwing
 
 with test_tabs
@@ -293,9 +294,7 @@ test "a link that's opened over a question or the form closes it, and empties no
 }
 
 fn play_the_circus(edit game: Round) {
-  for (grip, facing, x, y) in round.solution(:circus) {
-    throwing.toss(edit game, grip, facing, x, y)
-  }
+  for (grip, facing, x, y) in solution(:circus) { throwing.toss(edit game, grip, facing, x, y) }
 }
 
 test "the largest request goes from the form to a friend, and its maker's throws win it" {

@@ -10,6 +10,10 @@ import ./round { Kept, Round, stock }
 // A throw for a test to generate. `X` is the range that the test draws `x` from.
 pub data Throw<X> { grip: Part, facing: Facing, x: X, y: Down }
 
+pub fn pass(edit game: Round, seconds: Int) {
+  for _ in 0..seconds * ticks_per_second { game.tick() }
+}
+
 pub fn launch(edit game: Round, grip: Part, facing: Facing, ticks_held: Int, target: Point) {
   if game.facing != facing { game.turn_around() }
   game.grab(grip)

@@ -1,14 +1,6 @@
 // Picking a figure and taking it back, among real throws.
-import ./body { Part }
 import ./caption
-import ./displays { Display }
-import ./figure { Facing }
-import ./flight
 import ./geometry { point }
-import ./names { Name }
-import ./poses
-import ./room
-import ./round { Round, Snag }
 import ./throwing { Throw, brought_back, launch, toss }
 
 fn who(game: Round) -> List<Name> { game.window.map(placed => placed.name) }
