@@ -1,6 +1,7 @@
 // Playing a friend's request.
 import json
 import test_tabs { BrowserTab, css, open_blank_tab, wait }
+import ./old_saves { kneelers_link, nameless_guest_window, old_link }
 import ./playing {
   follow, furniture, hand, head, made_link, open_game, open_link, open_tea_for_two, placed_count,
   placed_limbs, seconds, shown_day, toss, usual_furniture,
@@ -8,7 +9,7 @@ import ./playing {
 import ./rules/arrangement { Arrangement }
 import ./rules/challenge { Challenge, butler }
 import ./rules/displays { Role }
-import ./rules/link { old_link, spoiled, tea_link }
+import ./rules/link { spoiled, tea_link }
 import ./rules/round { Round }
 import ./rules/scene { Scene }
 import ./rules/solutions { solution }
@@ -356,15 +357,7 @@ test "a guest that was saved without names keeps its window, and can still earn 
   tab = open_blank_tab()
   tab.store(:local, "day", "guest")
   tab.store(:local, "guest", json.fill(`{"link":?,"best_stars":0}`, old_link))
-  tab.store(
-    :local,
-    "window/guest",
-    json.fill(
-      `{"window":{"figures":[?],"ticks_left":5400,"has_begun":true,"is_open":false},"tab":"old","link":?}`,
-      request.answer[0].figure,
-      old_link,
-    ),
-  )
+  tab.store(:local, "window/guest", nameless_guest_window(request.answer[0].figure))
   tab.visit("/")
   expect tab.is_visible("Played by Margot") and seconds(tab) == 30
   follow(tab, old_link)
@@ -372,13 +365,6 @@ test "a guest that was saved without names keeps its window, and can still earn 
   tab.reload()
   expect placed_count(tab) == 1 and best(tab, "guest") == "★☆☆"
 }
-
-// This was sent when kneeling on the chair passed for sitting.
-const kneelers_link = ""
-  + "request=hWwtrDxql2LENd5FS25lZXOhBDwCPXYf20Xd4oMwTP_omklAgcDc8Q8AAAAAAAAAAOMlE7wFNjbAdNriC3"
-  + "SKO0D_KlaLdZAQQBCzDmEbPUFAFzZjgSzpNMC_aVcDfLcAwKDyHMGJx0FAs8aGwUrsH8AHyIibK_BOQDvXv-NW-V1A"
-  + "AAAAAAAAOcAC5CVS8JBEQPpd6yfkolJA6fFqqndSJEDABlWCi634suJYsZZh66yDQOI-L5L6nUJ5QGHANL6hA2wt5E"
-  + "5jp0RhdW504MBDDqECUDuLrcA-wRlsAg"
 
 test "a link whose figure no longer plays its role can't be used, and changes nothing" {
   set_time_limit(120s)

@@ -1,5 +1,6 @@
 // Each day keeps its own window.
 import test_tabs { BrowserTab, becomes_true, css, open_blank_tab, wait }
+import ./old_saves { kneeling_monday, nameless_sunday, old_progress, old_sunday }
 import ./playing {
   drawn_at, furniture, hand, head, let_go, open_game, outfits, pick_up, placed_count, placed_limbs,
   seconds, shown_day, toss, usual_furniture,
@@ -182,7 +183,7 @@ test "a saved window that's unreadable or breaks a rule is dropped, and nothing 
 
 test "stars and poses that were saved before windows were are still there" {
   tab = open_blank_tab()
-  tab.store(:local, "progress", `{"best_stars":{"tea":2},"struck":["bowing"]}`)
+  tab.store(:local, "progress", old_progress)
   tab.store(:local, "day", each(none, some("someday")))
   tab.visit("/")
   expect shown_day(tab) == "tea" and tab.texts(css("#tea .rating")) == ["★★☆"]
@@ -289,14 +290,6 @@ test "an empty window can be dressed again once it's begun, and doesn't ask" {
   expect seconds(tab) == 60 and not tab.is_visible("Dress it again")
 }
 
-// The page saved this before furniture could be arranged, after a throw by the head to 360,440.
-const old_sunday = `{"window":{"figures":[{"position":{"x":384.74517369240243,`
-  + `"y":443.99252293145923},"tilt":6.8232868576882995,"facing":"left","posture":{"bends":[0,`
-  + `-11.12106882708123,0.465585120059113,-12.313111057988719,30.516214413085148,`
-  + `43.48894891077099,-18.10327239374207,33.91464906830033,49.168883298201635,80.39180890799385,`
-  + `57.84184743546151,17.638998833147525,79.51149258678403,53.03433045346079,`
-  + `11.197376214133277]}}],"ticks_left":10800,"has_begun":true,"is_open":false},"tab":"old"}`
-
 fn open_sunday_from(saved: Str) -> BrowserTab {
   tab = open_blank_tab()
   tab.store(:local, "window/after_hours", saved)
@@ -339,44 +332,12 @@ test "a saved arrangement that breaks a rule leaves Sunday empty, with the usual
   expect furniture(tab) == usual_furniture and placed_count(tab) == 0
 }
 
-// The page saved this before figures had names of their own.
-const nameless_sunday = ""
-  + `{"window":{"figures":[{"position":{"x":384.74517369240243,"y":443.99252293145923},"tilt":6`
-  + `.8232868576882995,"facing":"left","posture":{"bends":[0,-11.12106882708123,0.4655851200591`
-  + `13,-12.313111057988719,30.516214413085148,43.48894891077099,-18.10327239374207,33.91464906`
-  + `830033,49.168883298201635,80.39180890799385,57.84184743546151,17.638998833147525,79.511492`
-  + `58678403,53.03433045346079,11.197376214133277]}},{"position":{"x":587.5397100731526,"y":30`
-  + `1.55764643400016},"tilt":-57.21099987737421,"facing":"right","posture":{"bends":[0,-22.745`
-  + `565866552774,-29.387359642423572,-16.751656958690273,15.648849221935086,-23.07928506042174`
-  + `,-16.751227668556215,8.31843579011946,-18.39483632283787,75.06369186983547,61.875740459428`
-  + `52,-1.2155633763307212,73.04421084448809,71.45871473795704,-12.81693359620269]}},{"positio`
-  + `n":{"x":787.4209964899726,"y":327.0291825111437},"tilt":205.3928957768527,"facing":"left",`
-  + `"posture":{"bends":[0,-15.346932110833313,7.2904292921660785,-0.6725997427849048,31.065397`
-  + `602882392,0.06364214221451366,-39.499698254827585,44.232653113015864,16.990783103319078,53`
-  + `.90831002777041,55.30543484116543,46.22358400560949,49.037475889995115,45.12372570370185,4`
-  + `2.71727144900351]}}],"ticks_left":10800,"has_begun":true,"is_open":false},"tab":"old","fur`
-  + `niture":[{"kind":"chair","x":370},{"kind":"bath","x":590},{"kind":"moon","x":620},{"kind":`
-  + `"ladder","x":810}]}`
-
 test "a Sunday that was saved without names has them in the shop's order" {
   tab = open_sunday_from(nameless_sunday)
   expect tab.texts(css("li.extra"))
     == ["Margot is sitting.", "Hugo is lounging.", "Odette is upside down."]
   expect outfits(tab, "#placed") == [0, 1, 2] and outfits(tab, "#current") == [3]
 }
-
-// The page saved this, with three stars, when kneeling on the chair passed for sitting.
-const kneeling_monday = ""
-  + `{"window":{"figures":[{"position":{"x":629.6149322293159,"y":404.16356904128395},"tilt":51`
-  + `.210235511972336,"facing":"right","posture":{"bends":[0,-22.21102500407677,27.540833228000`
-  + `75,4.141073395857119,34.47739804475543,-20.910835348817354,-2.0895920048762657,35.55889142`
-  + `907586,-7.980753921366772,61.87633079699304,119.89592832312057,-25,41.132334011555955,74.5`
-  + `4517553315227,10.161069226794057]}},{"position":{"x":422.7505439051619,"y":489.18688475377`
-  + `51},"tilt":79.22609047421298,"facing":"left","posture":{"bends":[0,-14.340341505151311,3.5`
-  + `74579912714563,104.69488144457142,11.294492952328797,-25.139423265946558,-17.2814419652395`
-  + `73,43.63958490017164,-20.057849296942027,71.31712379829298,45.272758542783436,6.9915675394`
-  + `42629,76.10986421314074,58.03527073699376,11.888545970969773]}}],"names":["margot","hugo"]`
-  + `,"ticks_left":8450,"has_begun":true,"is_open":true},"tab":"old"}`
 
 test "a saved window is judged by today's poses, and keeps its figures, best stars and handbook" {
   tab = open_blank_tab()

@@ -1,3 +1,4 @@
+import ../old_saves { old_link }
 import ./challenge { butler, duchess, tea_for_two }
 import ./hold { Across }
 import ./room { Furniture }
@@ -43,16 +44,6 @@ test "a link comes back as it was made, in any language" {
     and back.furniture == Arrangement.usual(:tea)
     and back.answer == tea_for_two().window
 }
-
-// This was sent before links had names in them.
-pub const old_link = ""
-  + "request=hGwtrDxixDXeTkEgU3VuZGF5IFNjZW5logQ8Aj12H9tF3eJg4ViCxfYnQIHA3PEPAAAAAAAAAADgnT5Xqc"
-  + "4pwGLoF_ultSpA2AVAJGqbKcAGYFCRLUdAQGaadIAvED1AE8WYHv5kOMBTQppf8p1BQG48BagWCUpA-FQ246FwUkDG"
-  + "GJysXrJQQDvXFlp_sD1AEHpwLKFwUkBs_sSlAGpJQOX-YP6-ajlAwDr-gout-LLivd7kTD2rg0DiCtuur6a_e0DiOW"
-  + "Rvb_YaTkCBwNzxDwAAAAAAAAAAtFmOmxFMLMCG4bnEHBMqQIxt_xYZGllAXWSXs2X3F0BC-FzUWKw9wK1tdY6gbzzA"
-  + "T1gMNjGWQ0DmXYvFBPUfQEOrJEXemFFATmZvjppcQUC9WLURncUSwN8Tcv5tt1JAB35CsubUR0CUs5sG91cpQMA6_o"
-  + "KLrfiy4rlK0lXIL35A4hDcSubyl35AogNsLeROY6dIY291bnRlc3PgwEMOSWNoYXVmZmV1cuDABq6iAlA7i63APsEZ"
-  + "bALAo9IZAgM"
 
 test "an older link's figures are named in order, and it leads to that request alone" {
   request = read(old_link) else panic("it was refused")
