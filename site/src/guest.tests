@@ -139,7 +139,7 @@ test "the same link resumes, and a different one asks before it replaces a figur
   expect title(tab) == "Tea for Two" and is_fresh(tab)
 }
 
-test "a star is asked about too, and goes with its request" {
+test "a different link asks before it replaces a guest that has a star, and the star goes too" {
   set_time_limit(180s)
   tab = open_link(tea_link())
   toss(tab, head, 610.0, 440.0)
@@ -269,7 +269,7 @@ test "if the browser won't save, the guest is kept until a reload" {
   expect placed_count(tab) == 1 and best(tab, "guest") == "★☆☆"
 }
 
-test "the longest titles fit a phone, and so do eight buttons" {
+test "a guest's longest titles and the eight days' buttons fit a phone" {
   set_time_limit(120s)
   tab = open_link(link.forged(tea_link("W".repeat(40)), it => it.roles[0].title = "W".repeat(24)))
   toss(tab, head, 610.0, 440.0)
@@ -376,7 +376,7 @@ test "a link whose figure no longer plays its role can't be used, and changes no
   expect title(tab) == "A Sunday Scene" and all_saved(tab) == before
 }
 
-test "nor can a guest that was saved from it" {
+test "a saved guest whose maker's figure no longer plays its role is dropped" {
   tab = open_blank_tab()
   tab.store(:local, "day", "guest")
   tab.store(:local, "guest", json.fill(`{"link":?,"best_stars":3}`, kneelers_link))

@@ -16,7 +16,7 @@ test "a figure that kneels on the chair isn't the hostess, so the shop stays shu
   expect tab.is_visible("Open the shop")
 }
 
-test "nor is one that has a knee against the chair's edge, or on its back" {
+test "a figure with a knee against the chair's edge, or on the chair's back, isn't the hostess" {
   (x, y) = each((600.0, 440.0), (580.0, 260.0))
   tab = open_game()
   toss_turned(tab, hand, x, y)
@@ -62,7 +62,7 @@ test "a figure that touches nobody is almost sitting, and not almost sitting on 
   expect tab.texts(css("li.extra")).last() == "{name} is almost sitting."
 }
 
-test "unless an empty role asks for that" {
+test "a figure that touches nobody is almost sitting on a friend if an empty role asks for that" {
   tab = open_game()
   tab.click(css("#circus"))
   toss(tab, head, 580.0, 200.0)

@@ -56,7 +56,7 @@ test "a bad first throw is picked, taken back and thrown again, for three stars"
   ]
 }
 
-test "one from the middle is taken back by the keys, and is the latest when it's thrown again" {
+test "the second of three figures is taken back by the keys, and is the latest when thrown again" {
   set_time_limit(180s)
   tab = open_sunday()
   toss(tab, head, 360.0, 440.0)
@@ -226,7 +226,7 @@ test "a press on a figure that reaches into the stockroom picks it, and one that
   expect picked(tab) == "" and line(tab).starts_with("You have Hugo")
 }
 
-test "where two overlap the one in front is picked, and the one beneath has to stay" {
+test "where two figures overlap the one in front is picked, and the one beneath has to stay" {
   set_time_limit(180s)
   tab = open_game()
   toss(tab, head, 610.0, 440.0)
@@ -245,7 +245,7 @@ test "where two overlap the one in front is picked, and the one beneath has to s
   expect placed_count(tab) == 2
 }
 
-test "a friend who's leaned on has to stay too" {
+test "a figure that a later one leans on can't be taken back" {
   set_time_limit(180s)
   tab = open_game()
   tab.click(css("#friends"))

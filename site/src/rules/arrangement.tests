@@ -18,7 +18,7 @@ test "a new piece takes the free place nearest the middle, if there is one" {
   expect places(it) == "chair 370, bath 590, moon 620, ladder 810, table 467, plinth 305"
 }
 
-test "of two places that are as near, it takes the left" {
+test "of two places that are as near the middle, a new piece takes the left" {
   var it = Arrangement { props: [] }
   expect it.add(:plinth) and it.add(:tea_table) and it.add(:moon)
   expect places(it) == "plinth 550, table 468, moon 550"

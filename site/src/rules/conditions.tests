@@ -6,7 +6,7 @@ fn tilted(tilt: F64, touches: [Touch] = []) -> Placed {
   Placed { name: :margot, figure: Figure { position: point(500.0, 400.0), tilt }, touches }
 }
 
-test "a limit itself is allowed, and the next degree isn't" {
+test "a condition is met at its limit, and not at the next degree" {
   upright = Condition("back upright", :at_most(:lean, 40))
   expect upright.is_met(tilted(40.4)) and not upright.is_met(tilted(40.6))
   expect upright.shortfall(tilted(40.6)) == "back upright (41° from upright, needs 40° or less)"

@@ -51,7 +51,7 @@ test "a figure can't come back where no throw could have left it" {
   expect Round.restore(Scene.usual(:tea), kept) is none
 }
 
-test "nor in the middle of toppling, though it's on the floor" {
+test "a saved figure can't come back in the middle of toppling, though it's on the floor" {
   var toppling = Figure { position: point(400.0, 0.0), tilt: 30.0 }
   lowest = toppling.limbs().map(it => max(it.rod.from.y, it.rod.to.y) + it.rod.radius).max()
   toppling.position.y = room.floor_y - (lowest else panic("it has no limbs"))
@@ -60,7 +60,7 @@ test "nor in the middle of toppling, though it's on the floor" {
     is none
 }
 
-test "nor inside another, or without what it sat on" {
+test "a saved figure can't come back inside another, or without what it sat on" {
   kept = with_hostess().kept()
   twice = Kept { ..kept, figures: kept.figures + kept.figures, names: [Name.margot, :hugo] }
   expect Round.restore(Scene.usual(:tea), twice) is none
@@ -120,7 +120,7 @@ test "figures come back with their saved names, unless one is shared, missing or
   for saved in broken { expect names_restored(saved) is none }
 }
 
-test "a clock or a shop door that can't be right is refused" {
+test "a saved window is refused if its clock, or whether its shop is open, can't be right" {
   (seated, fresh) = (with_hostess().kept(), Round(:tea).kept())
   var complete = with_hostess()
   toss(edit complete, :near_hand, :left, 380, 440)
@@ -144,7 +144,7 @@ test "a clock or a shop door that can't be right is refused" {
     is none
 }
 
-test "a joint past its limit can't even be read" {
+test "a saved joint that's past its limit can't be read" {
   posture = `{"bends":[0,0,0,0,0,0,0,0,0,0,KNEE,0,0,0,0]}`
   expect json.try_decode<body.Posture>(posture.replace("KNEE", "145"))?.bend(:near_shin) == 145.0
   expect json.try_decode<body.Posture>(posture.replace("KNEE", each("145.1", "-0.1"))) is none

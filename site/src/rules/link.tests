@@ -25,7 +25,8 @@ fn with_knee_at(text: Str, degrees: F64) -> Text {
   prefix + codec.base64_url(bytes.encode(contents).replace(real, wanted))
 }
 
-// The link to Tea for Two, spoiled in each of the ticket's ways.
+// The link to Tea for Two, spoiled in five ways: cut short, with a role that its figure doesn't
+// play, with a figure in the air, with a knee past its limit, and with furniture that overlaps.
 pub fn spoiled(text: Str) -> List<Text> {
   [
     text.first_bytes((text.size + prefix.size) / 2),

@@ -28,7 +28,7 @@ fn old_friends(grip: Part, facing: Facing, x: F64) -> Round {
   game
 }
 
-test "the others keep their names, and the first one that's free is thrown next, as the latest" {
+test "taking a figure back renames nobody, and the first free name is thrown next, as the latest" {
   var game = three_apart()
   take_out(edit game, :hugo)
   take_out(edit game, :margot)
@@ -94,7 +94,7 @@ test "a figure stays while a later one would fall, slowly topple or lose a pose 
   expect game.window.is_empty()
 }
 
-test "the slow topple is one that a saved window's test wouldn't see" {
+test "a figure that would slowly topple without its friend still passes for held up" {
   game = old_friends(:head, :right, 380)
   expect flight.is_held_up(game.window[1].figure, room.solids(game.scene.props(), []))
 }

@@ -21,14 +21,14 @@ test "a sitter who leans too far back is a near miss, and is told by how much" {
     and missing.shortfall(placed) == "back upright (51° from upright, needs 50° or less)"
 }
 
-test "so is a leaner" {
+test "a leaner who slants too far is a near miss, and is told by how much" {
   var placed = sketched(:leaning)
   placed.figure.tilt = 60.0
   expect judge(Pose.leaning.conditions(placed), placed) is :near_miss(missing)
     and missing.shortfall(placed) == "back at a slant (60° from upright, needs 10 to 59°)"
 }
 
-test "the right angles aren't enough without the contact" {
+test "a figure with a sitter's angles and nothing under it only lacks the seat" {
   hovering = Placed(:margot, sketches.of(:sitting).figure, room.solids([], []))
   expect judge(Pose.sitting.conditions(hovering), hovering) is :near_miss(missing)
     and missing.wish == "seat on furniture"

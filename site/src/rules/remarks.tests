@@ -67,7 +67,7 @@ test "a figure on its own is almost sitting wherever it would be almost sitting 
   expect label(0, [hovering(60.0)], []) == "almost sitting"
 }
 
-test "one that touches a friend anywhere can still be almost sitting on a friend" {
+test "a figure that touches a friend anywhere can be almost sitting on a friend" {
   var placed = hovering(60.0)
   placed.touches.push(measures.Touch {
     part: :near_foot,

@@ -23,7 +23,7 @@ test "a sitter who waves can't be both the hostess and her guest" {
   expect standings(tea, [waving_sitter()]) == [:filled(0), :busy(0, tea[0])]
 }
 
-test "she becomes the guest once somebody else sits down" {
+test "a sitter who waves becomes the late guest once somebody else sits down" {
   expect standings(tea, [waving_sitter(), sketched(:sitting)]) == [:filled(1), :filled(0)]
 }
 

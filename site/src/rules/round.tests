@@ -54,7 +54,7 @@ test "a mannequin that ends up in the stockroom goes back into stock" {
   expect round.missed == :margot and round.window.is_empty() and round.can_grab()
 }
 
-test "so does one that never came loose from something" {
+test "a mannequin that never came loose from something goes back into stock" {
   var round = Round(:tea)
   round.grab(:head)
   round.throw_at(point(400.0, 400.0))
@@ -65,7 +65,7 @@ test "so does one that never came loose from something" {
 }
 
 // About 1 throw in 26,000 ends like this. If it were placed, a reload would drop its whole window.
-test "so does one that kept still, but is an instant from sliding off its perch" {
+test "a mannequin that kept still, but is about to slide off its perch, goes back into stock" {
   bends = [
     0.0, -25.0, -40.0, 15.171, 73.060, -8.025, -44.963, 46.871, -47.867, 87.976, 87.255, -3.043,
     -25.0, 144.392, 54.413,
@@ -81,7 +81,7 @@ test "so does one that kept still, but is an instant from sliding off its perch"
   expect round.missed == :margot and round.window.is_empty() and round.can_grab()
 }
 
-test "so does one that's still moving four seconds after the lock" {
+test "a mannequin that's still moving four seconds after the lock goes back into stock" {
   var round = Round(:tea)
   round.grab(:head)
   round.throw_at(point(400.0, 400.0))

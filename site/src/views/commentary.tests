@@ -42,7 +42,7 @@ test "a mannequin that slides off a pile into the stockroom is said to be back i
   expect tab.is_visible("7 left")
 }
 
-test "so is one that's still tumbling four seconds after the lock" {
+test "a mannequin that's still tumbling four seconds after the lock is said to be back in stock" {
   set_time_limit(120s)
   tab = open_game()
   tab.click(css("#circus"))

@@ -135,7 +135,7 @@ test "when the stock runs out, the page says what can still be done" {
   expect tab.is_enabled("Head")
 }
 
-test "a Space too many doesn't press the day's button, and wipe the window" {
+test "after a click on a day's button and a throw by the keys, a second Space leaves the figure" {
   tab = open_game()
   tab.click(css("#after_hours"))
   tab.press("1")

@@ -130,7 +130,7 @@ test "on a phone, the window is in sight while the last slider is" {
   expect not tab.overflows_horizontally(css("html"))
 }
 
-test "a finger slides a piece, but not a second one, or one that's interrupted" {
+test "a finger slides a piece, a second finger is ignored, and an interrupted touch puts it back" {
   tab = open_sunday()
   tab.finger_down(picture, 370.0, 460.0)
   tab.finger_move(picture, 300.0, 460.0)

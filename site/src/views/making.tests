@@ -63,7 +63,7 @@ test "a window becomes a link, once nobody is in the way and the titles are righ
   expect placed_count(tab) == 0 and furniture(tab) == "chair 620, table 770"
 }
 
-test "the suggestions will do, an open shop too, and any change takes the old link away" {
+test "an open shop and the suggested titles make a link, which any change to the form takes away" {
   set_time_limit(180s)
   tab = open_tea_for_two()
   tab.click("Open the shop")
@@ -86,7 +86,7 @@ test "the suggestions will do, an open shop too, and any change takes the old li
   expect tab.count(css("dialog")) == 0 and placed_count(tab) == 2
 }
 
-test "the button says that it needs a figure, who's landing, or that five is the most" {
+test "making a request says that it needs a figure, who's landing, or that five is the most" {
   set_time_limit(180s)
   tab = open_sunday()
   expect hitch(tab) == "A request needs a figure. Throw one in first."
