@@ -1,5 +1,5 @@
 import ./geometry { point }
-import ./throwing { crowded_sunday, launch, toss }
+import ./throwing { crowded_sunday, launch, toss, usual_round }
 
 // Margot sits on the chair, and Hugo is waving and fainting.
 pub fn tea_for_two() -> Round {
@@ -13,7 +13,7 @@ pub const duchess = Role { title: "duchess", pose: :sitting, on: :chair }
 pub const butler = Role { title: "butler", pose: :waving }
 
 test "a request needs one to five figures, each in a pose, and nobody landing" {
-  expect hitch(Round(:after_hours)) == :no_figure
+  expect hitch(usual_round(:after_hours)) == :no_figure
   var sunday = tea_for_two()
   sunday.grab(:head)
   expect hitch(sunday) is none

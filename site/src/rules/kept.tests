@@ -1,10 +1,10 @@
 // Saving a round, and what may come back.
 import json
 import ./geometry { point }
-import ./throwing { brought_back, crowded_sunday, launch, pass, toss }
+import ./throwing { brought_back, crowded_sunday, launch, pass, toss, usual_round }
 
 fn with_hostess() -> Round {
-  var round = Round(:tea)
+  var round = usual_round(:tea)
   toss(edit round, :head, :left, 610, 440)
   round
 }
@@ -30,7 +30,7 @@ test "a shop that was only waiting for a throw to land is open when it comes bac
 }
 
 test "a figure can't come back where no throw could have left it" {
-  var round = Round(:tea)
+  var round = usual_round(:tea)
   toss(edit round, :hips, :left, 350, 440)
   var kept = round.kept()
   expect Round.restore(Scene.usual(:tea), kept) is not none
@@ -107,7 +107,7 @@ test "eight figures come back, and a ninth doesn't" {
 }
 
 fn names_restored(saved: List<Name>?) -> List<Name>? {
-  var sunday = Round(:after_hours)
+  var sunday = usual_round(:after_hours)
   toss(edit sunday, :head, :left, 360, 440)
   toss(edit sunday, :head, :left, 800, 300)
   Round.restore(sunday.scene, Kept { ..sunday.kept(), names: saved })?.window.map(it => it.name)
@@ -121,7 +121,7 @@ test "figures come back with their saved names, unless one is shared, missing or
 }
 
 test "a saved window is refused if its clock, or whether its shop is open, can't be right" {
-  (seated, fresh) = (with_hostess().kept(), Round(:tea).kept())
+  (seated, fresh) = (with_hostess().kept(), usual_round(:tea).kept())
   var complete = with_hostess()
   toss(edit complete, :near_hand, :left, 380, 440)
   expect [seated, fresh, complete.kept()].all(

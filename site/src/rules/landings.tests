@@ -10,7 +10,7 @@ import ./poses { Pose }
 import ./review
 import ./room { Solid, floor_y, glass_left, glass_right }
 import ./round { Round }
-import ./throwing { Throw, brought_back, launch }
+import ./throwing { Throw, brought_back, launch, usual_round }
 
 // Plays a throw to its end, and returns the flight as it was a tick before that.
 fn land(edit game: Round, grip: Part, facing: Facing, ticks_held: Int, x: Int, y: Int) -> Flight {
@@ -49,7 +49,7 @@ fn latest_overlap(game: Round) -> F64 {
 }
 
 test "a foot that lands hard on an earlier figure's shin doesn't go through it" {
-  var game = Round(:friends)
+  var game = usual_round(:friends)
   _ = land(edit game, :hips, :left, 360, 660, 450)
   _ = land(edit game, :far_thigh, :right, 88, 580, 470)
   expect game.window.size == 2 and latest_overlap(game).abs() < 0.5
@@ -60,7 +60,7 @@ test "an arm that lands hard on furniture doesn't go through it" {
     (Display.proposal, Part.near_shin, 360, 590, 230),
     (Display.decorating, Part.far_hand, 17, 440, 130),
   )
-  var game = Round(display)
+  var game = usual_round(display)
   _ = land(edit game, grip, :left, ticks_held, x, y)
   expect latest_overlap(game).abs() < 0.5
 }
@@ -82,21 +82,21 @@ fn expect_stopped(game: Round, take last: Flight) {
 }
 
 test "a figure that rocks on its hips really stops, within four seconds of the lock" {
-  var game = Round(:proposal)
+  var game = usual_round(:proposal)
   last = land(edit game, :near_hand, :right, 360, 710, 170)
   expect beat_the_limit(last)
   expect_stopped(game, last)
 }
 
 test "a figure that tips slowly off the moon, and then off the chair, isn't frozen as it falls" {
-  var game = Round(:circus)
+  var game = usual_round(:circus)
   last = land(edit game, :far_shin, :left, 360, 559, 198)
   expect last.landed_for == 6 * ticks_per_second - 1
   expect game.phase is :ready and game.missed == :margot and game.window.is_empty()
 }
 
 test "a figure that's propped on one hand isn't sitting on the floor" {
-  var game = Round(:tea)
+  var game = usual_round(:tea)
   _ = land(edit game, :near_foot, :right, 360, 640, 180)
   placed = game.window[0]
   expect placed.measure(:hip_height) <= 19
@@ -109,13 +109,13 @@ test "a wave or a kick counts, even if the other hand or foot is higher" {
     (Pose.waving, Display.tea, Part.far_hand, Facing.right, 18, 430, 480),
     (Pose.kicking, Display.spa, Part.far_forearm, Facing.left, 180, 360, 160),
   )
-  var game = Round(display)
+  var game = usual_round(display)
   _ = land(edit game, grip, facing, ticks_held, x, y)
   expect poses.recognize(game.window[0]).has(pose)
 }
 
 test "a figure that a later one lands against isn't told that it touches no friend" {
-  var game = Round(:friends)
+  var game = usual_round(:friends)
   _ = land(edit game, :chest, :left, 360, 440, 240)
   _ = land(edit game, :near_hand, :left, 360, 550, 250)
   with_later = Placed(:margot, game.window[0].figure, room.solids([], [game.window[1].figure]))
@@ -133,7 +133,7 @@ test "each figure in a pile stops on something, and is at most 4 cm into anythin
   throws: [(Throw<Scatter>, u8); 4],
 ) {
   set_time_limit(240s)
-  var game = Round(display)
+  var game = usual_round(display)
   for (it, ticks_held) in throws {
     if not game.can_grab() { break }
     last = land(edit game, it.grip, it.facing, ticks_held, middle + it.x, it.y)

@@ -1,7 +1,8 @@
 // Picking a figure and taking it back, among real throws.
 import ./caption
+import ./displays { Display }
 import ./geometry { point }
-import ./throwing { Throw, brought_back, launch, toss }
+import ./throwing { Throw, brought_back, launch, toss, usual_round }
 
 fn who(game: Round) -> List<Name> { game.window.map(placed => placed.name) }
 
@@ -12,7 +13,7 @@ fn take_out(edit game: Round, name: Name) -> ignorable Snag? {
 
 // Margot, Hugo and Odette, each on a piece of their own.
 fn three_apart() -> Round {
-  var sunday = Round(:after_hours)
+  var sunday = usual_round(:after_hours)
   toss(edit sunday, :head, :left, 360, 440)
   toss(edit sunday, :hips, :right, 600, 300)
   toss(edit sunday, :head, :left, 800, 300)
@@ -21,7 +22,7 @@ fn three_apart() -> Round {
 
 // Tuesday, with Margot on the chair and Hugo thrown at her.
 fn old_friends(grip: Part, facing: Facing, x: F64) -> Round {
-  var game = Round(:friends)
+  var game = usual_round(:friends)
   toss(edit game, :head, :left, 520, 310)
   toss(edit game, grip, facing, x, 310)
   expect game.window[1].touches.any(it => it.owner is :figure(0, _))
@@ -107,7 +108,7 @@ test "a figure that's merely touched can go, and is then touched no more" {
 }
 
 test "friends are still named rightly once someone before them has gone" {
-  var game = Round(:friends)
+  var game = usual_round(:friends)
   toss(edit game, :head, :left, 850, 300)
   toss(edit game, :head, :left, 520, 310)
   toss(edit game, :head, :left, 400, 310)
@@ -126,7 +127,7 @@ test "whoever is taken from a pile, the rest stay as they were, and come back af
   throws: [Throw<Scatter>; 3],
 ) {
   set_time_limit(240s)
-  var pile = Round(display)
+  var pile = usual_round(display)
   for it in throws {
     toss(edit pile, it.grip, it.facing, F64(middle + it.x), F64(it.y))
   }

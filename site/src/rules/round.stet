@@ -3,7 +3,6 @@ import ../physics/motion { ticks_per_second }
 import ./arrangement { Arrangement }
 import ./body { Part }
 import ./casting
-import ./displays { Display }
 import ./figure { Facing, Figure }
 import ./flight { Flight }
 import ./geometry { Point }
@@ -91,12 +90,6 @@ spec fn belongs(placed: Placed, solids: [Solid]) -> Bool {
 fn is_complete(scene: Scene, window: [Placed]) -> Bool {
   roles = scene.roles()
   not scene.is_free_play() and casting.filled(review.cast(roles, window)) == roles.size
-}
-
-pub fn Round.new(display: Display) -> Round {
-  claim result.seconds_left() == 60 and not result.has_begun
-
-  Round.fresh(Scene.usual(display))
 }
 
 pub fn Round.fresh(take scene: Scene) -> Round {

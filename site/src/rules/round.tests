@@ -1,8 +1,8 @@
 import ./geometry { point }
-import ./throwing { brought_back, crowded_sunday, launch, pass, toss }
+import ./throwing { brought_back, crowded_sunday, launch, pass, toss, usual_round }
 
 test "the shop opens a minute after the first grab, even if a mannequin is still held" {
-  var round = Round(:tea)
+  var round = usual_round(:tea)
   pass(edit round, 5)
   expect round.seconds_left() == 60
   round.grab(:head)
@@ -13,13 +13,13 @@ test "the shop opens a minute after the first grab, even if a mannequin is still
 }
 
 test "a throw in the last second still lands and counts" {
-  var round = Round { ..Round(:tea), has_begun: true, ticks_left: 2 * ticks_per_second + 1 }
+  var round = Round { ..usual_round(:tea), has_begun: true, ticks_left: 2 * ticks_per_second + 1 }
   toss(edit round, :head, :left, 600, 440)
   expect round.phase is :open and round.window.size == 1
 }
 
 test "nothing interrupts a throw" {
-  var round = Round(:tea)
+  var round = usual_round(:tea)
   toss(edit round, :head, :left, 600, 440)
   round.grab(:head)
   round.throw_at(point(400.0, 400.0))
@@ -34,7 +34,7 @@ test "nothing interrupts a throw" {
 }
 
 test "turning one mannequin around doesn't turn the next" {
-  var round = Round(:tea)
+  var round = usual_round(:tea)
   toss(edit round, :head, :right, 400, 440)
   expect round.window[0].figure.facing == :right and round.current()?.facing == :left
 }
@@ -47,7 +47,7 @@ test "the stock runs out, until one is taken back" {
 }
 
 test "a mannequin that ends up in the stockroom goes back into stock" {
-  var round = Round(:tea)
+  var round = usual_round(:tea)
   round.grab(:head)
   round.throw_at(point(400.0, 400.0))
   round.settle(hold.waiting(:left))
@@ -55,7 +55,7 @@ test "a mannequin that ends up in the stockroom goes back into stock" {
 }
 
 test "a mannequin that never came loose from something goes back into stock" {
-  var round = Round(:tea)
+  var round = usual_round(:tea)
   round.grab(:head)
   round.throw_at(point(400.0, 400.0))
 
@@ -71,7 +71,7 @@ test "a mannequin that kept still, but is about to slide off its perch, goes bac
     -25.0, 144.392, 54.413,
   ]
   posture = body.Posture.of(Part.all.map(part => (part, bends[Int(part)])))
-  var round = Round(:after_hours)
+  var round = usual_round(:after_hours)
   round.grab(:head)
   round.throw_at(point(400.0, 400.0))
   perched = Figure { position: point(729.3076, 380.7228), tilt: -72.3092, posture }
@@ -82,7 +82,7 @@ test "a mannequin that kept still, but is about to slide off its perch, goes bac
 }
 
 test "a mannequin that's still moving four seconds after the lock goes back into stock" {
-  var round = Round(:tea)
+  var round = usual_round(:tea)
   round.grab(:head)
   round.throw_at(point(400.0, 400.0))
   round.phase = :thrown(flight.falling_after(6 * ticks_per_second - 2))
@@ -95,9 +95,9 @@ test "a mannequin that's still moving four seconds after the lock goes back into
 test "furniture is arranged only on an empty, unfinished Sunday, with nobody held or landing" {
   var chair_only = Arrangement.usual(:tea)
   chair_only.remove(:tea_table)
-  var monday = Round(:tea), sunday = Round(:after_hours)
+  var monday = usual_round(:tea), sunday = usual_round(:after_hours)
   monday.arrange(chair_only)
-  expect monday == Round(:tea)
+  expect monday == usual_round(:tea)
 
   sunday.grab(:head)
   expect not sunday.can_arrange()

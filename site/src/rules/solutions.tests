@@ -4,8 +4,7 @@ import ./body { Part }
 import ./displays { Display }
 import ./figure { Facing }
 import ./poses { Pose }
-import ./round { Round }
-import ./throwing { toss }
+import ./throwing { toss, usual_round }
 
 // A throw for each of a window's roles, in their order.
 pub fn solution(display: Display) -> List<(Part, Facing, F64, F64)> {
@@ -28,7 +27,7 @@ pub fn solution(display: Display) -> List<(Part, Facing, F64, F64)> {
 
 test "every request can be met with no figure to spare, which opens the shop" {
   display = each(Display.all.filter(it => not it.is_free_play()))
-  var game = Round(display)
+  var game = usual_round(display)
   for (grip, facing, x, y) in solution(display) {
     expect game.phase is :ready
     toss(edit game, grip, facing, x, y)
@@ -59,7 +58,7 @@ table following_tip(pose: Pose) -> (Display, Part, Facing, F64) {
 test "every pose can be struck by following its tip" {
   pose = each(Pose.all)
   (display, grip, facing, x) = following_tip(pose)
-  var game = Round(display)
+  var game = usual_round(display)
   if pose is :lap | :leaning { toss(edit game, :head, :left, 610, 440) }
   toss(edit game, grip, facing, x, 440)
   expect game.window.last() is some(placed) and poses.recognize(placed).has(pose)

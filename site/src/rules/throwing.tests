@@ -2,13 +2,18 @@
 import json
 import ../physics/motion { ticks_per_second }
 import ./body { Part }
+import ./displays { Display }
 import ./figure { Facing }
 import ./geometry { Point, point }
 import ./hold { Down }
 import ./round { Kept, Round, stock }
+import ./scene { Scene }
 
 // A throw for a test to generate. `X` is the range that the test draws `x` from.
 pub data Throw<X> { grip: Part, facing: Facing, x: X, y: Down }
+
+// A day as it starts, with its usual furniture.
+pub fn usual_round(display: Display) -> Round { Round.fresh(Scene.usual(display)) }
 
 pub fn pass(edit game: Round, seconds: Int) {
   for _ in 0..seconds * ticks_per_second { game.tick() }
@@ -29,7 +34,7 @@ pub fn toss(edit game: Round, grip: Part, facing: Facing, x: F64, y: F64) {
 
 // Sunday, with figures thrown from right to left, until the stock runs out unless `count` is given.
 pub fn crowded_sunday(count: Int = stock) -> Round {
-  var sunday = Round(:after_hours)
+  var sunday = usual_round(:after_hours)
   for i in 0..count { toss(edit sunday, :head, :left, 850.0 - 60.0 * F64(i), 300) }
   sunday
 }
