@@ -1,10 +1,8 @@
 // Where a window's furniture stands.
 import ./displays { Display }
 import ./geometry { Point, point }
-import ./room { Furniture, Prop, floor_y }
+import ./room { Furniture, Prop, floor_y, left_edge, right_edge }
 
-const left_edge = 220
-const right_edge = 880
 const middle = 550
 
 // The pieces keep their order, since the physics meets them in it.

@@ -2,8 +2,6 @@ fn places(it: Arrangement) -> Text { it.props.map(prop => "{prop.kind.noun} {pro
 
 fn slid(edit it: Arrangement, kind: Furniture, x: Int) -> Bool { it.slide(within_glass(kind, x)) }
 
-expect F64(left_edge) == room.glass_left and F64(right_edge) == room.glass_right
-
 test "a piece's width is that of its solid parts" {
   kind = each(Furniture.all)
   rods = kind.rods()

@@ -6,6 +6,7 @@ import json { Json }
 // Touches, roles and stars all follow from the figures, so none of them is saved.
 pub data Kept {
   figures: List<Figure>,
+  // A window that was saved before figures had names has none. The page always writes them now.
   names: List<Name>? = none,
   ticks_left: Int,
   has_begun: Bool,

@@ -18,6 +18,7 @@ pub data Letter {
   roles: List<Role>,
   furniture: List<Prop>,
   figures: List<Figure>,
+  // A link that was sent before figures had names has none. The page always writes them now.
   names: List<Name>? = none,
 }
 

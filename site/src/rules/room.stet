@@ -4,8 +4,11 @@ import ./figure { Figure, Limb }
 import ./geometry { Point, Rod, point }
 
 // The stockroom runs from 0 to `glass_left`, and the window from there to `glass_right`.
-pub const glass_left = 220.0
-pub const glass_right = 880.0
+// Furniture stands at whole units, so the edges are given that way too.
+pub const left_edge = 220
+pub const right_edge = 880
+pub const glass_left = F64(left_edge)
+pub const glass_right = F64(right_edge)
 pub const floor_y = 500.0
 
 // `left` and `right` are how far a piece's solid parts reach from its place.

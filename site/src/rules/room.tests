@@ -4,6 +4,8 @@ fn touches(subject: Figure, obstacles: [Solid]) -> Set<(Part, Owner)> {
   Set.of(contacts(subject.limbs(), obstacles, 1.0).map(it => (it.part, it.owner)))
 }
 
+expect glass_left == 220.0 and glass_right == 880.0
+
 test "a standing figure touches the floor with its feet, which pushes straight up" {
   standing = Figure { position: point(400.0, floor_y - 89.5) }
   found = contacts(standing.limbs(), solids([], []), 1.0)

@@ -209,7 +209,7 @@ pub fn Round.throw_at(edit self, target: Point) {
 }
 
 // It takes something to show, and nothing still in the air.
-pub fn Round.can_open(self) -> Bool { @can_take_back() }
+pub fn Round.can_open(self) -> Bool { @phase is :ready | :holding(_) and not @window.is_empty() }
 
 pub fn Round.open_early(edit self) {
   claim identical(@window, old @window) and takes_no_time(old self, self)
