@@ -10,8 +10,31 @@ pub fn and_list(items: [Text]) -> Text {
   "{items[..items.size - 1].join(", ")} and {items[items.size - 1]}"
 }
 
-// Of the poses that the figure misses by one condition, the one that it comes closest to. A pose
-// that was asked for gets a head start, since it's likely to be what the player was trying.
+// A pose that was asked for counts as this many degrees or centimeters nearer, since it's likely to
+// be what the player was trying.
+const head_start = 10.0
+
+// What the player would be told of a near miss, and how it ranks against the others.
+data Miss { pose: Pose, missing: Condition, distance: F64 }
+
+// Gives none unless the figure misses this pose by one condition.
+fn miss_of(pose: Pose, placed: Placed, roles: [Role]) -> Miss? {
+  :near_miss(missing) = judge(pose.conditions(placed), placed) else return none
+  is_asked_for = roles.any(role => role.pose == pose)
+  distance = missing.distance(placed) - (if is_asked_for { head_start } else { 0.0 })
+
+  // The two ways of sitting differ only in the seat, and a friend is no help if it touches none.
+  if pose == :lap
+      and placed.touches.all(touch => touch.owner is not :figure(_, _))
+      and judge(Pose.sitting.conditions(placed), placed) is :near_miss(seat) {
+    return Miss { pose: :sitting, missing: seat, distance }
+  }
+
+  proof poses.sitting_is_no_further_than_a_lap(placed)
+  Miss { pose, missing, distance }
+}
+
+// Of the poses that the figure misses by one condition, the one that it comes closest to.
 fn nearest_miss(placed: Placed, roles: [Role]) -> (Pose, Condition)? {
   claim match result {
     some((pose, missing)) => lacks_only(placed, missing, pose.conditions(placed))
@@ -22,26 +45,9 @@ fn nearest_miss(placed: Placed, roles: [Role]) -> (Pose, Condition)? {
     is_touching_friend(placed)
   }
 
-  var misses = List<(Pose, Condition)>()
-  for pose in Pose.all {
-    if judge(pose.conditions(placed), placed) is :near_miss(missing) {
-      misses.push((pose, missing))
-    }
-  }
-
-  nearest = try misses.min_by(((pose, missing)) => {
-    missing.distance(placed) - (if roles.any(role => role.pose == pose) { 10.0 } else { 0.0 })
-  })
-
-  // The two ways of sitting differ only in the seat, and a friend is no help if it touches none.
-  if nearest.0 == :lap
-      and placed.touches.all(touch => touch.owner is not :figure(_, _))
-      and judge(Pose.sitting.conditions(placed), placed) is :near_miss(seat) {
-    return (:sitting, seat)
-  }
-
-  proof poses.sitting_is_no_further_than_a_lap(placed)
-  nearest
+  misses = Pose.all.filter_map(pose => miss_of(pose, placed, roles))
+  nearest = try misses.min_by(miss => miss.distance)
+  (nearest.pose, nearest.missing)
 }
 
 type Remark =
